@@ -1,0 +1,179 @@
+// One nest: the ants behind its door, those outside, and its seeds and water.
+import math { tau }
+import shading { Vec2, direction }
+import ./clock { Tick }
+import ./dice { Dice }
+import ./door { Ant, Door, Place, Threshold }
+import ./forager { Forager, Home, ration }
+import ./ground { Ground }
+import ./hand { Hand }
+import ./land
+import ./meadow { Meadow }
+import ./walk { Walk }
+
+pub const population = 64
+
+pub const water_capacity = 90 * ration
+pub const water_in_a_seed = 1500
+
+// Dew fills a dry nest this far each dawn, or one bad day would be its last.
+pub const dew_level = 12 * ration
+
+// `lead` is where the latest seed came from, and `trips` counts every ant that has ever left.
+pub type Colony {
+  pub readonly home: Home,
+  pub readonly door: Door,
+  pub readonly outside: List<Forager> = [],
+  pub readonly stored: Size = 0,
+  pub readonly eaten: Size = 0,
+  pub readonly water: Size = water_capacity,
+  pub readonly trips: Size = 0,
+  dew: Size = 0,
+  lead: Vec2,
+}
+  // No ant is ever lost or made, so the only way to be outside is to have been let out of the door.
+  claim @door.waiting.size + @outside.size == population
+  // The door has counted just those ants that really brought a seed in.
+  claim @door.deliveries == @stored + @eaten
+  // Every trip costs water, and only eaten seeds and dew bring any back.
+  claim @water + @outside.sum(ant => ant.water) + @trips
+    <= water_capacity + @eaten * water_in_a_seed + @dew
+
+pub fn Colony.new(home: Home, edit dice: Dice) -> Colony {
+  claim result.seeds() == 0
+
+  var thresholds = List<Threshold>()
+  for _ in 0..population { thresholds.push(1150 + dice.below(1500)) }
+
+  Colony { home, door: Door(thresholds), lead: home.at + dice.direction() * 100 }
+}
+
+pub fn Colony.carried(self) -> Int { @outside.sum(ant => ant.load()) }
+
+// All the seeds that it has ever taken from the ground and not dropped.
+pub fn Colony.seeds(self) -> Int { @carried() + @stored + @eaten }
+
+pub fn Colony.step(
+  edit self,
+  edit ground: Ground,
+  edit meadow: Meadow,
+  edit dice: Dice,
+  hand: Hand?,
+  now: Tick,
+) {
+  claim @seeds() + ground.size + meadow.total() == old (@seeds() + ground.size + meadow.total())
+
+  @door.fade()
+  @forage(edit ground, edit meadow, edit dice, hand, now)
+  while @outside.find_where(ant => ant.is_at_door(@home)) is some(position) { @take_in(position) }
+  for place in 0..door.doorway_size { @send_recruit(place, edit dice) }
+  if @is_scouting_time(now) { @send_scout(now, edit dice) }
+  if clock.time_of_day(now) == 0 { @collect_dew() }
+  if @is_hungry(edit dice) { @eat() }
+}
+
+fn Colony.forage(
+  edit self,
+  edit ground: Ground,
+  edit meadow: Meadow,
+  edit dice: Dice,
+  hand: Hand?,
+  now: Tick,
+) {
+  claim @seeds() + ground.size + meadow.total() == old (@seeds() + ground.size + meadow.total())
+
+  for edit ant in @outside {
+    ant.step(edit ground, edit meadow, edit dice, @home, hand, now)
+  }
+}
+
+// ## The door
+
+fn Colony.take_in(edit self, position: Size) {
+  require position < @outside.size
+  claim @seeds() == old @seeds()
+
+  // An empty-handed ant leaves every count as it was.
+  claim if not old @outside[position].has_seed {
+    @door.waiting[..old @door.waiting.size] == old @door.waiting
+  }
+
+  ant = @outside.swap_remove(position)
+  @door.admit(ant.threshold, place_facing(ant.walk.at - @home.at), ant.has_seed)
+  @water = min(@water + ant.water, water_capacity)
+  if ant.has_seed { (@stored, @lead) = (@stored + 1, ant.site) }
+}
+
+// Which way a place in the doorway faces.
+pub fn facing(place: Int) -> Vec2 { direction(F32(place) * tau / door.doorway_size) }
+
+fn place_facing(way: Vec2) -> Place {
+  turns = way.y.atan2(way.x) / tau + 1
+  (turns * door.doorway_size + 0.5).to_int_clamped(0, 2 * door.doorway_size) % door.doorway_size
+}
+
+// Most recruits go where the latest seed came from, which is how trails form.
+fn Colony.send_recruit(edit self, place: Place, edit dice: Dice) {
+  spec is_ready = old @door.waiting.get(place) is some(waiter) and waiter.count >= waiter.threshold
+
+  claim @seeds() == old @seeds()
+  claim @outside.size == old @outside.size + (if is_ready and old @water >= ration { 1 } else { 0 })
+
+  if @water < ration { return }
+  ant = @door.release(place) else return
+  site = if dice.chance(0.8) { dice.near(@lead, 22) } else { somewhere_near(@home.at, edit dice) }
+  @outside.push(set_out(ant, @home.at + facing(place) * 8, site, edit dice))
+  (@water, @trips) = (@water - ration, @trips + 1)
+}
+
+// The sun reaches the eastern nests first. Scouts leave close together, since they'll have to come
+// back close together to be noticed.
+fn Colony.is_scouting_time(self, now: Tick) -> Bool {
+  sunrise = ((1 - @home.at.x / land.width) * 150).to_int_clamped(0, 150)
+  clock.time_of_day(now) > sunrise and now % 4 == 0
+}
+
+fn Colony.send_scout(edit self, now: Tick, edit dice: Dice) {
+  claim @seeds() == old @seeds()
+  claim clock.period(now) == :dawn or @outside.size == old @outside.size
+
+  if @water < ration { return }
+  ant = @door.send_scout(now) else return
+  site = somewhere_near(@home.at, edit dice)
+  @outside.push(set_out(ant, @home.at + (site - @home.at).normalize_or_zero() * 8, site, edit dice))
+  (@water, @trips) = (@water - ration, @trips + 1)
+}
+
+fn somewhere_near(nest: Vec2, edit dice: Dice) -> Vec2 {
+  nest + dice.direction() * dice.between(65, 150)
+}
+
+fn set_out(ant: Ant, from: Vec2, site: Vec2, edit dice: Dice) -> Forager {
+  walk = Walk(from, (site - from).normalize_or_zero(), edit dice)
+  Forager(ant.threshold, walk, land.keep_inside(site, margin: 15))
+}
+
+// ## Seeds and water
+
+// It eats for the water when it's running low, and for the food when its store is large.
+fn Colony.is_hungry(self, edit dice: Dice) -> Bool {
+  is_thirsty = @water < water_capacity / 2
+  dice.chance(F32(@stored) / 9000 + (if is_thirsty { 0.1 } else { 0 }))
+}
+
+fn Colony.eat(edit self) {
+  claim @seeds() == old @seeds()
+  claim if old @stored > 0 { @water == min(old @water + water_in_a_seed, water_capacity) }
+
+  if @stored == 0 { return }
+  (@stored, @eaten) = (@stored - 1, @eaten + 1)
+  @water = min(@water + water_in_a_seed, water_capacity)
+}
+
+fn Colony.collect_dew(edit self) {
+  claim @seeds() == old @seeds()
+  claim @water == max(old @water, dew_level)
+
+  gained = max(dew_level - @water, 0)
+  (@water, @dew) = (@water + gained, @dew + gained)
+}

@@ -1,0 +1,76 @@
+import shading { vec2 }
+import ./ground { Seed }
+
+const nest = vec2(1400, 500)
+
+// A colony that has the desert to itself.
+data Plot { colony: Colony, ground: Ground, meadow: Meadow, dice: Dice, now: Tick = 0 }
+
+fn Plot.new(seeds: Size) -> Plot {
+  var dice = Dice(5), ground = Ground()
+  for _ in 0..seeds {
+    at = nest + dice.direction() * dice.between(60, 150)
+    ground.put(Seed { at, from: at, landed: 0 })
+  }
+
+  Plot {
+    colony: Colony(Home { at: nest, species: :poppy }, edit dice),
+    ground,
+    meadow: Meadow(),
+    dice,
+  }
+}
+
+fn Plot.run(edit self, seconds: Int, hand: Hand? = none) {
+  for _ in 0..seconds * clock.ticks_per_second {
+    @colony.step(edit @ground, edit @meadow, edit @dice, hand, @now)
+    @now += 1
+  }
+}
+
+test place_facing {
+  vec2(1, 0)    => 0
+  vec2(1, -0.1) => 0
+  vec2(0, 1)    => 2
+  vec2(-1, 0)   => 4
+  vec2(1, -1)   => 7
+}
+
+test "on barren ground, only the scouts ever leave, and their water is gone for good" {
+  var plot = Plot(0)
+  plot.run(5)
+  expect plot.colony.outside.size == 6
+
+  plot.run(150)
+  expect plot.colony.trips == 12 and plot.colony.outside.is_empty()
+  expect plot.colony.water < water_capacity - 12 * 700
+}
+
+test "on rich ground, the scouts bring most of the colony out" {
+  var plot = Plot(2000)
+  plot.run(40)
+  expect plot.colony.outside.size > population / 2
+  expect plot.colony.stored > 0 and plot.colony.eaten > 0
+}
+
+test "holding up the returners stops anyone from leaving, and letting them go starts a rush" {
+  var plot = Plot(2000)
+  plot.run(30)
+  over_door = Hand { at: nest, since: plot.now }
+  plot.run(1, hand: over_door)
+  before = plot.colony.trips
+  plot.run(8, hand: over_door)
+  expect plot.colony.trips == before
+
+  plot.run(3)
+  expect plot.colony.trips > before + 20
+}
+
+test "a nest that's dry sends nobody, until the dew lets its scouts out" {
+  var plot = Plot(0)
+  (plot.colony.water, plot.now) = (ration - 1, 1)
+  plot.run(79)
+  expect plot.colony.trips == 0
+  plot.run(10)
+  expect plot.colony.trips == 6
+}
