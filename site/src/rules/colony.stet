@@ -14,7 +14,7 @@ import ./walk { Walk }
 pub const population = 64
 
 pub const water_capacity = 90 * ration
-pub const water_in_a_seed = 1500
+pub const water_in_a_seed = 900
 
 // Dew fills a dry nest this far each dawn, or one bad day would be its last.
 pub const dew_level = 12 * ration
@@ -48,7 +48,7 @@ pub fn Colony.new(home: Home, edit dice: Dice) -> Colony {
   Colony { home, door: Door(thresholds), lead: home.at + dice.direction() * 100 }
 }
 
-pub fn Colony.carried(self) -> Int { @outside.sum(ant => ant.load()) }
+pub fn Colony.carried(self) -> Int { @outside.count(ant => ant.has_seed) }
 
 // All the seeds that it has ever taken from the ground and not dropped.
 pub fn Colony.seeds(self) -> Int { @carried() + @stored + @eaten }
@@ -158,7 +158,7 @@ fn set_out(ant: Ant, from: Vec2, site: Vec2, edit dice: Dice) -> Forager {
 // It eats for the water when it's running low, and for the food when its store is large.
 fn Colony.is_hungry(self, edit dice: Dice) -> Bool {
   is_thirsty = @water < water_capacity / 2
-  dice.chance(F32(@stored) / 9000 + (if is_thirsty { 0.1 } else { 0 }))
+  dice.chance(F32(@stored) / 6000 + (if is_thirsty { 0.1 } else { 0 }))
 }
 
 fn Colony.eat(edit self) {

@@ -13,6 +13,8 @@ import ./walk { Walk }
 pub const ration = 1000
 const turning_back_level = 300
 
+const chance_of_sniffing: F32 = 0.05
+
 pub const doorway_radius: F32 = 13
 
 // Ants keep a disk around the door clear. Seeds snag on its rim, and that's where the rings grow.
@@ -93,6 +95,10 @@ pub fn Forager.step(
 }
 
 fn Forager.search(edit self, ground: Ground, edit dice: Dice, now: Tick) {
+  if dice.chance(chance_of_sniffing) and ground.heap_near(@walk.at) is some(heap) {
+    (@site, @errand) = (heap, :setting_out)
+  }
+
   if @errand == :searching {
     @walk.wander(@site, edit dice)
   } else {

@@ -1,16 +1,30 @@
 // The seeds that lie on the ground. Loose ones are there for the taking, and are kept in a grid of
 // squares, so that an ant only has to look through the few that are near her.
-import shading { Vec2 }
+import shading { Vec2, vec2 }
+import ./dice { Dice }
 import ./land
+
+// The ticks that a seed spends in the air.
+pub const flight_time = 16
 
 const square_side = 20
 const columns = land.width / square_side
 const rows = land.height / square_side
 
+const smallest_heap = 10
+
 type SquareId = Int where 0 <= it < columns * rows
 
-// `landed` is the tick at which it fell, and `from` is where it fell from.
+// `landed` is the tick at which it reaches the ground, and `from` is where it took off.
 pub data Seed { at: Vec2, from: Vec2, landed: Int }
+
+pub fn Seed.thrown(from: Vec2, reach: F32, now: Int, edit dice: Dice) -> Seed {
+  Seed {
+    at: land.keep_inside(dice.near(from, reach)),
+    from,
+    landed: now + flight_time + dice.below(8),
+  }
+}
 
 pub type Ground { pub readonly squares: List<List<Seed>>, pub readonly size: Int = 0 }
   where squares.size == columns * rows
@@ -41,6 +55,20 @@ pub fn Ground.nearest(self, at: Vec2, now: Int) -> Vec2? {
   for seed in @squares[square_at(at)] {
     distance = (seed.at - at).length_squared()
     if seed.landed <= now and distance < least { (best, least) = (seed.at, distance) }
+  }
+
+  best
+}
+
+// A seed of the largest heap within two squares of `at`. A heap can be smelled from much farther
+// than one seed can be seen.
+pub fn Ground.heap_near(self, at: Vec2) -> Vec2? {
+  var best: Vec2? = none, largest = smallest_heap - 1
+  for down in -2..=2 {
+    for across in -2..=2 {
+      square = @squares[square_at(at + vec2(F32(across), F32(down)) * square_side)]
+      if square.size > largest { (best, largest) = (square[0].at, square.size) }
+    }
   }
 
   best

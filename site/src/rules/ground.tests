@@ -1,5 +1,3 @@
-import shading { vec2 }
-
 fn ground_with(places: [Vec2], landed: Int = 0) -> Ground {
   var ground = Ground()
   for at in places { ground.put(Seed { at, from: at, landed }) }
@@ -23,4 +21,11 @@ test "a seed can be picked up just once, even in the desert's corners" {
   var ground = ground_with([at, vec2(801, 501)])
   expect ground.pick_up(at) and not ground.pick_up(at)
   expect ground.size == 1 and ground.nearest(vec2(800, 500), 0) == vec2(801, 501)
+}
+
+test "a heap of ten is smelled from two squares away, but not from three, and nine isn't a heap" {
+  heap = ground_with(List.filled(10, vec2(110, 110)))
+  expect heap.heap_near(vec2(155, 65)) == vec2(110, 110)
+  expect heap.heap_near(vec2(165, 110)) is none
+  expect ground_with(List.filled(9, vec2(110, 110))).heap_near(vec2(110, 110)) is none
 }

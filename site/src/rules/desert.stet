@@ -1,0 +1,138 @@
+// The whole desert. This is where every seed comes from, and where they're all accounted for.
+import shading { Vec2, vec2 }
+import ./clock { Tick }
+import ./colony { Colony }
+import ./dice { Dice }
+import ./forager { Home }
+import ./ground { Ground, Seed }
+import ./hand { Hand }
+import ./land
+import ./meadow { Meadow, Plant, Species }
+import ./wind
+
+pub const handful = 60
+const handful_radius: F32 = 24
+
+// Nature stops adding seeds well before the viewer has to, so there's nearly always room for more.
+const most_wild_seeds = 6000
+pub const most_seeds = 20_000
+
+const first_seeds = 3600
+const first_flowers_per_nest = 44
+
+pub type Desert {
+  pub readonly colonies: List<Colony> = [],
+  pub readonly ground: Ground,
+  pub readonly meadow: Meadow,
+  pub readonly hand: Hand? = none,
+  pub readonly now: Tick = 0,
+  supplied: Size = 0,
+  dice: Dice,
+}
+  // No seed is ever made or lost, once it has been supplied.
+  claim @ground.size + @meadow.total() + @colonies.sum(nest => nest.seeds()) == @supplied
+
+pub fn Desert.new(luck: Int) -> Desert {
+  var desert = Desert { ground: Ground(), meadow: Meadow(), dice: Dice(luck) }
+  for home in homes(edit desert.dice) { desert.settle(home) }
+  for _ in 0..first_seeds {
+    at = land.anywhere(edit desert.dice)
+    desert.supply(Seed { at, from: at, landed: 0 })
+  }
+
+  desert
+}
+
+// Colonies keep their distance from each other, so the nests lie roughly in a honeycomb.
+fn homes(edit dice: Dice) -> List<Home> {
+  var found = List<Home>()
+  for row in 0..5 {
+    for column in 0..7 - row % 2 {
+      center = vec2(125 + F32(column * 2 + row % 2) * 112.5, 120 + F32(row) * 190)
+      species = Species.all[(column + row * 2 + row / 2) % Species.all.size]
+      found.push(Home { at: center + dice.direction() * dice.between(10, 42), species })
+    }
+  }
+
+  found
+}
+
+// Adds a colony, with the ring of flowers that its earlier days have left.
+fn Desert.settle(edit self, home: Home) {
+  @colonies.push(Colony(home, edit @dice))
+  for _ in 0..first_flowers_per_nest {
+    at = @dice.near(home.at + @dice.direction() * forager.rim_radius, 5)
+    @meadow.sow(Plant { at, species: home.species, dropped: -@dice.below(meadow.flower_lifetime) })
+    @supplied += 1
+  }
+}
+
+fn Desert.supply(edit self, seed: Seed) {
+  @ground.put(seed)
+  @supplied += 1
+}
+
+// ## The viewer
+
+// Throws a handful of seeds. Returns false if the ground is too full to take them.
+pub fn Desert.scatter(edit self, at: Vec2) -> Bool {
+  claim result == (old @ground.size + handful <= most_seeds)
+  claim @ground.size == old @ground.size + (if result { handful } else { 0 })
+
+  if @ground.size + handful > most_seeds { return false }
+  for _ in 0..handful { @supply(Seed.thrown(at, handful_radius, @now, edit @dice)) }
+  true
+}
+
+// Puts the hand down, or moves it if it's down already, which doesn't make it last any longer.
+pub fn Desert.hold(edit self, at: Vec2) { @hand = Hand { at, since: @hand?.since else @now } }
+
+pub fn Desert.let_go(edit self) { @hand = none }
+
+// ## Time
+
+pub fn Desert.step(edit self) {
+  for edit nest in @colonies {
+    nest.step(edit @ground, edit @meadow, edit @dice, @hand, @now)
+  }
+
+  var wild = wind.seeds(@now, edit @dice)
+  if @now % 10 == 0 {
+    // A flower leaves a seed behind when it withers.
+    for flower in @meadow.grow(@now) { wild.push(Seed.thrown(flower.at, 45, @now, edit @dice)) }
+  }
+
+  for seed in wild {
+    if @ground.size < most_wild_seeds { @supply(seed) }
+  }
+
+  @now += 1
+}
+
+// ## The books
+
+pub data Tally {
+  on_ground: Int,
+  carried: Int,
+  stored: Int,
+  eaten: Int,
+  sprouted: Int,
+  supplied: Int,
+}
+
+// Counts the seeds where they really are. A dropped seed is on the ground until it sprouts.
+pub fn Desert.tally(self) -> Tally {
+  claim result.on_ground + result.carried + result.stored + result.eaten + result.sprouted
+    == result.supplied
+  claim result.on_ground == @ground.squares.sum(square => square.size) + @meadow.seeds.size
+  claim result.carried == @colonies.sum(nest => nest.outside.count(ant => ant.has_seed))
+
+  Tally {
+    on_ground: @ground.size + @meadow.seeds.size,
+    carried: @colonies.sum(nest => nest.carried()),
+    stored: @colonies.sum(nest => nest.stored),
+    eaten: @colonies.sum(nest => nest.eaten),
+    sprouted: @meadow.sprouted(),
+    supplied: @supplied,
+  }
+}

@@ -1,0 +1,69 @@
+fn run(edit desert: Desert, seconds: Int) {
+  for _ in 0..seconds * clock.ticks_per_second { desert.step() }
+}
+
+test "there are dozens of nests, and no two rings of flowers touch" (luck: Int) {
+  var dice = Dice(luck)
+  nests = homes(edit dice)
+  expect nests.size == 33
+  expect nests.all(a => nests.count(b => (a.at - b.at).length() < 2 * forager.rim_radius + 20) == 1)
+}
+
+test "day after day, traffic swells at each dawn and stalls at some nests, and flowers keep coming" {
+  set_time_limit(120s)
+  var desert = Desert(each(1, 2))
+  run(edit desert, 80)
+  for _ in 1..5 {
+    stalled = desert.colonies.count(nest => nest.outside.is_empty())
+    expect 2 <= stalled <= 25
+
+    run(edit desert, 8)
+    expect desert.colonies.all(nest => not nest.outside.is_empty())
+    run(edit desert, 72)
+    expect desert.colonies.count(nest => nest.outside.size > 32) >= 4
+  }
+
+  // All of the first flowers have withered by now, so these grew from seeds that ants dropped.
+  on_rims = desert.meadow.flowers.count(
+    flower => desert.colonies.any(nest => 33 < (flower.at - nest.home.at).length() < 46)
+  )
+  expect on_rims == desert.meadow.flowers.size > 1000
+}
+
+fn seeds_thrown_from(at: Vec2, desert: Desert) -> List<Seed> {
+  desert.ground.squares.flat_map(square => square.filter(seed => seed.from == at))
+}
+
+test "a handful lands where it's thrown, and the nest beside it carries most of it in" {
+  luck = each(1..=4)
+  var fed = Desert(luck), unfed = Desert(luck)
+  at = fed.colonies[16].home.at + vec2(70, 0)
+  for _ in 0..4 { expect fed.scatter(at) }
+  expect fed.tally().supplied == unfed.tally().supplied + 240
+  expect seeds_thrown_from(at, fed).count(seed => (seed.at - at).length() <= 24) == 240
+
+  run(edit fed, 40)
+  run(edit unfed, 40)
+  expect seeds_thrown_from(at, fed).size < 120
+  expect fed.colonies[16].door.deliveries > unfed.colonies[16].door.deliveries
+}
+
+test "seeds thrown past the edge stay in the desert, until the ground is full" {
+  var desert = Desert(1)
+  while desert.scatter(vec2(-500, 5000)) {}
+  expect most_seeds - handful < desert.ground.size <= most_seeds
+  expect desert.ground.squares.all(
+    square => square.all(seed => seed.at == land.keep_inside(seed.at))
+  )
+}
+
+test "moving the hand doesn't make it last longer, and lifting it does" {
+  var desert = Desert(1)
+  desert.hold(vec2(100, 100))
+  run(edit desert, 1)
+  desert.hold(vec2(200, 100))
+  expect desert.hand == Hand { at: vec2(200, 100), since: 0 }
+  desert.let_go()
+  desert.hold(vec2(200, 100))
+  expect desert.hand == Hand { at: vec2(200, 100), since: 30 }
+}
