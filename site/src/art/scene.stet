@@ -1,0 +1,41 @@
+// Draws one frame, from the ground up.
+import browser
+import gpu
+import graphics { Frame, RenderPass }
+import shading { Camera2d, black }
+import ../rules/clock
+import ../session { Session }
+import ./light { Light }
+import ./nests { Nest }
+import ./sand
+import ./stage { Stage }
+
+pub fn draw(session: Session, canvas: HTMLCanvasElement) {
+  frame = Frame.new(canvas)
+  stage = stage_for(session, frame.width)
+  frame.render_to_screen(black, (edit pass) => {
+    pass.camera = stage.view
+    pass.fill(pixel => sand.color_at(pixel.position_2d(), stage))
+    draw_nests(edit pass, session, stage)
+  })
+}
+
+fn stage_for(session: Session, pixels_across: Int) -> Stage {
+  view = session.camera.view()
+  days = session.ticks() / clock.day_length
+  Stage {
+    view,
+    pixel: view.size.x / F32(pixels_across),
+    seconds: F32(session.ticks() / clock.ticks_per_second),
+    light: Light.at(F32(days - days.floor())),
+  }
+}
+
+fn draw_nests(edit pass: RenderPass, session: Session, stage: Stage) {
+  pass.draw_quads(
+    gpu.Buffer.of(session.desert.colonies.map(nest => Nest.of(nest))),
+    :premultiplied,
+    nest => nest.quad(),
+    (pixel, nest) => nest.color_at(pixel.position_2d(), stage),
+  )
+}
