@@ -1,23 +1,24 @@
 import shading { Vec2, vec2 }
 import test_tabs { BrowserTab, TestColor, css, open_blank_tab, role, wait }
+import ./camera { Camera }
 import ./session { Session }
 
 with test_tabs
 
 const canvas = css("canvas")
 
-// A page with a GPU, and a session of the test's own that says where things should be drawn.
+// A page with a GPU, and a session of the test's own that says where things should be drawn. With
+// reduced motion the page starts paused, so the two stay in step.
 data Viewer { tab: BrowserTab, twin: Session }
 
 fn Viewer.new() -> Viewer {
   tab = open_blank_tab()
   tab.add_gpu()
   tab.resize(800, 500)
+  tab.set_reduced_motion(true)
   tab.visit("/")
   wait(50ms)
-  var twin = Session(play.luck)
-  twin.camera.resize(800, 500)
-  Viewer { tab, twin }
+  Viewer { tab, twin: Session(play.luck, Camera(800, 500)) }
 }
 
 fn Viewer.pixel_of(self, at: Vec2) -> (F64, F64) {
@@ -48,6 +49,21 @@ test "each nest has a dark door in the sand, which is still there after the GPU 
   viewer.tab.set_gpu_drawing(true)
   wait(50ms)
   expect is_dark(viewer.color_at(nests[16])) and is_sand(viewer.color_at(vec2(800, 6)))
+}
+
+test "dragging moves the desert, once the wheel has zoomed in on it" {
+  set_time_limit(120s)
+  viewer = Viewer()
+  (x, y) = viewer.pixel_of(viewer.twin.desert.colonies[16].home.at)
+  viewer.tab.point_at(canvas, x, y)
+  viewer.tab.scroll_by(canvas, 0, -600)
+  viewer.tab.point_at(canvas, 100, 100)
+  viewer.tab.pointer_down()
+  viewer.tab.point_at(canvas, 160, 130)
+  viewer.tab.pointer_up()
+  wait(50ms)
+  expect is_dark(viewer.tab.color_at(canvas, x + 60, y + 30))
+  expect not is_dark(viewer.tab.color_at(canvas, x, y))
 }
 
 test "a browser without WebGPU is told so" {

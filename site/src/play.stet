@@ -3,12 +3,32 @@ import browser
 import gpu
 import graphics
 import ./art/scene
-import ./session { Session }
+import ./camera { Camera }
+import ./session { Order, Pace, Session }
 
 pub const luck = 7
 
 var screen: HTMLCanvasElement? = none
 pub var has_gpu: Bool? = none
+
+// Someone who has asked for less motion gets a still picture, until they press Play.
+pub var pace: Pace = if Window.matches_media("(prefers-reduced-motion: reduce)") {
+  :paused
+} else {
+  :normal
+}
+
+// The session is large and changes on every frame, so it isn't a var. Orders wait here for it.
+var orders: List<Order> = []
+
+pub fn ask(order: Order) { @orders.push(order) }
+
+pub fn set_pace(chosen: Pace) { @pace = chosen }
+
+pub fn window_size() -> (F64, F64) {
+  (width, height) = Window.size()
+  (F64(width), F64(height))
+}
 
 pub view Screen(...canvas) {<canvas on.mount={@screen = element} ...></canvas>}
 
@@ -29,13 +49,15 @@ task find_gpu {
 task play {
   run while @screen is some(canvas)
 
-  var session = Session(luck)
+  var size = window_size()
+  var session = Session(luck, Camera(size.0, size.1))
   var last_frame = await Window.next_frame()
   loop {
     now = await Window.next_frame()
-    (width, height) = Window.size()
-    session.camera.resize(F64(width), F64(height))
-    session.advance((now - last_frame) / 1000)
+    size = window_size()
+    session.camera.resize(size.0, size.1)
+    for order in replace(edit @orders, []) { session.obey(order) }
+    session.advance((now - last_frame) / 1000, @pace)
     last_frame = now
 
     if @has_gpu == true {

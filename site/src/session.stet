@@ -1,6 +1,7 @@
 // One viewer's sitting: the desert, the camera on it, and the passing of time.
+import extra/gestures { Motion }
 import ./camera { Camera }
-import ./rules/clock
+import ./rules/clock { Tick }
 import ./rules/desert { Desert }
 
 // The desert runs for a while before it's shown, so that the first picture has traffic in it.
@@ -9,22 +10,58 @@ const head_start = 14 * clock.ticks_per_second
 // A hidden tab gets no frames, and shouldn't have to catch up afterward.
 const longest_frame = 0.1
 
-// `unspent` is the part of a tick that has passed since the last whole one.
-pub type Session { pub readonly desert: Desert, pub camera: Camera, pub readonly unspent: F64 = 0 }
+const skipping_speed = 16.0
 
-pub fn Session.new(luck: Int) -> Session {
-  var session = Session { desert: Desert(luck), camera: Camera() }
-  for _ in 0..head_start { session.desert.step() }
+pub table Pace | speed: F64 {
+  paused       | 0
+  normal       | 1
+  fast         | 4
+}
+
+// What the viewer can ask for.
+pub type Order = move(Motion) | skip_to_dawn
+
+// `unspent` is the part of a tick that has passed since the last whole one.
+pub type Session {
+  pub readonly desert: Desert,
+  pub camera: Camera,
+  pub readonly unspent: F64 = 0,
+  skipping_to: Tick = 0,
+}
+
+pub fn Session.new(luck: Int, camera: Camera) -> Session {
+  var session = Session { desert: Desert(luck), camera }
+  for _ in 0..head_start { session.tick() }
   session
 }
 
 // The time that the picture shows.
 pub fn Session.ticks(self) -> F64 { F64(@desert.now) + @unspent }
 
-pub fn Session.advance(edit self, seconds: F64) {
-  @unspent += seconds.clamp(0, longest_frame) * clock.ticks_per_second
+pub fn Session.obey(edit self, order: Order) {
+  match order {
+    :move(motion) => @camera.follow(motion)
+    :skip_to_dawn => @skipping_to = (clock.day(@desert.now) + 1) * clock.day_length
+  }
+}
+
+fn Session.is_skipping(self) -> Bool { @desert.now < @skipping_to }
+
+pub fn Session.advance(edit self, frame_seconds: F64, pace: Pace) {
+  seconds = frame_seconds.clamp(0, longest_frame)
+  @camera.glide(seconds)
+
+  if @is_skipping() {
+    skipped = seconds * skipping_speed * clock.ticks_per_second
+    @unspent = min(@unspent + skipped, F64(@skipping_to - @desert.now))
+  } else {
+    @unspent += seconds * pace.speed * clock.ticks_per_second
+  }
+
   while @unspent >= 1 {
-    @desert.step()
+    @tick()
     @unspent -= 1
   }
 }
+
+fn Session.tick(edit self) { @desert.step() }

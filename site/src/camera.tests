@@ -1,0 +1,33 @@
+type Step = drag(i16, i16) | zoom(u8) | resize(u16, u16) | fly(i16, i16, u8) | glide(u8)
+
+test "whatever the viewer does, the window shows nothing but desert" (steps: List<Step>) {
+  var camera = Camera(800, 600)
+  for step in steps {
+    match step {
+      :drag(dx, dy) => camera.follow(Motion { x: 10, y: 10, dx: F64(dx), dy: F64(dy) })
+      :zoom(tenths) => camera.follow(Motion { x: 300, y: 20, scale: F64(tenths) / 10 })
+      :resize(width, height) => camera.resize(F64(width), F64(height))
+      :fly(x, y, span) => camera.fly_to(vec2(F32(x), F32(y)), F64(span) + 1)
+      :glide(hundredths) => camera.glide(F64(hundredths) / 100)
+    }
+
+    view = camera.view()
+    far = view.top_left + view.size
+    expect view.top_left.x >= -0.01 and view.top_left.y >= -0.01
+    expect far.x <= land.width + 0.01 and far.y <= land.height + 0.01
+  }
+}
+
+test "zooming keeps the same place under the pointer" {
+  var camera = Camera(800, 500)
+  camera.follow(Motion { x: 200, y: 100, scale: 4 })
+  expect camera.place_under(200, 100) == vec2(400, 200) and camera.view().size == vec2(400, 250)
+}
+
+test "a flight ends with the place in the middle" {
+  var camera = Camera(800, 500)
+  camera.fly_to(vec2(500, 300), 250)
+  camera.glide(5)
+  expect (camera.middle() - vec2(500, 300)).length() < 0.01
+  expect (camera.view().size.y - 250).abs() < 0.01
+}
