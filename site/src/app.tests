@@ -1,40 +1,10 @@
 import shading { Vec2, vec2 }
-import test_tabs { BrowserTab, TestColor, css, open_blank_tab, role, wait }
-import ./camera { Camera }
-import ./session { Session }
+import test_tabs { open_blank_tab, role, wait }
+import ./rules/desert { Desert }
+import ./rules/forager { Forager }
+import ./viewer { Viewer, canvas, is_blue, is_dark, is_gold, is_ivory, is_sand }
 
 with test_tabs
-
-const canvas = css("canvas")
-
-// A page with a GPU, and a session of the test's own that says where things should be drawn. With
-// reduced motion the page starts paused, so the two stay in step.
-data Viewer { tab: BrowserTab, twin: Session }
-
-fn Viewer.new() -> Viewer {
-  tab = open_blank_tab()
-  tab.add_gpu()
-  tab.resize(800, 500)
-  tab.set_reduced_motion(true)
-  tab.visit("/")
-  wait(50ms)
-  Viewer { tab, twin: Session(play.luck, Camera(800, 500)) }
-}
-
-fn Viewer.pixel_of(self, at: Vec2) -> (F64, F64) {
-  view = @twin.camera.view()
-  pixel = (at - view.top_left) / view.size * vec2(800, 500)
-  (F64(pixel.x), F64(pixel.y))
-}
-
-fn Viewer.color_at(self, at: Vec2) -> TestColor {
-  (x, y) = @pixel_of(at)
-  @tab.color_at(canvas, x, y)
-}
-
-fn is_dark(color: TestColor) -> Bool { color.r < 110 and color.g < 70 and color.b < 70 }
-
-fn is_sand(color: TestColor) -> Bool { color.r > 150 and color.r > color.g > color.b > 60 }
 
 test "each nest has a dark door in the sand, which is still there after the GPU was lost" {
   set_time_limit(120s)
@@ -43,27 +13,57 @@ test "each nest has a dark door in the sand, which is still there after the GPU 
   expect [0, 16, 32].all(k => is_dark(viewer.color_at(nests[k])))
   expect is_sand(viewer.color_at(vec2(800, 6)))
 
-  viewer.tab.set_gpu_drawing(false)
   viewer.tab.lose_gpu(missing_for: 0s)
   wait(3s)
-  viewer.tab.set_gpu_drawing(true)
-  wait(50ms)
+  viewer.draw()
   expect is_dark(viewer.color_at(nests[16])) and is_sand(viewer.color_at(vec2(800, 6)))
 }
 
-test "dragging moves the desert, once the wheel has zoomed in on it" {
+test "the wheel zooms in, and dragging brings a far nest to the middle" {
   set_time_limit(120s)
-  viewer = Viewer()
-  (x, y) = viewer.pixel_of(viewer.twin.desert.colonies[16].home.at)
-  viewer.tab.point_at(canvas, x, y)
-  viewer.tab.scroll_by(canvas, 0, -600)
-  viewer.tab.point_at(canvas, 100, 100)
-  viewer.tab.pointer_down()
-  viewer.tab.point_at(canvas, 160, 130)
-  viewer.tab.pointer_up()
-  wait(50ms)
-  expect is_dark(viewer.tab.color_at(canvas, x + 60, y + 30))
-  expect not is_dark(viewer.tab.color_at(canvas, x, y))
+  var viewer = Viewer()
+  viewer.zoom_in_on(viewer.twin.desert.colonies[8].home.at)
+  expect is_dark(viewer.tab.color_at(canvas, 400, 250))
+    and is_dark(viewer.tab.color_at(canvas, 370, 250))
+}
+
+// Whether a place is near the middle, with no other ant, seed or flower to get in the way.
+fn is_in_the_open(at: Vec2, desert: Desert) -> Bool {
+  ants = desert.colonies.sum(nest => nest.outside.count(ant => (ant.walk.at - at).length() < 16))
+  seeds = desert.ground.squares.sum(square => square.count(seed => (seed.at - at).length() < 12))
+  (at - vec2(800, 500)).length() < 220
+    and ants + seeds == 1
+    and desert.colonies.all(nest => (nest.home.at - at).length() > 60)
+}
+
+fn lone_ant(desert: Desert, has_seed: Bool) -> Forager {
+  ants = desert.colonies.flat_map(nest => nest.outside)
+  ants.first_where(
+    ant => ant.has_seed == has_seed and ant.water > 600 and is_in_the_open(ant.walk.at, desert)
+  ) else panic("no ant is alone")
+}
+
+test "an ant is drawn where she is, with her water, and with a seed only if she has one" {
+  set_time_limit(120s)
+  var viewer = Viewer()
+  for has_seed in [true, false] {
+    walk = lone_ant(viewer.twin.desert, has_seed).walk
+    viewer.zoom_in_on(walk.before)
+    expect is_dark(viewer.color_at(walk.before - walk.heading * 3.7))
+    expect is_blue(viewer.color_at(walk.before - walk.heading * 2.5))
+    expect is_gold(viewer.color_at(walk.before + walk.heading * 4.4)) == has_seed
+    expect is_sand(viewer.color_at(walk.before - walk.heading * 9))
+  }
+}
+
+test "a loose seed is drawn where it lies" {
+  set_time_limit(120s)
+  var viewer = Viewer()
+  seeds = viewer.twin.desert.ground.squares.flat_map(square => square)
+  seed = seeds.first_where(seed => seed.landed == 0 and is_in_the_open(seed.at, viewer.twin.desert))
+    else panic("no seed is alone")
+  viewer.zoom_in_on(seed.at)
+  expect is_ivory(viewer.color_at(seed.at)) and is_sand(viewer.color_at(seed.at + vec2(6, 0)))
 }
 
 test "a browser without WebGPU is told so" {

@@ -23,12 +23,12 @@ pub fn Nest.color_at(self, at: Vec2, stage: Stage) -> Rgba {
   var color = paint(transparent, stage.light.on(rgb(0.27, 0.15, 0.06)), husks)
   color = paint(
     color,
-    stage.light.on(rgb(0.8, 0.56, 0.33)),
+    stage.light.on(rgb(0.66, 0.41, 0.21)),
     smoothstep(rim_radius - 1, rim_radius - 7, ragged) * 0.9,
   )
 
   gravel =
-    rgb(0.4, 0.17, 0.08).mix(rgb(0.72, 0.43, 0.25), noise(at.rotate(Vec2 { x: 1.1, y: 0.6 })))
+    rgb(0.33, 0.13, 0.06).mix(rgb(0.55, 0.28, 0.14), noise(at.rotate(Vec2 { x: 1.1, y: 0.6 })))
   slope = outward * (smoothstep(mound_radius + 2, crater_radius + 5, distance) * 0.55)
   color = paint(
     color,

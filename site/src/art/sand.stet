@@ -2,8 +2,8 @@
 import shading { Rgb, Vec2, cos, floor, fract, noise, rgb, sin, smoothstep, vec2 }
 import ./stage { Stage, quirk }
 
-const pale = rgb(0.78, 0.5, 0.26)
-const rust = rgb(0.6, 0.29, 0.125)
+const pale = rgb(0.68, 0.42, 0.2)
+const rust = rgb(0.52, 0.235, 0.1)
 
 // Rotating by a long vector also scales, and the rotation hides the noise's grid.
 fn dunes(at: Vec2) -> F32 {

@@ -5,9 +5,11 @@ import graphics { Frame, RenderPass }
 import shading { Camera2d, black }
 import ../rules/clock
 import ../session { Session }
+import ./ants { Figure }
 import ./light { Light }
 import ./nests { Nest }
 import ./sand
+import ./seeds
 import ./stage { Stage }
 
 pub fn draw(session: Session, canvas: HTMLCanvasElement) {
@@ -17,6 +19,8 @@ pub fn draw(session: Session, canvas: HTMLCanvasElement) {
     pass.camera = stage.view
     pass.fill(pixel => sand.color_at(pixel.position_2d(), stage))
     draw_nests(edit pass, session, stage)
+    draw_seeds(edit pass, session, stage)
+    draw_ants(edit pass, session, stage)
   })
 }
 
@@ -37,5 +41,28 @@ fn draw_nests(edit pass: RenderPass, session: Session, stage: Stage) {
     :premultiplied,
     nest => nest.quad(),
     (pixel, nest) => nest.color_at(pixel.position_2d(), stage),
+  )
+}
+
+fn draw_seeds(edit pass: RenderPass, session: Session, stage: Stage) {
+  pass.draw_quads(
+    gpu.Buffer.of(seeds.grains(session.desert, session.ticks(), stage)),
+    :premultiplied,
+    grain => grain.quad(stage),
+    (pixel, grain) => grain.color_at(pixel.position_2d(), stage),
+  )
+}
+
+fn draw_ants(edit pass: RenderPass, session: Session, stage: Stage) {
+  var figures = List<Figure>()
+  for nest in session.desert.colonies {
+    for ant in nest.outside { figures.push(Figure.of(ant, F32(session.unspent))) }
+  }
+
+  pass.draw_quads(
+    gpu.Buffer.of(figures),
+    :premultiplied,
+    figure => figure.quad(),
+    (pixel, figure) => figure.color_at(pixel.position_2d(), stage),
   )
 }

@@ -1,0 +1,81 @@
+// Helpers for the tests that look at the page.
+import shading { Vec2, vec2 }
+import test_tabs { BrowserTab, TestColor, css, open_blank_tab, wait }
+import extra/gestures { Motion }
+import ./camera { Camera }
+import ./play
+import ./session { Session }
+
+pub const canvas = css("canvas")
+
+// A page with a GPU, and a session of the test's own that says where things should be drawn. With
+// reduced motion the page starts paused, so the two stay in step.
+pub data Viewer { tab: BrowserTab, twin: Session }
+
+// A GPU in software is slow, so the tab only draws when a test asks it to.
+pub fn Viewer.new() -> Viewer {
+  tab = open_blank_tab()
+  tab.add_gpu()
+  tab.resize(800, 500)
+  tab.set_frame_rate(16)
+  tab.set_reduced_motion(true)
+  tab.visit("/")
+  viewer = Viewer { tab, twin: Session(play.luck, Camera(800, 500)) }
+  viewer.draw()
+  viewer
+}
+
+pub fn Viewer.draw(self) {
+  @tab.set_gpu_drawing(true)
+  wait(130ms)
+  @tab.set_gpu_drawing(false)
+}
+
+pub fn Viewer.pixel_of(self, at: Vec2) -> (F64, F64) {
+  view = @twin.camera.view()
+  pixel = (at - view.top_left) / view.size * vec2(800, 500)
+  (F64(pixel.x), F64(pixel.y))
+}
+
+pub fn Viewer.color_at(self, at: Vec2) -> TestColor {
+  (x, y) = @pixel_of(at)
+  @tab.color_at(canvas, x, y)
+}
+
+pub fn Viewer.point_at(self, at: Vec2) {
+  (x, y) = @pixel_of(at)
+  @tab.point_at(canvas, x.round(), y.round())
+}
+
+// Turns the wheel all the way in, and then drags a place to the middle of the window.
+pub fn Viewer.zoom_in_on(edit self, at: Vec2) {
+  for _ in 0..12 { @tab.scroll_by(canvas, 0, -1000) }
+  @twin.camera.follow(Motion { x: 400, y: 250, scale: 1000 })
+
+  for _ in 0..40 {
+    (x, y) = @pixel_of(at)
+    (dx, dy) = ((400 - x.round()).clamp(-390, 390), (250 - y.round()).clamp(-240, 240))
+    if dx.abs() + dy.abs() < 20 { break }
+    @drag(dx, dy)
+  }
+
+  @draw()
+}
+
+fn Viewer.drag(edit self, dx: F64, dy: F64) {
+  @tab.point_at(canvas, 400, 250)
+  @tab.pointer_down()
+  @tab.point_at(canvas, 400 + dx, 250 + dy)
+  @tab.pointer_up()
+  @twin.camera.follow(Motion { x: 400 + dx, y: 250 + dy, dx, dy })
+}
+
+pub fn is_dark(color: TestColor) -> Bool { color.r < 130 and color.g < 80 and color.b < 70 }
+
+pub fn is_sand(color: TestColor) -> Bool { 240 > color.r > 150 and 200 > color.g > color.b > 60 }
+
+pub fn is_ivory(color: TestColor) -> Bool { color.r > 220 and color.g > 210 and color.b > 160 }
+
+pub fn is_gold(color: TestColor) -> Bool { color.r > 235 and color.g > 190 and color.b < 190 }
+
+pub fn is_blue(color: TestColor) -> Bool { color.b > 170 and color.g > 150 and color.r < 130 }
