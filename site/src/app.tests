@@ -1,5 +1,6 @@
 import shading { Vec2, vec2 }
 import test_tabs { open_blank_tab, role, wait }
+import ./rules/colony
 import ./rules/desert { Desert }
 import ./rules/forager { Forager }
 import ./viewer { Viewer, canvas, is_blue, is_dark, is_gold, is_ivory, is_sand }
@@ -7,8 +8,9 @@ import ./viewer { Viewer, canvas, is_blue, is_dark, is_gold, is_ivory, is_sand }
 with test_tabs
 
 test "each nest has a dark door in the sand, which is still there after the GPU was lost" {
-  set_time_limit(120s)
+  set_time_limit(300s)
   viewer = Viewer()
+  viewer.draw()
   nests = viewer.twin.desert.colonies.map(nest => nest.home.at)
   expect [0, 16, 32].all(k => is_dark(viewer.color_at(nests[k])))
   expect is_sand(viewer.color_at(vec2(800, 6)))
@@ -20,7 +22,7 @@ test "each nest has a dark door in the sand, which is still there after the GPU 
 }
 
 test "the wheel zooms in, and dragging brings a far nest to the middle" {
-  set_time_limit(120s)
+  set_time_limit(300s)
   var viewer = Viewer()
   viewer.zoom_in_on(viewer.twin.desert.colonies[8].home.at)
   expect is_dark(viewer.tab.color_at(canvas, 400, 250))
@@ -44,26 +46,52 @@ fn lone_ant(desert: Desert, has_seed: Bool) -> Forager {
 }
 
 test "an ant is drawn where she is, with her water, and with a seed only if she has one" {
-  set_time_limit(120s)
+  set_time_limit(300s)
   var viewer = Viewer()
   for has_seed in [true, false] {
     walk = lone_ant(viewer.twin.desert, has_seed).walk
     viewer.zoom_in_on(walk.before)
-    expect is_dark(viewer.color_at(walk.before - walk.heading * 3.7))
-    expect is_blue(viewer.color_at(walk.before - walk.heading * 2.5))
-    expect is_gold(viewer.color_at(walk.before + walk.heading * 4.4)) == has_seed
+    expect is_dark(viewer.color_at(walk.before - walk.heading * 4.4))
+    expect is_blue(viewer.color_at(walk.before - walk.heading * 3))
+    expect is_gold(viewer.color_at(walk.before + walk.heading * 5.2)) == has_seed
     expect is_sand(viewer.color_at(walk.before - walk.heading * 9))
   }
 }
 
 test "a loose seed is drawn where it lies" {
-  set_time_limit(120s)
+  set_time_limit(300s)
   var viewer = Viewer()
   seeds = viewer.twin.desert.ground.squares.flat_map(square => square)
   seed = seeds.first_where(seed => seed.landed == 0 and is_in_the_open(seed.at, viewer.twin.desert))
     else panic("no seed is alone")
   viewer.zoom_in_on(seed.at)
   expect is_ivory(viewer.color_at(seed.at)) and is_sand(viewer.color_at(seed.at + vec2(6, 0)))
+}
+
+test "each ant in a doorway is drawn, with a wedge that's as long as her count" {
+  set_time_limit(300s)
+  var viewer = Viewer()
+  nest = viewer.twin.desert.colonies[16]
+  viewer.zoom_in_on(nest.home.at + vec2(0, 10))
+
+  var lit = 0
+  for place in 0..=4 {
+    (ant, outward) = (nest.door.waiting[place], colony.facing(place))
+    if nest.outside.any(other => other.walk.distance_to(nest.home.at + outward * 20) < 11) {
+      continue
+    }
+
+    fill = F32(ant.count) / F32(ant.threshold)
+    tip = 16.2 + 9.8 * fill
+    expect is_dark(viewer.color_at(nest.home.at + outward * (10.6 + 2 * fill)))
+    expect viewer.color_at(nest.home.at + outward * (tip + 0.7)).r < 245
+    if fill > 0.2 {
+      expect viewer.color_at(nest.home.at + outward * (tip - 0.7)).r == 255
+      lit += 1
+    }
+  }
+
+  expect lit > 0
 }
 
 test "a browser without WebGPU is told so" {

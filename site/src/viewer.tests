@@ -20,9 +20,9 @@ pub fn Viewer.new() -> Viewer {
   tab.set_frame_rate(16)
   tab.set_reduced_motion(true)
   tab.visit("/")
-  viewer = Viewer { tab, twin: Session(play.luck, Camera(800, 500)) }
-  viewer.draw()
-  viewer
+  tab.set_gpu_drawing(false)
+  wait(130ms)
+  Viewer { tab, twin: Session(play.luck, Camera(800, 500)) }
 }
 
 pub fn Viewer.draw(self) {

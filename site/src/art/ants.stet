@@ -4,6 +4,10 @@ import ../rules/forager { Forager, ration }
 import ./seeds
 import ./stage { Stage, ellipse, facing, paint, segment }
 
+pub const full_size: F32 = 1.2
+
+const jaws = vec2(3.9, 0)
+
 const chitin = rgb(0.085, 0.012, 0.007)
 pub const water_blue = rgb(0.05, 0.62, 0.85)
 
@@ -12,7 +16,7 @@ pub data Figure {
   at: Vec2,
   heading: Vec2,
   stride: F32,
-  size: F32 = 1,
+  size: F32 = full_size,
   water: F32 = 0,
   has_seed: Bool = false,
 }
@@ -30,13 +34,14 @@ pub fn Figure.of(ant: Forager, progress: F32) -> Figure {
 }
 
 pub fn Figure.quad(self) -> Quad {
-  if @has_seed { Quad.square(@at + @heading * 2.5, 8.5) } else { Quad.square(@at, 6.5) }
+  if @has_seed { Quad.square(@at + @heading * 3, 8 * @size) } else { Quad.square(@at, 6 * @size) }
 }
 
 pub fn Figure.color_at(self, at: Vec2, stage: Stage) -> Rgba {
   own = facing(at - @at, @heading) / @size
   shadow = body(facing(at - @at - stage.light.shadow * 0.8, @heading) / @size)
   var color = stage.shadow(stage.cover(shadow * 0.6) * 0.7)
+  if @has_seed { color += seeds.halo(own - jaws, stage) }
 
   // By night she's paler than the sand, or she'd be lost in it.
   shell = stage.light.on(chitin) + rgb(0.3, 0.3, 0.46) * stage.light.night
@@ -49,7 +54,7 @@ pub fn Figure.color_at(self, at: Vec2, stage: Stage) -> Rgba {
 
   drop = ellipse(own + vec2(2.5, 0), vec2(0.8, 0.55) * (0.02 + @water))
   color = paint(color, water_blue, stage.cover(drop * @size + stage.pixel * 0.6) * @water.sqrt())
-  if @has_seed { seeds.paint_carried(color, own - vec2(3.8, 0), stage) } else { color }
+  if @has_seed { seeds.paint_carried(color, own - jaws, stage) } else { color }
 }
 
 // The distance to her gaster, waist and head. She faces along x.

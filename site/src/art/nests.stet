@@ -1,42 +1,62 @@
-// A nest from above: a swept disk, a mound of gravel, and the doorway in its crater.
-import shading { Quad, Rgba, Vec2, noise, rgb, smoothstep, transparent }
+// A nest from above: a swept disk, a mound of gravel and a crater. A string of blue beads around
+// the mound is the colony's water.
+import math { tau }
+import shading {
+  Quad, Rgba, Vec2, direction, floor, noise, rgb, saturate, smoothstep, transparent, vec2,
+}
 import ../rules/colony { Colony }
 import ../rules/forager { rim_radius }
+import ./ants { water_blue }
 import ./stage { Stage, paint }
 
 pub const crater_radius: F32 = 15
-const mound_radius: F32 = 28
+const mound_radius: F32 = 29
+const bead_count = 24
 
-pub data Nest { at: Vec2 }
+// `water` runs from 0 to 1.
+pub data Nest { at: Vec2, water: F32 }
 
-pub fn Nest.of(nest: Colony) -> Nest { Nest { at: nest.home.at } }
+pub fn Nest.of(nest: Colony) -> Nest {
+  Nest { at: nest.home.at, water: F32(nest.water) / colony.water_capacity }
+}
 
-pub fn Nest.quad(self) -> Quad { Quad.square(@at, rim_radius + 12) }
+pub fn Nest.quad(self) -> Quad { Quad.square(@at, rim_radius + 16) }
 
 pub fn Nest.color_at(self, at: Vec2, stage: Stage) -> Rgba {
-  distance = (at - @at).length()
-  outward = (at - @at).normalize_or_zero()
-  ragged = distance + noise(at * 0.22) * 4 - 2
+  offset = at - @at
+  (distance, outward) = (offset.length(), offset.normalize_or_zero())
+  ragged = distance + noise(at * 0.25) * 3 - 1.5
+  grit = noise(at.rotate(vec2(1.3, 0.7))) * 0.6 + noise(at.rotate(vec2(-2.3, 2.9))) * 0.4
 
   // The rim is dark with the husks that the ants have thrown out.
-  husks = smoothstep(10, 2, (ragged - rim_radius).abs()) * 0.4
+  husks = smoothstep(14, 2, (ragged - rim_radius).abs()) * grit * 0.7
   var color = paint(transparent, stage.light.on(rgb(0.27, 0.15, 0.06)), husks)
-  color = paint(
-    color,
-    stage.light.on(rgb(0.66, 0.41, 0.21)),
-    smoothstep(rim_radius - 1, rim_radius - 7, ragged) * 0.9,
-  )
 
-  gravel =
-    rgb(0.33, 0.13, 0.06).mix(rgb(0.55, 0.28, 0.14), noise(at.rotate(Vec2 { x: 1.1, y: 0.6 })))
-  slope = outward * (smoothstep(mound_radius + 2, crater_radius + 5, distance) * 0.55)
+  gravel = rgb(0.24, 0.09, 0.045).mix(rgb(0.47, 0.22, 0.11), grit)
+  slope = outward * (smoothstep(mound_radius + 6, crater_radius + 5, distance) * 0.45)
   color = paint(
     color,
     stage.light.on(gravel, slope),
-    smoothstep(mound_radius + 1, mound_radius - 4, ragged),
+    smoothstep(mound_radius + 3, mound_radius - 2, ragged),
   )
 
-  depth = smoothstep(3, crater_radius + 3, distance)
-  wall = stage.light.on(rgb(0.42, 0.2, 0.1) * (depth * depth), outward * -0.6)
-  paint(color, wall, smoothstep(crater_radius + 0.8, crater_radius - 0.8, distance))
+  depth = smoothstep(1.5, 9, distance)
+  floor_color =
+    stage.light.on(rgb(0.36, 0.17, 0.085) * (depth * depth * (0.8 + grit * 0.4)), outward * -0.45)
+  color = paint(color, floor_color, stage.cover((distance - crater_radius) * 0.6))
+  @paint_beads(color, offset, stage)
+}
+
+// The beads run clockwise from the top, and dry up from the last.
+fn Nest.paint_beads(self, below: Rgba, offset: Vec2, stage: Stage) -> Rgba {
+  bead = floor(((-offset.x).atan2(offset.y + 0.0001) / tau + 0.5) * bead_count)
+  center = direction(((bead + 0.5) / bead_count - 0.25) * tau) * (mound_radius + 1)
+  fullness = saturate(@water * bead_count - bead)
+  glint = smoothstep(0.6, 0.1, (offset - center + stage.light.shadow * 0.35).length())
+  color = water_blue.mix(rgb(1, 1, 1), glint * 0.8) * (1 - stage.light.night * 0.5)
+  paint(
+    below,
+    color,
+    stage.cover((offset - center).length() - fullness * 1.15) * saturate(fullness * 4),
+  )
 }

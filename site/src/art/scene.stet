@@ -6,6 +6,7 @@ import shading { Camera2d, black }
 import ../rules/clock
 import ../session { Session }
 import ./ants { Figure }
+import ./doorway { Gauge }
 import ./light { Light }
 import ./nests { Nest }
 import ./sand
@@ -19,6 +20,7 @@ pub fn draw(session: Session, canvas: HTMLCanvasElement) {
     pass.camera = stage.view
     pass.fill(pixel => sand.color_at(pixel.position_2d(), stage))
     draw_nests(edit pass, session, stage)
+    draw_gauges(edit pass, session, stage)
     draw_seeds(edit pass, session, stage)
     draw_ants(edit pass, session, stage)
   })
@@ -44,6 +46,20 @@ fn draw_nests(edit pass: RenderPass, session: Session, stage: Stage) {
   )
 }
 
+fn draw_gauges(edit pass: RenderPass, session: Session, stage: Stage) {
+  var gauges = List<Gauge>()
+  for nest in session.desert.colonies {
+    if stage.shows(nest.home.at, 40) { doorway.add_gauges(edit gauges, nest) }
+  }
+
+  pass.draw_quads(
+    gpu.Buffer.of(gauges),
+    :premultiplied,
+    gauge => gauge.quad(),
+    (pixel, gauge) => gauge.color_at(pixel.position_2d(), stage),
+  )
+}
+
 fn draw_seeds(edit pass: RenderPass, session: Session, stage: Stage) {
   pass.draw_quads(
     gpu.Buffer.of(seeds.grains(session.desert, session.ticks(), stage)),
@@ -56,9 +72,11 @@ fn draw_seeds(edit pass: RenderPass, session: Session, stage: Stage) {
 fn draw_ants(edit pass: RenderPass, session: Session, stage: Stage) {
   var figures = List<Figure>()
   for nest in session.desert.colonies {
+    doorway.add_waiters(edit figures, nest, stage.seconds)
     for ant in nest.outside { figures.push(Figure.of(ant, F32(session.unspent))) }
   }
 
+  figures.retain(figure => stage.shows(figure.at, 14))
   pass.draw_quads(
     gpu.Buffer.of(figures),
     :premultiplied,

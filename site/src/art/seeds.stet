@@ -46,11 +46,16 @@ pub fn Grain.color_at(self, at: Vec2, stage: Stage) -> Rgba {
 fn outline(at: Vec2) -> F32 { ellipse(at, vec2(1.55, 0.85 - saturate(at.x * 0.5) * 0.35)) }
 
 // A seed that's being carried shines, since it's the news that the nest is waiting for.
-pub fn paint_carried(below: Rgba, offset: Vec2, stage: Stage) -> Rgba {
+pub fn halo(offset: Vec2, stage: Stage) -> Rgba {
   distance = offset.length()
-  halo = exp(distance * -0.6) * smoothstep(6, 3, distance) * (0.55 + stage.light.night * 0.6)
-  shine = rgb(1.3, 1.15, 0.45).mix(gold, saturate(distance * 0.45))
-  paint(below + glow(gold * halo), shine, stage.cover(outline(vec2(offset.y, offset.x) / 1.25)))
+  glow(
+    gold * (exp(distance * -0.55) * smoothstep(6, 3, distance) * (0.8 + stage.light.night * 0.5))
+  )
+}
+
+pub fn paint_carried(below: Rgba, offset: Vec2, stage: Stage) -> Rgba {
+  shine = rgb(1.3, 1.15, 0.45).mix(gold, saturate(offset.length() * 0.45))
+  paint(below, shine, stage.cover(outline(vec2(offset.y, offset.x) / 1.15)))
 }
 
 test "a seed flies from where it was thrown, and lies still once it has landed" {
