@@ -1,8 +1,9 @@
-import shading { Vec2, vec2 }
+import shading { Vec2, direction, vec2 }
 import test_tabs { open_blank_tab, role, wait }
 import ./rules/colony
 import ./rules/desert { Desert }
 import ./rules/forager { Forager }
+import ./rules/meadow { Species }
 import ./viewer { Viewer, canvas, is_blue, is_dark, is_gold, is_ivory, is_sand }
 
 with test_tabs
@@ -92,6 +93,22 @@ test "each ant in a doorway is drawn, with a wedge that's as long as her count" 
   }
 
   expect lit > 0
+}
+
+// The average color of the ring around a nest.
+fn ring_color(viewer: Viewer, species: Species) -> (Int, Int, Int) {
+  nest = viewer.twin.desert.colonies.first_where(other => other.home.species == species)
+    else panic("no such nest")
+  colors = List.filled_by(16, k => viewer.color_at(nest.home.at + direction(F32(k) * 0.39) * 40))
+  (colors.sum(c => Int(c.r)) / 16, colors.sum(c => Int(c.g)) / 16, colors.sum(c => Int(c.b)) / 16)
+}
+
+test "each nest wears a ring of its own flowers" {
+  set_time_limit(300s)
+  viewer = Viewer()
+  viewer.draw()
+  (lupine, poppy) = (ring_color(viewer, :lupine), ring_color(viewer, :poppy))
+  expect lupine.2 > poppy.2 + 30 and poppy.0 > lupine.0 + 20
 }
 
 test "a browser without WebGPU is told so" {

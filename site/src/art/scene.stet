@@ -7,6 +7,7 @@ import ../rules/clock
 import ../session { Session }
 import ./ants { Figure }
 import ./doorway { Gauge }
+import ./flowers { Flower }
 import ./light { Light }
 import ./nests { Nest }
 import ./sand
@@ -21,6 +22,7 @@ pub fn draw(session: Session, canvas: HTMLCanvasElement) {
     pass.fill(pixel => sand.color_at(pixel.position_2d(), stage))
     draw_nests(edit pass, session, stage)
     draw_gauges(edit pass, session, stage)
+    draw_flowers(edit pass, session, stage)
     draw_seeds(edit pass, session, stage)
     draw_ants(edit pass, session, stage)
   })
@@ -57,6 +59,24 @@ fn draw_gauges(edit pass: RenderPass, session: Session, stage: Stage) {
     :premultiplied,
     gauge => gauge.quad(),
     (pixel, gauge) => gauge.color_at(pixel.position_2d(), stage),
+  )
+}
+
+// All the leaves go first, so that none hides a neighbor's bloom.
+fn draw_flowers(edit pass: RenderPass, session: Session, stage: Stage) {
+  plants = session.desert.meadow.flowers.filter(plant => stage.shows(plant.at, 12))
+  flowers = gpu.Buffer.of(plants.map(plant => Flower.of(plant, session.ticks())))
+  pass.draw_quads(
+    flowers,
+    :premultiplied,
+    flower => flower.quad(),
+    (pixel, flower) => flower.leaves_at(pixel.position_2d(), stage),
+  )
+  pass.draw_quads(
+    flowers,
+    :premultiplied,
+    flower => flower.quad(),
+    (pixel, flower) => flower.bloom_at(pixel.position_2d(), stage),
   )
 }
 
