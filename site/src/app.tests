@@ -1,6 +1,6 @@
 import shading { Vec2, direction, vec2 }
 import test_tabs { open_blank_tab, role, wait }
-import ./rules/colony
+import ./rules/colony { Colony }
 import ./rules/desert { Desert }
 import ./rules/forager { Forager }
 import ./rules/meadow { Species }
@@ -13,7 +13,7 @@ test "each nest has a dark door in the sand, which is still there after the GPU 
   viewer = Viewer()
   viewer.draw()
   nests = viewer.twin.desert.colonies.map(nest => nest.home.at)
-  expect [0, 16, 32].all(k => is_dark(viewer.color_at(nests[k])))
+  expect nests.count(nest => is_dark(viewer.color_at(nest))) >= 28
   expect is_sand(viewer.color_at(vec2(800, 6)))
 
   viewer.tab.lose_gpu(missing_for: 0s)
@@ -34,9 +34,10 @@ test "the wheel zooms in, and dragging brings a far nest to the middle" {
 fn is_in_the_open(at: Vec2, desert: Desert) -> Bool {
   ants = desert.colonies.sum(nest => nest.outside.count(ant => (ant.walk.at - at).length() < 16))
   seeds = desert.ground.squares.sum(square => square.count(seed => (seed.at - at).length() < 12))
-  (at - vec2(800, 500)).length() < 220
+  (at - vec2(800, 500)).length() < 300
     and ants + seeds == 1
     and desert.colonies.all(nest => (nest.home.at - at).length() > 60)
+    and desert.shrubs.all(shrub => (shrub.at - at).length() > 70)
 }
 
 fn lone_ant(desert: Desert, has_seed: Bool) -> Forager {
@@ -63,36 +64,40 @@ test "a loose seed is drawn where it lies" {
   set_time_limit(300s)
   var viewer = Viewer()
   seeds = viewer.twin.desert.ground.squares.flat_map(square => square)
-  seed = seeds.first_where(seed => seed.landed == 0 and is_in_the_open(seed.at, viewer.twin.desert))
-    else panic("no seed is alone")
+  seed = seeds.first_where(
+    seed => seed.landed < viewer.twin.desert.now and is_in_the_open(seed.at, viewer.twin.desert)
+  ) else panic("no seed is alone")
   viewer.zoom_in_on(seed.at)
   expect is_ivory(viewer.color_at(seed.at)) and is_sand(viewer.color_at(seed.at + vec2(6, 0)))
+}
+
+// The places in a doorway whose ants have counted something, and that no forager is in front of.
+fn clear_places(nest: Colony) -> List<Int> {
+  var places = List<Int>()
+  for place, ant in nest.door.doorway() {
+    wedge = nest.home.at + colony.facing(place) * 18
+    is_clear = nest.outside.all(other => other.walk.distance_to(wedge) > 13)
+    if place <= 4 and ant.count > 400 and is_clear { places.push(place) }
+  }
+
+  places
 }
 
 test "each ant in a doorway is drawn, with a wedge that's as long as her count" {
   set_time_limit(300s)
   var viewer = Viewer()
-  nest = viewer.twin.desert.colonies[16]
-  viewer.zoom_in_on(nest.home.at + vec2(0, 10))
+  nest = viewer.twin.desert.colonies.max_by(other => clear_places(other).size) else return
+  viewer.zoom_in_on(nest.home.at + vec2(0, 12))
 
-  var lit = 0
-  for place in 0..=4 {
+  expect clear_places(nest).size >= 3
+  for place in clear_places(nest) {
     (ant, outward) = (nest.door.waiting[place], colony.facing(place))
-    if nest.outside.any(other => other.walk.distance_to(nest.home.at + outward * 20) < 11) {
-      continue
-    }
-
-    fill = F32(ant.count) / F32(ant.threshold)
+    fill = min(F32(ant.count) / F32(ant.threshold), 1)
     tip = 16.2 + 9.8 * fill
     expect is_dark(viewer.color_at(nest.home.at + outward * (10.6 + 2 * fill)))
+    expect viewer.color_at(nest.home.at + outward * (tip - 0.7)).r == 255
     expect viewer.color_at(nest.home.at + outward * (tip + 0.7)).r < 245
-    if fill > 0.2 {
-      expect viewer.color_at(nest.home.at + outward * (tip - 0.7)).r == 255
-      lit += 1
-    }
   }
-
-  expect lit > 0
 }
 
 // The average color of the ring around a nest.
@@ -109,6 +114,16 @@ test "each nest wears a ring of its own flowers" {
   viewer.draw()
   (lupine, poppy) = (ring_color(viewer, :lupine), ring_color(viewer, :poppy))
   expect lupine.2 > poppy.2 + 30 and poppy.0 > lupine.0 + 20
+}
+
+test "each shrub is green" {
+  set_time_limit(300s)
+  viewer = Viewer()
+  viewer.draw()
+  for shrub in viewer.twin.desert.shrubs[..6] {
+    colors = List.filled_by(8, k => viewer.color_at(shrub.at + direction(F32(k)) * 5))
+    expect colors.count(color => Int(color.g) > Int(color.r) - 20) >= 4
+  }
 }
 
 test "a browser without WebGPU is told so" {

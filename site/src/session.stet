@@ -5,7 +5,7 @@ import ./rules/clock { Tick }
 import ./rules/desert { Desert }
 
 // The desert runs for a while before it's shown, so that the first picture has traffic in it.
-const head_start = 14 * clock.ticks_per_second
+const head_start = 27 * clock.ticks_per_second
 
 // A hidden tab gets no frames, and shouldn't have to catch up afterward.
 const longest_frame = 0.1

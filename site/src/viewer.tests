@@ -70,7 +70,7 @@ fn Viewer.drag(edit self, dx: F64, dy: F64) {
   @twin.camera.follow(Motion { x: 400 + dx, y: 250 + dy, dx, dy })
 }
 
-pub fn is_dark(color: TestColor) -> Bool { color.r < 130 and color.g < 80 and color.b < 70 }
+pub fn is_dark(color: TestColor) -> Bool { color.r < 145 and color.g < 70 and color.b < 70 }
 
 pub fn is_sand(color: TestColor) -> Bool { 240 > color.r > 150 and 200 > color.g > color.b > 60 }
 

@@ -18,7 +18,7 @@ pub fn Light.at(phase: F32) -> Light {
 
   // Both fade out at the horizon, so that the shadows never jump from one side to the other.
   risen = smoothstep(0, 0.22, height)
-  shadow = vec2(-cos(arc), -0.25 - height * 0.3) / (0.38 + height)
+  shadow = vec2(-cos(arc), -0.3 - height * 0.45) / (0.38 + height * 0.7)
   twilight = rgb(0.42, 0.3, 0.44)
   if is_day {
     sun = rgb(1, 0.47, 0.16).mix(rgb(0.72, 0.68, 0.56), smoothstep(0.1, 0.9, height))

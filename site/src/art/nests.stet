@@ -32,7 +32,7 @@ pub fn Nest.color_at(self, at: Vec2, stage: Stage) -> Rgba {
   husks = smoothstep(14, 2, (ragged - rim_radius).abs()) * grit * 0.7
   var color = paint(transparent, stage.light.on(rgb(0.27, 0.15, 0.06)), husks)
 
-  gravel = rgb(0.24, 0.09, 0.045).mix(rgb(0.47, 0.22, 0.11), grit)
+  gravel = rgb(0.1, 0.032, 0.018).mix(rgb(0.33, 0.125, 0.06), grit)
   slope = outward * (smoothstep(mound_radius + 6, crater_radius + 5, distance) * 0.45)
   color = paint(
     color,

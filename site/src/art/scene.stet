@@ -12,6 +12,7 @@ import ./light { Light }
 import ./nests { Nest }
 import ./sand
 import ./seeds
+import ./shrubs { Leaf }
 import ./stage { Stage }
 
 pub fn draw(session: Session, canvas: HTMLCanvasElement) {
@@ -22,6 +23,7 @@ pub fn draw(session: Session, canvas: HTMLCanvasElement) {
     pass.fill(pixel => sand.color_at(pixel.position_2d(), stage))
     draw_nests(edit pass, session, stage)
     draw_gauges(edit pass, session, stage)
+    draw_shrubs(edit pass, session, stage)
     draw_flowers(edit pass, session, stage)
     draw_seeds(edit pass, session, stage)
     draw_ants(edit pass, session, stage)
@@ -59,6 +61,29 @@ fn draw_gauges(edit pass: RenderPass, session: Session, stage: Stage) {
     :premultiplied,
     gauge => gauge.quad(),
     (pixel, gauge) => gauge.color_at(pixel.position_2d(), stage),
+  )
+}
+
+fn draw_shrubs(edit pass: RenderPass, session: Session, stage: Stage) {
+  var visible = List<Leaf>()
+  for shrub in session.desert.shrubs {
+    if stage.shows(shrub.at, 90) {
+      shrubs.add_leaves(edit visible, shrub, session.desert.now, stage.seconds)
+    }
+  }
+
+  leaves = gpu.Buffer.of(visible)
+  pass.draw_quads(
+    leaves,
+    :premultiplied,
+    leaf => leaf.shadow(stage).quad(stage),
+    (pixel, leaf) => leaf.shadow(stage).shadow_at(pixel.position_2d(), stage),
+  )
+  pass.draw_quads(
+    leaves,
+    :premultiplied,
+    leaf => leaf.quad(stage),
+    (pixel, leaf) => leaf.color_at(pixel.position_2d(), stage),
   )
 }
 

@@ -14,7 +14,7 @@ import ./walk { Walk }
 pub const population = 64
 
 pub const water_capacity = 90 * ration
-pub const water_in_a_seed = 900
+pub const water_in_a_seed = 1000
 
 // Dew fills a dry nest this far each dawn, or one bad day would be its last.
 pub const dew_level = 12 * ration
@@ -43,7 +43,7 @@ pub fn Colony.new(home: Home, edit dice: Dice) -> Colony {
   claim result.seeds() == 0
 
   var thresholds = List<Threshold>()
-  for _ in 0..population { thresholds.push(1150 + dice.below(1500)) }
+  for _ in 0..population { thresholds.push(1100 + dice.below(1000)) }
 
   Colony { home, door: Door(thresholds), lead: home.at + dice.direction() * 100 }
 }
@@ -145,7 +145,7 @@ fn Colony.send_scout(edit self, now: Tick, edit dice: Dice) {
 }
 
 fn somewhere_near(nest: Vec2, edit dice: Dice) -> Vec2 {
-  nest + dice.direction() * dice.between(65, 150)
+  nest + dice.direction() * dice.between(75, 140)
 }
 
 fn set_out(ant: Ant, from: Vec2, site: Vec2, edit dice: Dice) -> Forager {

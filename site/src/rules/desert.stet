@@ -1,5 +1,5 @@
 // The whole desert. This is where every seed comes from, and where they're all accounted for.
-import shading { Vec2, vec2 }
+import shading { Vec2 }
 import ./clock { Tick }
 import ./colony { Colony }
 import ./dice { Dice }
@@ -8,6 +8,7 @@ import ./ground { Ground, Seed }
 import ./hand { Hand }
 import ./land
 import ./meadow { Meadow, Plant, Species }
+import ./shrub { Shrub }
 import ./wind
 
 pub const handful = 60
@@ -17,11 +18,16 @@ const handful_radius: F32 = 24
 const most_wild_seeds = 6000
 pub const most_seeds = 20_000
 
-const first_seeds = 3600
-const first_flowers_per_nest = 44
+const nest_count = 30
+const shrub_count = 30
+
+const first_strays = 700
+const first_seeds_per_shrub = 90
+const first_flowers_per_nest = 50
 
 pub type Desert {
   pub readonly colonies: List<Colony> = [],
+  pub readonly shrubs: List<Shrub> = [],
   pub readonly ground: Ground,
   pub readonly meadow: Meadow,
   pub readonly hand: Hand? = none,
@@ -34,8 +40,17 @@ pub type Desert {
 
 pub fn Desert.new(luck: Int) -> Desert {
   var desert = Desert { ground: Ground(), meadow: Meadow(), dice: Dice(luck) }
-  for home in homes(edit desert.dice) { desert.settle(home) }
-  for _ in 0..first_seeds {
+  var taken = List<Vec2>()
+  for k in 0..nest_count {
+    at = land.take_a_gap(edit taken, 95, edit desert.dice)
+    desert.settle(Home { at, species: Species.all[k % Species.all.size] })
+  }
+
+  for _ in 0..shrub_count {
+    desert.plant_shrub(land.take_a_gap(edit taken, 60, edit desert.dice))
+  }
+
+  for _ in 0..first_strays {
     at = land.anywhere(edit desert.dice)
     desert.supply(Seed { at, from: at, landed: 0 })
   }
@@ -43,18 +58,10 @@ pub fn Desert.new(luck: Int) -> Desert {
   desert
 }
 
-// Colonies keep their distance from each other, so the nests lie roughly in a honeycomb.
-fn homes(edit dice: Dice) -> List<Home> {
-  var found = List<Home>()
-  for row in 0..5 {
-    for column in 0..7 - row % 2 {
-      center = vec2(125 + F32(column * 2 + row % 2) * 112.5, 120 + F32(row) * 190)
-      species = Species.all[(column + row * 2 + row / 2) % Species.all.size]
-      found.push(Home { at: center + dice.direction() * dice.between(10, 42), species })
-    }
-  }
-
-  found
+fn Desert.plant_shrub(edit self, at: Vec2) {
+  shrub = Shrub(at, edit @dice)
+  @shrubs.push(shrub)
+  for _ in 0..first_seeds_per_shrub { @supply(shrub.seed(0, edit @dice)) }
 }
 
 // Adds a colony, with the ring of flowers that its earlier days have left.
@@ -97,6 +104,10 @@ pub fn Desert.step(edit self) {
   }
 
   var wild = wind.seeds(@now, edit @dice)
+  for shrub in @shrubs {
+    if shrub.is_shedding(@now) { wild.push(shrub.seed(@now, edit @dice)) }
+  }
+
   if @now % 10 == 0 {
     // A flower leaves a seed behind when it withers.
     for flower in @meadow.grow(@now) { wild.push(Seed.thrown(flower.at, 45, @now, edit @dice)) }

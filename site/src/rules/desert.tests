@@ -1,11 +1,12 @@
+import shading { vec2 }
+
 fn run(edit desert: Desert, seconds: Int) {
   for _ in 0..seconds * clock.ticks_per_second { desert.step() }
 }
 
 test "there are dozens of nests, and no two rings of flowers touch" (luck: Int) {
-  var dice = Dice(luck)
-  nests = homes(edit dice)
-  expect nests.size == 33
+  nests = Desert(luck).colonies.map(nest => nest.home)
+  expect nests.size == 30
   expect nests.all(a => nests.count(b => (a.at - b.at).length() < 2 * forager.rim_radius + 20) == 1)
 }
 

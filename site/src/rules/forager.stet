@@ -13,13 +13,13 @@ import ./walk { Walk }
 pub const ration = 1000
 const turning_back_level = 300
 
-const chance_of_sniffing: F32 = 0.05
+const chance_of_sniffing: F32 = 0.1
 
 pub const doorway_radius: F32 = 13
 
 // Ants keep a disk around the door clear. Seeds snag on its rim, and that's where the rings grow.
 pub const rim_radius: F32 = 40
-const chance_of_snagging: F32 = 0.16
+const chance_of_snagging: F32 = 0.14
 
 // An ant that's held for longer than this may let go of her seed.
 const patience = 3 * clock.ticks_per_second
@@ -107,12 +107,18 @@ fn Forager.search(edit self, ground: Ground, edit dice: Dice, now: Tick) {
 
   if @water < turning_back_level {
     @errand = :returning
-  } else if ground.nearest(@walk.at, now) is some(seed)
-      and @walk.distance_to(seed) < sight(clock.period(now)) {
+  } else if @seed_in_sight(ground, now) is some(seed) {
     @errand = :fetching(seed)
   } else if @walk.distance_to(@site) < 12 {
     @errand = :searching
   }
+}
+
+// She hurries past stray seeds until she's near her site.
+fn Forager.seed_in_sight(self, ground: Ground, now: Tick) -> Vec2? {
+  if @errand == :setting_out and @walk.distance_to(@site) > 35 { return none }
+  seed = try ground.nearest(@walk.at, now)
+  if @walk.distance_to(seed) < sight(clock.period(now)) { seed } else { none }
 }
 
 fn Forager.fetch(edit self, seed: Vec2, edit ground: Ground, edit dice: Dice) {

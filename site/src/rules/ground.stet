@@ -11,7 +11,7 @@ const square_side = 20
 const columns = land.width / square_side
 const rows = land.height / square_side
 
-const smallest_heap = 10
+const smallest_heap = 6
 
 type SquareId = Int where 0 <= it < columns * rows
 

@@ -23,9 +23,9 @@ test "a seed can be picked up just once, even in the desert's corners" {
   expect ground.size == 1 and ground.nearest(vec2(800, 500), 0) == vec2(801, 501)
 }
 
-test "a heap of ten is smelled from two squares away, but not from three, and nine isn't a heap" {
-  heap = ground_with(List.filled(10, vec2(110, 110)))
+test "a heap of six is smelled from two squares away, but not from three, and five isn't a heap" {
+  heap = ground_with(List.filled(6, vec2(110, 110)))
   expect heap.heap_near(vec2(155, 65)) == vec2(110, 110)
   expect heap.heap_near(vec2(165, 110)) is none
-  expect ground_with(List.filled(9, vec2(110, 110))).heap_near(vec2(110, 110)) is none
+  expect ground_with(List.filled(5, vec2(110, 110))).heap_near(vec2(110, 110)) is none
 }

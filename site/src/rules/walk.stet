@@ -8,7 +8,7 @@ import ./land
 pub data Walk { at: Vec2, before: Vec2, heading: Vec2, pace: F32, distance: F32 = 0 }
 
 pub fn Walk.new(at: Vec2, heading: Vec2, edit dice: Dice) -> Walk {
-  Walk { at, before: at, heading, pace: dice.between(0.95, 1.3), distance: dice.between(0, 100) }
+  Walk { at, before: at, heading, pace: dice.between(1.15, 1.5), distance: dice.between(0, 100) }
 }
 
 pub fn Walk.distance_to(self, place: Vec2) -> F32 { (place - @at).length() }

@@ -5,10 +5,10 @@ import ./dice { Dice }
 import ./ground { Seed }
 import ./land
 
-const devil_count = 3
+const devil_count = 2
 
 // These are chances for each tick.
-const breeze_seeds: F32 = 0.6
+const breeze_seeds: F32 = 0.3
 const devil_seeds: F32 = 0.95
 
 // `strength` runs from 0 to 1, as it whirls up and dies away.
