@@ -126,6 +126,45 @@ test "each shrub is green" {
   }
 }
 
+// The place near the middle that's farthest from any nest, shrub or seed.
+fn bare_spot(desert: Desert) -> Vec2 {
+  var taken = desert.ground.squares.flat_map(square => square).map(seed => seed.at)
+  for nest in desert.colonies { taken.push(nest.home.at) }
+  for shrub in desert.shrubs { taken.push(shrub.at) }
+  spots = List.filled_by(300, k => vec2(600 + F32(k % 20) * 20, 360 + F32(k / 20) * 20))
+  spots.max_by(spot => taken.map(other => (other - spot).length().to_int_clamped()).min() else 0)
+    else panic("no spots")
+}
+
+test "a click scatters seeds there" {
+  set_time_limit(300s)
+  var viewer = Viewer()
+  at = bare_spot(viewer.twin.desert)
+  viewer.point_at(at)
+  viewer.tab.pointer_down()
+  viewer.tab.pointer_up()
+  viewer.zoom_in_on(at)
+
+  // The page is paused, so the handful hangs in the air, and is still bunched around the pointer.
+  colors = List.filled_by(12, k => viewer.color_at(at + direction(F32(k)) * (F32(k) / 2)))
+  expect colors.count(is_ivory) >= 3
+}
+
+test "a press shades the ground for as long as it's held, and scatters nothing" {
+  set_time_limit(300s)
+  viewer = Viewer()
+  at = bare_spot(viewer.twin.desert)
+  viewer.point_at(at)
+  viewer.tab.pointer_down()
+  wait(300ms)
+  viewer.draw()
+  expect viewer.color_at(at + vec2(0, 50)).r < 150 and is_sand(viewer.color_at(at + vec2(0, 76)))
+
+  viewer.tab.pointer_up()
+  viewer.draw()
+  expect is_sand(viewer.color_at(at + vec2(0, 50))) and is_sand(viewer.color_at(at))
+}
+
 test "a browser without WebGPU is told so" {
   tab = open_blank_tab()
   tab.visit("/")

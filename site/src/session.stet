@@ -1,5 +1,6 @@
 // One viewer's sitting: the desert, the camera on it, and the passing of time.
 import extra/gestures { Motion }
+import shading { Vec2 }
 import ./camera { Camera }
 import ./rules/clock { Tick }
 import ./rules/desert { Desert }
@@ -18,8 +19,11 @@ pub table Pace | speed: F64 {
   fast         | 4
 }
 
+// A place in the window, in pixels.
+pub data Spot { x: F64, y: F64 }
+
 // What the viewer can ask for.
-pub type Order = move(Motion) | skip_to_dawn
+pub type Order = move(Motion) | scatter(Spot) | hold(Spot) | let_go | skip_to_dawn
 
 // `unspent` is the part of a tick that has passed since the last whole one.
 pub type Session {
@@ -41,9 +45,14 @@ pub fn Session.ticks(self) -> F64 { F64(@desert.now) + @unspent }
 pub fn Session.obey(edit self, order: Order) {
   match order {
     :move(motion) => @camera.follow(motion)
+    :scatter(spot) => _ = @desert.scatter(@place_at(spot))
+    :hold(spot) => @desert.hold(@place_at(spot))
+    :let_go => @desert.let_go()
     :skip_to_dawn => @skipping_to = (clock.day(@desert.now) + 1) * clock.day_length
   }
 }
+
+fn Session.place_at(self, spot: Spot) -> Vec2 { @camera.place_under(spot.x, spot.y) }
 
 fn Session.is_skipping(self) -> Bool { @desert.now < @skipping_to }
 

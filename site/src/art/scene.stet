@@ -12,6 +12,7 @@ import ./light { Light }
 import ./nests { Nest }
 import ./sand
 import ./seeds
+import ./shade { Shade }
 import ./shrubs { Leaf }
 import ./stage { Stage }
 
@@ -25,6 +26,7 @@ pub fn draw(session: Session, canvas: HTMLCanvasElement) {
     draw_gauges(edit pass, session, stage)
     draw_shrubs(edit pass, session, stage)
     draw_flowers(edit pass, session, stage)
+    draw_hand(edit pass, session, stage)
     draw_seeds(edit pass, session, stage)
     draw_ants(edit pass, session, stage)
   })
@@ -102,6 +104,16 @@ fn draw_flowers(edit pass: RenderPass, session: Session, stage: Stage) {
     :premultiplied,
     flower => flower.quad(),
     (pixel, flower) => flower.bloom_at(pixel.position_2d(), stage),
+  )
+}
+
+fn draw_hand(edit pass: RenderPass, session: Session, stage: Stage) {
+  held = session.desert.hand else return
+  pass.draw_quads(
+    gpu.Buffer.of([Shade.of(held, session.ticks())]),
+    :premultiplied,
+    shade => shade.quad(),
+    (pixel, shade) => shade.color_at(pixel.position_2d(), stage),
   )
 }
 

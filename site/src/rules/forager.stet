@@ -135,7 +135,7 @@ fn Forager.head_home(edit self, door: Vec2, hand: Hand?, edit dice: Dice, now: T
   if hand is some(over) and over.holds(@walk.at, now) {
     since = if @errand is :held(start) { start } else { now }
     @errand = :held(since)
-    @walk.stand()
+    @walk.circle(over.at)
     return now - since > patience and dice.chance(chance_of_letting_go)
   }
 

@@ -18,11 +18,12 @@ type SquareId = Int where 0 <= it < columns * rows
 // `landed` is the tick at which it reaches the ground, and `from` is where it took off.
 pub data Seed { at: Vec2, from: Vec2, landed: Int }
 
+// Some start partway through their flight, so that a handful fans out at once.
 pub fn Seed.thrown(from: Vec2, reach: F32, now: Int, edit dice: Dice) -> Seed {
   Seed {
     at: land.keep_inside(dice.near(from, reach)),
     from,
-    landed: now + flight_time + dice.below(8),
+    landed: now + flight_time / 2 + dice.below(flight_time),
   }
 }
 
