@@ -165,6 +165,19 @@ test "a press shades the ground for as long as it's held, and scatters nothing" 
   expect is_sand(viewer.color_at(at + vec2(0, 50))) and is_sand(viewer.color_at(at))
 }
 
+test "well-worn trails are pale" {
+  set_time_limit(300s)
+  viewer = Viewer()
+  viewer.draw()
+  (wear, desert) = (viewer.twin.trails.wear, viewer.twin.desert)
+  cells = List.filled_by(wear.size, k => (vec2(F32(k % 400), F32(k / 400)) * 4 + 2, wear[k]))
+  worn = cells.filter(
+    ((at, amount)) => amount > 12 and desert.colonies.all(nest => (nest.home.at - at).length() > 55)
+  )
+  colors = worn[..40].map(((at, _)) => viewer.color_at(at))
+  expect colors.count(color => color.g > 170) > 20
+}
+
 test "a browser without WebGPU is told so" {
   tab = open_blank_tab()
   tab.visit("/")

@@ -4,6 +4,7 @@ import shading { Vec2 }
 import ./camera { Camera }
 import ./rules/clock { Tick }
 import ./rules/desert { Desert }
+import ./trails { Trails }
 
 // The desert runs for a while before it's shown, so that the first picture has traffic in it.
 const head_start = 27 * clock.ticks_per_second
@@ -28,13 +29,14 @@ pub type Order = move(Motion) | scatter(Spot) | hold(Spot) | let_go | skip_to_da
 // `unspent` is the part of a tick that has passed since the last whole one.
 pub type Session {
   pub readonly desert: Desert,
+  pub readonly trails: Trails,
   pub camera: Camera,
   pub readonly unspent: F64 = 0,
   skipping_to: Tick = 0,
 }
 
 pub fn Session.new(luck: Int, camera: Camera) -> Session {
-  var session = Session { desert: Desert(luck), camera }
+  var session = Session { desert: Desert(luck), trails: Trails(), camera }
   for _ in 0..head_start { session.tick() }
   session
 }
@@ -73,4 +75,7 @@ pub fn Session.advance(edit self, frame_seconds: F64, pace: Pace) {
   }
 }
 
-fn Session.tick(edit self) { @desert.step() }
+fn Session.tick(edit self) {
+  @desert.step()
+  @trails.follow(@desert)
+}

@@ -44,7 +44,7 @@ pub fn Figure.color_at(self, at: Vec2, stage: Stage) -> Rgba {
   if @has_seed { color += seeds.halo(own - jaws, stage) }
 
   // By night she's paler than the sand, or she'd be lost in it.
-  shell = stage.light.on(chitin) + rgb(0.3, 0.3, 0.46) * stage.light.night
+  shell = stage.light.on(chitin) + rgb(0.2, 0.22, 0.42) * stage.light.night
   color = paint(color, shell, stage.line(limbs(own, @stride) * @size, 0.3))
 
   outside = body(own)

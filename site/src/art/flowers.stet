@@ -65,7 +65,8 @@ pub fn Flower.bloom_at(self, at: Vec2, stage: Stage) -> Rgba {
   veins = 0.8 + 0.2 * smoothstep(1, 0.2, -outside / (@bloom * 0.5 + 0.01)) + sin(@turn) * 0.1
   petal = @look.petal.mix(rgb(1, 0.9, 0.8), smoothstep(0.5, 1.3, from_heart) * 0.16) * veins
   tint = petal.mix(@look.heart, stage.cover(offset.length() - @bloom * 0.25)).mix(straw, @wilt)
-  color = stage.light.on(tint, offset * (-0.2 / (@bloom + 0.01))) + tint * (stage.light.night * 0.3)
+  color =
+    stage.light.on(tint, offset * (-0.2 / (@bloom + 0.01))) + tint * (stage.light.night * 0.42)
 
   shadow = stage.cover(((offset - stage.light.shadow * 0.8).length() - @bloom * 0.85) * 0.5)
   paint(stage.shadow(shadow * 0.7), color, stage.cover(outside)) * saturate(@bloom)

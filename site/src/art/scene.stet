@@ -1,10 +1,11 @@
 // Draws one frame, from the ground up.
 import browser
 import gpu
-import graphics { Frame, RenderPass }
-import shading { Camera2d, black }
+import graphics { Frame, Grid, RenderPass }
+import shading { black }
 import ../rules/clock
 import ../session { Session }
+import ../trails
 import ./ants { Figure }
 import ./doorway { Gauge }
 import ./flowers { Flower }
@@ -21,7 +22,7 @@ pub fn draw(session: Session, canvas: HTMLCanvasElement) {
   stage = stage_for(session, frame.width)
   frame.render_to_screen(black, (edit pass) => {
     pass.camera = stage.view
-    pass.fill(pixel => sand.color_at(pixel.position_2d(), stage))
+    draw_sand(edit pass, session, stage)
     draw_nests(edit pass, session, stage)
     draw_gauges(edit pass, session, stage)
     draw_shrubs(edit pass, session, stage)
@@ -41,6 +42,15 @@ fn stage_for(session: Session, pixels_across: Int) -> Stage {
     seconds: F32(session.ticks() / clock.ticks_per_second),
     light: Light.at(F32(days - days.floor())),
   }
+}
+
+fn draw_sand(edit pass: RenderPass, session: Session, stage: Stage) {
+  var wear = Grid.filled(trails.columns, trails.rows, F32(0))
+  wear.cells = gpu.Buffer.of(session.trails.wear)
+  pass.fill(pixel => {
+    at = pixel.position_2d()
+    sand.color_at(at, sand.wear_at(wear, at), stage)
+  })
 }
 
 fn draw_nests(edit pass: RenderPass, session: Session, stage: Stage) {

@@ -19,9 +19,14 @@ pub fn Shade.color_at(self, at: Vec2, stage: Stage) -> Rgba {
   around = (-offset.x).atan2(offset.y + 0.0001) / tau + 0.5
   ivory = rgb(0.85, 1, 1)
 
-  depth = (0.45 + smoothstep(-30, 0, outside) * 0.3) * smoothstep(7, 4, outside) * saturate(@left * 30)
+  depth =
+    (0.45 + smoothstep(-30, 0, outside) * 0.3) * smoothstep(7, 4, outside) * saturate(@left * 30)
   var color = rgb(0.01, 0.03, 0.08).opaque() * depth
   color = paint(color, ivory, stage.line(outside - 7, 0.6) * 0.5)
   if around > @left { return color }
-  paint(color + glow(ivory * (exp((outside - 7).abs() * -0.6) * 0.3)), ivory, stage.line(outside - 7, 2.2))
+  paint(
+    color + glow(ivory * (exp((outside - 7).abs() * -0.6) * 0.3)),
+    ivory,
+    stage.line(outside - 7, 2.2),
+  )
 }
