@@ -4,6 +4,7 @@ import ./rules/colony { Colony }
 import ./rules/desert { Desert }
 import ./rules/forager { Forager }
 import ./rules/meadow { Species }
+import ./rules/wind
 import ./viewer { Viewer, canvas, is_blue, is_dark, is_gold, is_ivory, is_sand }
 
 with test_tabs
@@ -176,6 +177,16 @@ test "well-worn trails are pale" {
   )
   colors = worn[..40].map(((at, _)) => viewer.color_at(at))
   expect colors.count(color => color.g > 170) > 20
+}
+
+test "a dust devil whirls where the wind drops its seeds" {
+  set_time_limit(300s)
+  viewer = Viewer()
+  viewer.draw()
+  devils = wind.devils(viewer.twin.ticks() / 30)
+  devil = devils.max_by(other => (other.strength * 100).to_int_clamped()) else return
+  colors = List.filled_by(20, k => viewer.color_at(devil.at + direction(F32(k)) * 13))
+  expect colors.count(color => color.b > 140) > 10
 }
 
 test "a browser without WebGPU is told so" {

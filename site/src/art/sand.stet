@@ -6,7 +6,7 @@ import ./stage { Stage, quirk }
 
 const pale = rgb(0.74, 0.47, 0.23)
 const rust = rgb(0.5, 0.21, 0.085)
-const embers = rgb(0.5, 0.19, 0.02)
+const embers = rgb(0.52, 0.24, 0)
 const trodden = rgb(0.98, 0.7, 0.3)
 
 // How worn the sand is, from 0 to 1. Looking twice hides the cells of the grid.

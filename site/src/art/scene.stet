@@ -4,6 +4,7 @@ import gpu
 import graphics { Frame, Grid, RenderPass }
 import shading { black }
 import ../rules/clock
+import ../rules/wind
 import ../session { Session }
 import ../trails
 import ./ants { Figure }
@@ -16,6 +17,7 @@ import ./seeds
 import ./shade { Shade }
 import ./shrubs { Leaf }
 import ./stage { Stage }
+import ./weather
 
 pub fn draw(session: Session, canvas: HTMLCanvasElement) {
   frame = Frame.new(canvas)
@@ -30,6 +32,7 @@ pub fn draw(session: Session, canvas: HTMLCanvasElement) {
     draw_hand(edit pass, session, stage)
     draw_seeds(edit pass, session, stage)
     draw_ants(edit pass, session, stage)
+    draw_weather(edit pass, session, stage)
   })
 }
 
@@ -150,4 +153,14 @@ fn draw_ants(edit pass: RenderPass, session: Session, stage: Stage) {
     figure => figure.quad(),
     (pixel, figure) => figure.color_at(pixel.position_2d(), stage),
   )
+}
+
+fn draw_weather(edit pass: RenderPass, session: Session, stage: Stage) {
+  pass.draw_quads(
+    gpu.Buffer.of(wind.devils(session.ticks() / clock.ticks_per_second)),
+    :premultiplied,
+    devil => weather.quad_of(devil),
+    (pixel, devil) => weather.devil_at(devil, pixel.position_2d(), stage),
+  )
+  pass.fill_with_alpha(:multiply, pixel => weather.tint_at(pixel.position_2d(), pixel.uv, stage).opaque())
 }
