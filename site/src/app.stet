@@ -1,10 +1,28 @@
-// The page: the desert fills the window.
+// The page: the desert fills the window, and a few panels float over it.
+import widgets/tooltips
+import ./panels/ledger { Ledger }
+import ./panels/toolbar { Toolbar }
 import ./play
 import ./touch
 
 view Page() {
-  <main>
+  <main class="dark">
     <touch.Desert/>
-    if play.has_gpu == false { <p role="alert">"This page needs WebGPU."</p> }
+    <header class="panel title">
+      <h1>"The Seed Door"</h1>
+      <p>"An ant goes out only when sisters with seeds bump into her often enough."</p>
+      <ul>
+        <li><b>"Click"</b>" to scatter seeds"</li>
+        <li><b>"Press and hold"</b>" to stop returning ants"</li>
+      </ul>
+    </header>
+    if play.report is some(report) {
+      <Toolbar report={report}/>
+      <Ledger tally={report.tally}/>
+    }
+    if play.has_gpu == false {
+      <p class="panel no-gpu" role="alert">"This page needs WebGPU."</p>
+    }
+    <tooltips.Tooltips/>
   </main>
 }

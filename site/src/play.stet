@@ -4,12 +4,18 @@ import gpu
 import graphics
 import ./art/scene
 import ./camera { Camera }
+import ./report { Report }
 import ./session { Order, Pace, Session }
 
+// Every visit starts from the same desert.
 pub const luck = 7
+
+// Figures that changed on every frame would be a blur.
+const milliseconds_between_reports = 100.0
 
 var screen: HTMLCanvasElement? = none
 pub var has_gpu: Bool? = none
+pub var report: Report? = none
 
 // Someone who has asked for less motion gets a still picture, until they press Play.
 pub var pace: Pace = if Window.matches_media("(prefers-reduced-motion: reduce)") {
@@ -51,7 +57,7 @@ task play {
 
   var size = window_size()
   var session = Session(luck, Camera(size.0, size.1))
-  var last_frame = await Window.next_frame()
+  var last_frame = await Window.next_frame(), next_report = 0.0
   loop {
     now = await Window.next_frame()
     size = window_size()
@@ -59,6 +65,11 @@ task play {
     for order in replace(edit @orders, []) { session.obey(order) }
     session.advance((now - last_frame) / 1000, @pace)
     last_frame = now
+
+    if now >= next_report {
+      @report = Report.of(session.desert)
+      next_report = now + milliseconds_between_reports
+    }
 
     if @has_gpu == true {
       graphics.resize_to_display(canvas, most_pixels: 3_000_000)

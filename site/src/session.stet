@@ -1,6 +1,6 @@
 // One viewer's sitting: the desert, the camera on it, and the passing of time.
-import extra/gestures { Motion }
 import shading { Vec2 }
+import extra/gestures { Motion }
 import ./camera { Camera }
 import ./rules/clock { Tick }
 import ./rules/desert { Desert }

@@ -162,5 +162,8 @@ fn draw_weather(edit pass: RenderPass, session: Session, stage: Stage) {
     devil => weather.quad_of(devil),
     (pixel, devil) => weather.devil_at(devil, pixel.position_2d(), stage),
   )
-  pass.fill_with_alpha(:multiply, pixel => weather.tint_at(pixel.position_2d(), pixel.uv, stage).opaque())
+  pass.fill_with_alpha(
+    :multiply,
+    pixel => weather.tint_at(pixel.position_2d(), pixel.uv, stage).opaque(),
+  )
 }

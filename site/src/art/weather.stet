@@ -1,5 +1,7 @@
 // What passes over the desert: dust devils, and the shadows of clouds.
-import shading { Quad, Rgb, Rgba, Vec2, direction, noise, rgb, saturate, smoothstep, sqrt, vec2, white }
+import shading {
+  Quad, Rgb, Rgba, Vec2, direction, noise, rgb, saturate, smoothstep, sqrt, vec2, white,
+}
 import ../rules/wind { Devil }
 import ./stage { Stage, paint }
 
@@ -20,13 +22,15 @@ fn dust(offset: Vec2, seconds: F32) -> F32 {
   distance = offset.length()
   wound = offset.rotate(direction(sqrt(distance) * 9 + seconds * 4))
   streaks = noise(wound * 3.5 + 20) * 0.65 + noise(wound * 11 + 7) * 0.35
-  saturate(streaks * 2.6 - 0.55 - distance * 0.9) * smoothstep(1, 0.6, distance) * smoothstep(0.02, 0.2, distance) * 0.85
+  saturate(streaks * 2.6 - 0.55 - distance * 0.9) * smoothstep(1, 0.6, distance)
+    * smoothstep(0.02, 0.2, distance) * 0.85
 }
 
 // What the whole picture is tinted by: slow clouds, and a little dusk in the window's corners.
 pub fn tint_at(at: Vec2, uv: Vec2, stage: Stage) -> Rgb {
   drifted = at - vec2(7, 2.5) * stage.seconds
-  cloud = noise(drifted.rotate(vec2(0.0026, 0.0012))) * 0.75 + noise(drifted.rotate(vec2(0.006, -0.007))) * 0.25
+  cloud = noise(drifted.rotate(vec2(0.0026, 0.0012))) * 0.75
+    + noise(drifted.rotate(vec2(0.006, -0.007))) * 0.25
   shade = smoothstep(0.6, 0.78, cloud) * stage.light.shade() * 0.75
   corners = smoothstep(0.35, 0.95, (uv - 0.5).length()) * 0.7
   white.mix(rgb(0.4, 0.36, 0.55), saturate(shade + corners))

@@ -7,13 +7,7 @@ pub const sunset = 60 * ticks_per_second
 
 pub type Tick = Size
 
-pub table Period | label: Str {
-  dawn           | "Dawn"
-  morning        | "Morning"
-  noon           | "Noon"
-  evening        | "Evening"
-  night          | "Night"
-}
+pub type Period = dawn | morning | noon | evening | night
 
 // The first day is day 0.
 pub fn day(now: Tick) -> Size { now / day_length }

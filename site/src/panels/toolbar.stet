@@ -1,0 +1,50 @@
+// The time of day, and the buttons that change how it passes.
+import icons { Icon }
+import ../play
+import ../report { Report }
+import ../rules/clock { Period }
+import ../session { Pace }
+
+table icon_of(period: Period) -> icons.Drawing {
+  :dawn             => icons.sunrise
+  :morning or :noon => icons.sun
+  :evening          => icons.sunset
+  :night            => icons.moon
+}
+
+pub view Toolbar(report: Report) {
+  <div class="panel toolbar">
+    <Icon name={icon_of(report.period)} class="sky"/>
+    <p>
+      <strong>"Day {report.day}, {report.period.name}"</strong>
+      <small>
+        "{report.ants_outside.with_noun("ant", "ants")} out from {report.busy_nests} of {report.nests} nests"
+      </small>
+    </p>
+    <div class="segmented" role="group" aria-label="Pace">
+      <PaceButton pace={:paused} label="Pause" icon={icons.pause}/>
+      <PaceButton pace={:normal} label="Play" icon={icons.play}/>
+      <PaceButton pace={:fast} label="Fast" icon={icons.fast_forward}/>
+    </div>
+    <button
+      class="icon ghost"
+      aria-label="Skip to dawn"
+      data-tip="Skip to dawn"
+      on.click={play.ask(:skip_to_dawn)}
+    >
+      <Icon name={icons.sunrise}/>
+    </button>
+  </div>
+}
+
+view PaceButton(pace: Pace, label: Str, icon: icons.Drawing) {
+  <button
+    class="icon"
+    aria-label={label}
+    data-tip={label}
+    aria-pressed={play.pace == pace}
+    on.click={play.set_pace(pace)}
+  >
+    <Icon name={icon}/>
+  </button>
+}

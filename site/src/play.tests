@@ -1,0 +1,67 @@
+// What the panels say. None of these needs a GPU.
+import test_tabs { BrowserTab, css, open_blank_tab, wait }
+import ./rules/desert { Desert }
+
+with test_tabs
+
+// The page starts paused, so it shows the same desert as `twin` does.
+fn open_paused() -> BrowserTab {
+  tab = open_blank_tab()
+  tab.set_reduced_motion(true)
+  tab.set_frame_rate(16)
+  tab.visit("/")
+  wait(250ms)
+  tab
+}
+
+fn twin() -> Desert { Session(luck, Camera(800, 500)).desert }
+
+fn ledger(tab: BrowserTab) -> List<Int> {
+  tab.texts(css(".ledger dd")).map(text => text.replace(",", "").to_int() else -1)
+}
+
+test "the ledger shows where the seeds are, and goes on adding up" {
+  (tab, desert) = (open_paused(), twin())
+  expect tab.texts(css(".ledger dt"))
+    == ["on the ground", "carried", "stored", "eaten", "sprouted", "seeds supplied"]
+  first = ledger(tab)
+  expect first[..5] == [
+    desert.ground.squares.sum(square => square.size) + desert.meadow.seeds.size,
+    desert.colonies.sum(nest => nest.outside.count(ant => ant.has_seed)),
+    desert.colonies.sum(nest => nest.stored),
+    desert.colonies.sum(nest => nest.eaten),
+    desert.meadow.flowers.size + desert.meadow.withered,
+  ]
+
+  tab.click("Fast")
+  for _ in 0..5 {
+    wait(1s)
+    expect ledger(tab)[..5].sum() == ledger(tab)[5] > first[5]
+  }
+}
+
+test "the toolbar counts the ants that are out" {
+  (tab, desert) = (open_paused(), twin())
+  ants = desert.colonies.sum(nest => 64 - nest.door.waiting.size).with_commas()
+  nests = desert.colonies.count(nest => nest.door.waiting.size < 64)
+  expect tab.texts(css(".toolbar small")) == ["{ants} ants out from {nests} of 30 nests"]
+}
+
+test "time stands still, passes, hurries, and skips to dawn" {
+  set_time_limit(120s)
+  tab = open_paused()
+  before = ledger(tab)
+  wait(2s)
+  expect ledger(tab) == before and tab.attribute("Pause", "aria-pressed") == "true"
+
+  tab.click("Play")
+  wait(12s)
+  expect tab.is_visible("Day 1, noon")
+  tab.click("Fast")
+  wait(6s)
+  expect tab.is_visible("Day 1, night")
+  tab.click("Pause")
+  tab.click("Skip to dawn")
+  wait(2s)
+  expect tab.is_visible("Day 2, dawn")
+}
