@@ -44,6 +44,23 @@ canvas.holding { cursor: grabbing; }
 .ledger div:last-child::before { content: "="; }
 .ledger div:last-child dd { color: #ffd166; }
 
+.inspector { top: calc(var(--edge) + 4.1rem); right: var(--edge); width: 19.5rem; display: grid; gap: 0.55rem; }
+.inspector header { display: flex; align-items: center; }
+.inspector h2 { flex: 1; margin: 0; font-size: 1.1rem; }
+.inspector .mood { min-height: 2.7em; }
+.inspector figure { margin: 0; }
+.inspector figcaption { margin-top: 0.2rem; color: #d9bfa3; font-size: 0.75rem; }
+.inspector dl { display: flex; justify-content: space-between; margin: 0; }
+.inspector dd { font-weight: 600; }
+
+.doorway { display: grid; grid-template-columns: repeat(8, 1fr); gap: 5px; height: 5.5rem; margin: 0; padding: 0; list-style: none; }
+.doorway li { position: relative; margin: 0; border-radius: 4px; background: rgb(255 255 255 / 0.07); }
+.doorway p { grid-column: 1 / -1; place-self: center; color: #d9bfa3; }
+.doorway .bar { position: absolute; inset: auto 0 0; border-radius: 4px; background: linear-gradient(#ffe27a, #ff8a2a); transition: height 0.1s linear; }
+.doorway .line { position: absolute; left: -1px; right: -1px; border-top: 2px solid #fff; }
+
+.chart { display: block; width: 100%; height: 3rem; border-radius: 4px; background: rgb(255 255 255 / 0.07); fill: #e9a65a; }
+
 .no-gpu { top: 50%; left: 50%; translate: -50% -50%; font-size: 1.1rem; }
 
 @media (max-width: 760px) {
@@ -55,6 +72,11 @@ canvas.holding { cursor: grabbing; }
   .toolbar { top: auto; bottom: calc(var(--edge) + 3.4rem); left: var(--edge); gap: 0.2rem; padding: 0.3rem 0.6rem; }
   .toolbar p { flex: 1; min-width: 0; }
   .toolbar .sky { display: none; }
+  main:has(.inspector) .title { display: none; }
+  .inspector { top: var(--edge); left: var(--edge); width: auto; grid-template-columns: 1fr 1fr; gap: 0.3rem 0.7rem; }
+  .inspector > :not(figure) { grid-column: 1 / -1; }
+  .inspector .mood { min-height: 0; font-size: 0.75rem; }
+  .doorway, .chart { height: 3rem; gap: 3px; }
   .ledger { left: var(--edge); right: var(--edge); translate: none; justify-content: space-between; gap: 0.7rem; padding: 0.5rem 0.6rem; }
   .ledger div { min-width: 0; }
   .ledger dt { font-size: 0.62rem; }

@@ -1,5 +1,6 @@
 // The page: the desert fills the window, and a few panels float over it.
 import widgets/tooltips
+import ./panels/inspector { Inspector }
 import ./panels/ledger { Ledger }
 import ./panels/toolbar { Toolbar }
 import ./play
@@ -14,10 +15,12 @@ view Page() {
       <ul>
         <li><b>"Click"</b>" to scatter seeds"</li>
         <li><b>"Press and hold"</b>" to stop returning ants"</li>
+        <li><b>"Click a nest"</b>" to look into its doorway"</li>
       </ul>
     </header>
     if play.report is some(report) {
       <Toolbar report={report}/>
+      if report.visit is some(visit) { <Inspector visit={visit}/> }
       <Ledger tally={report.tally}/>
     }
     if play.has_gpu == false {

@@ -67,7 +67,7 @@ task play {
     last_frame = now
 
     if now >= next_report {
-      @report = Report.of(session.desert)
+      @report = Report.of(session)
       next_report = now + milliseconds_between_reports
     }
 

@@ -65,3 +65,28 @@ test "time stands still, passes, hurries, and skips to dawn" {
   wait(2s)
   expect tab.is_visible("Day 2, dawn")
 }
+
+test "a click on a nest shows its doorway, and its seeds and water" {
+  (tab, nest) = (open_paused(), twin().colonies[4])
+  tab.resize(800, 500)
+  wait(250ms)
+  expect not tab.is_visible(css(".inspector"))
+  tab.point_at(css("canvas"), F64(nest.home.at.x) / 2, F64(nest.home.at.y) / 2)
+  tab.pointer_down()
+  tab.pointer_up()
+  wait(250ms)
+
+  expect tab.texts(css(".inspector h2")) == ["Primrose nest 5"]
+  expect tab.texts(css(".doorway li")) == nest.door.waiting[..min(nest.door.waiting.size, 8)].map(
+    ant => "{(F64(ant.count) / 1000).to_fixed(1)} of {(F64(ant.threshold) / 1000).to_fixed(1)}"
+  )
+  expect tab.texts(css(".inspector dd"))
+    == ["{nest.outside.size} of 64", "{nest.stored}", "{nest.water / 1000} trips"]
+
+  tab.click("Next nest")
+  wait(250ms)
+  expect tab.texts(css(".inspector h2")) == ["Mallow nest 6"]
+  tab.click("Close")
+  wait(250ms)
+  expect not tab.is_visible(css(".inspector"))
+}

@@ -1,6 +1,11 @@
 // The figures that the panels show. They're small, so they can be kept in a var.
 import ./rules/clock { Period }
+import ./rules/colony { Colony }
 import ./rules/desert { Desert, Tally }
+import ./rules/door { Ant }
+import ./rules/forager { ration }
+import ./rules/meadow { Species }
+import ./session { Session }
 
 // `day` counts from 1, and a nest is busy while any of its ants is outside.
 pub data Report {
@@ -10,9 +15,32 @@ pub data Report {
   busy_nests: Int,
   nests: Int,
   tally: Tally,
+  visit: Visit?,
 }
 
-pub fn Report.of(desert: Desert) -> Report {
+// `number` counts from 1, `rations` is how many ants the water would send out, and `traffic` is how
+// many were outside at each second.
+pub data Visit {
+  number: Int,
+  species: Species,
+  mood: Mood,
+  doorway: List<Ant>,
+  outside: Int,
+  stored: Int,
+  rations: Int,
+  traffic: List<Int>,
+}
+
+pub table Mood | sentence: Str {
+  held         | "Returning ants are held up, so the counts are fading."
+  dry          | "There's no water left for another trip."
+  stalled      | "Stalled. Nobody is out, so nobody will leave until dawn."
+  waiting      | "No seeds are on their way, so the counts are fading."
+  fed          | "Seeds are on their way home."
+}
+
+pub fn Report.of(session: Session) -> Report {
+  desert = session.desert
   Report {
     day: clock.day(desert.now) + 1,
     period: clock.period(desert.now),
@@ -20,5 +48,41 @@ pub fn Report.of(desert: Desert) -> Report {
     busy_nests: desert.colonies.count(nest => not nest.outside.is_empty()),
     nests: desert.colonies.size,
     tally: desert.tally(),
+    visit: session.visited.map(position => Visit.of(session, position)),
   }
+}
+
+fn Visit.of(session: Session, position: Size) -> Visit {
+  nest = session.desert.colonies[position]
+  Visit {
+    number: position + 1,
+    species: nest.home.species,
+    mood: mood_of(nest),
+    doorway: nest.door.doorway(),
+    outside: nest.outside.size,
+    stored: nest.stored,
+    rations: nest.water / ration,
+    traffic: session.traffic.at_nest(position),
+  }
+}
+
+fn mood_of(nest: Colony) -> Mood {
+  held = nest.outside.count(ant => ant.has_seed and ant.errand is :held(_))
+  if held * 2 > nest.carried() { return :held }
+  if nest.water < ration { return :dry }
+  if nest.outside.is_empty() { return :stalled }
+  if nest.carried() == 0 { :waiting } else { :fed }
+}
+
+test "a nest's mood follows it from stalled, through scouting and feeding, to being held up" {
+  var desert = Desert(1), moods = List<Mood>()
+  for _ in 0..4 { _ = desert.scatter(desert.colonies[0].home.at + 50) }
+  for tick in 0..900 {
+    if tick == 750 { desert.hold(desert.colonies[0].home.at) }
+    mood = mood_of(desert.colonies[0])
+    if not moods.has(mood) { moods.push(mood) }
+    desert.step()
+  }
+
+  expect moods == [:stalled, :waiting, :fed, :held]
 }

@@ -4,6 +4,8 @@ import extra/gestures { Motion }
 import ./camera { Camera }
 import ./rules/clock { Tick }
 import ./rules/desert { Desert }
+import ./rules/land
+import ./traffic { Traffic }
 import ./trails { Trails }
 
 // The desert runs for a while before it's shown, so that the first picture has traffic in it.
@@ -13,6 +15,11 @@ const head_start = 27 * clock.ticks_per_second
 const longest_frame = 0.1
 
 const skipping_speed = 16.0
+
+const mound_reach: F32 = 31
+
+// A visit shows this many units across the window, which has room for the nest's trails.
+const visiting_span = 230.0
 
 pub table Pace | speed: F64 {
   paused       | 0
@@ -24,19 +31,29 @@ pub table Pace | speed: F64 {
 pub data Spot { x: F64, y: F64 }
 
 // What the viewer can ask for.
-pub type Order = move(Motion) | scatter(Spot) | hold(Spot) | let_go | skip_to_dawn
+pub type Order =
+  | move(Motion)
+  | tap(Spot)
+  | hold(Spot)
+  | let_go
+  | skip_to_dawn
+  | visit_next(step: Int)
+  | leave_nest
 
-// `unspent` is the part of a tick that has passed since the last whole one.
+// `visited` is the nest whose doorway the viewer is looking into. `unspent` is the part of a tick
+// that has passed since the last whole one.
 pub type Session {
   pub readonly desert: Desert,
   pub readonly trails: Trails,
+  pub readonly traffic: Traffic,
   pub camera: Camera,
+  pub readonly visited: Size? = none,
   pub readonly unspent: F64 = 0,
   skipping_to: Tick = 0,
 }
 
 pub fn Session.new(luck: Int, camera: Camera) -> Session {
-  var session = Session { desert: Desert(luck), trails: Trails(), camera }
+  var session = Session { desert: Desert(luck), trails: Trails(), traffic: Traffic(), camera }
   for _ in 0..head_start { session.tick() }
   session
 }
@@ -47,11 +64,30 @@ pub fn Session.ticks(self) -> F64 { F64(@desert.now) + @unspent }
 pub fn Session.obey(edit self, order: Order) {
   match order {
     :move(motion) => @camera.follow(motion)
-    :scatter(spot) => _ = @desert.scatter(@place_at(spot))
+    :tap(spot) => @tap(@place_at(spot))
     :hold(spot) => @desert.hold(@place_at(spot))
     :let_go => @desert.let_go()
     :skip_to_dawn => @skipping_to = (clock.day(@desert.now) + 1) * clock.day_length
+    :visit_next(step) => @visit(((@visited else -1) + step).floor_mod(@desert.colonies.size))
+    :leave_nest => {
+      @visited = none
+      @camera.fly_to(@camera.middle(), land.width)
+    }
   }
+}
+
+// A tap on a mound looks into its doorway, and one anywhere else scatters seeds.
+fn Session.tap(edit self, at: Vec2) {
+  if @desert.colonies.find_where(nest => (nest.home.at - at).length() < mound_reach) is some(nest) {
+    @visit(nest)
+  } else {
+    _ = @desert.scatter(at)
+  }
+}
+
+fn Session.visit(edit self, nest: Size) {
+  @visited = nest
+  @camera.fly_to(@desert.colonies[nest].home.at, visiting_span)
 }
 
 fn Session.place_at(self, spot: Spot) -> Vec2 { @camera.place_under(spot.x, spot.y) }
@@ -78,4 +114,5 @@ pub fn Session.advance(edit self, frame_seconds: F64, pace: Pace) {
 fn Session.tick(edit self) {
   @desert.step()
   @trails.follow(@desert)
+  @traffic.follow(@desert)
 }

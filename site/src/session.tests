@@ -23,3 +23,33 @@ test "a skip stops just at the next dawn, even while paused" {
   play(edit session, 6, pace: :paused)
   expect session.desert.now == clock.day_length
 }
+
+fn tap(edit session: Session, at: Vec2) {
+  session.obey(:tap(Spot { x: F64(at.x) / 2, y: F64(at.y) / 2 }))
+}
+
+test "a tap on a mound flies there, and one beside it scatters seeds" {
+  var session = new_session()
+  (nest, supplied) = (session.desert.colonies[5].home.at, session.desert.tally().supplied)
+  tap(edit session, nest + Vec2 { x: 35, y: 0 })
+  expect session.visited is none and session.desert.tally().supplied == supplied + 60
+
+  tap(edit session, nest + Vec2 { x: 25, y: 0 })
+  play(edit session, 3, pace: :paused)
+  expect session.visited == 5 and session.desert.tally().supplied == supplied + 60
+  expect (session.camera.view().size.y - 230).abs() < 1
+
+  session.obey(:leave_nest)
+  play(edit session, 3, pace: :paused)
+  expect session.visited is none and session.camera.view().size.y > 999
+}
+
+test "visits go round all the nests, either way" {
+  var session = new_session(), seen = List<Size?>()
+  for step in [1, -1, -1, 1, 1] {
+    session.obey(:visit_next(step))
+    seen.push(session.visited)
+  }
+
+  expect seen == [0, 29, 28, 29, 0]
+}

@@ -1,4 +1,4 @@
-// Turns what the pointer does on the desert into orders. A tap scatters seeds, a press that stays
+// Turns what the pointer does on the desert into orders. A tap scatters seeds or visits a nest, a press that stays
 // still holds up the ants, and a drag or a pinch moves the camera.
 import extra/gestures
 import ./play
@@ -41,7 +41,7 @@ fn move(event: PointerEvent) {
 }
 
 fn lift(event: PointerEvent) {
-  if @pointers.lift(event) and not @is_holding { play.ask(:scatter(spot_of(event))) }
+  if @pointers.lift(event) and not @is_holding { play.ask(:tap(spot_of(event))) }
   let_go()
 }
 

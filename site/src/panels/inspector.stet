@@ -1,0 +1,79 @@
+// A look into one nest: each waiting ant's count against her threshold, and the traffic it makes.
+import icons { Icon }
+import ../play
+import ../report { Visit }
+import ../rules/colony { population }
+import ../rules/door { Ant, meeting }
+import ../traffic { seconds_kept }
+
+// The bars are tall enough for the highest threshold that a colony hands out.
+const tallest_count = 2200
+
+pub view Inspector(visit: Visit) {
+  <section class="panel inspector" aria-label="The nest that you're visiting">
+    <header>
+      <h2>"{visit.species.label} nest {visit.number}"</h2>
+      <button
+        class="icon ghost small"
+        aria-label="Previous nest"
+        on.click={play.ask(:visit_next(-1))}
+      >
+        <Icon name={icons.chevron_left}/>
+      </button>
+      <button class="icon ghost small" aria-label="Next nest" on.click={play.ask(:visit_next(1))}>
+        <Icon name={icons.chevron_right}/>
+      </button>
+      <button class="icon ghost small" aria-label="Close" on.click={play.ask(:leave_nest)}>
+        <Icon name={icons.x}/>
+      </button>
+    </header>
+    <p class="mood">{visit.mood.sentence}</p>
+    <figure>
+      <ol class="doorway">
+        for place, ant in visit.doorway key place { <Count ant={ant}/> }
+        if visit.doorway.is_empty() { <p>"Everyone is outside."</p> }
+      </ol>
+      <figcaption>"Each waiting ant's meetings. She leaves at her line."</figcaption>
+    </figure>
+    <figure>
+      <svg
+        class="chart"
+        viewBox="0 0 {seconds_kept - 1} {population}"
+        preserveAspectRatio="none"
+        role="img"
+        aria-label="A chart of the traffic"
+      >
+        <polygon points={outline(visit.traffic)}/>
+      </svg>
+      <figcaption>"Ants outside, over the last day."</figcaption>
+    </figure>
+    <dl>
+      <div><dt>"Outside"</dt><dd>"{visit.outside} of {population}"</dd></div>
+      <div><dt>"Seeds stored"</dt><dd>{visit.stored.with_commas()}</dd></div>
+      <div><dt>"Water for"</dt><dd>{visit.rations.with_noun("trip", "trips")}</dd></div>
+    </dl>
+  </section>
+}
+
+view Count(ant: Ant) {
+  <li>
+    <span class="bar" style.height="{percent(ant.count)}%"></span>
+    <span class="line" style.bottom="{percent(ant.threshold)}%"></span>
+    <span class="sr-only">"{in_meetings(ant.count)} of {in_meetings(ant.threshold)}"</span>
+  </li>
+}
+
+fn percent(count: Int) -> Int { min(count * 100 / tallest_count, 100) }
+
+fn in_meetings(count: Int) -> Text { (F64(count) / meeting).to_fixed(1) }
+
+// The corners of the area under the traffic, with the latest second at the right.
+fn outline(samples: [Int]) -> Text {
+  start = seconds_kept - samples.size
+  var corners = "{start},{population}"
+  for k, outside in samples { corners.add(" {start + k},{population - outside}") }
+  "{corners} {seconds_kept - 1},{population}"
+}
+
+expect outline([0, 10, 64]) == "77,64 77,64 78,54 79,0 79,64"
+expect percent(1100) == 50 and percent(9000) == 100
