@@ -61,6 +61,10 @@ canvas.holding { cursor: grabbing; }
 
 .chart { display: block; width: 100%; height: 3rem; border-radius: 4px; background: rgb(255 255 255 / 0.07); fill: #e9a65a; }
 
+.guide { width: min(38rem, 100% - 2rem); font-size: 0.9rem; }
+.guide h2 { outline: none; }
+.toasts { --toasts-inset: auto var(--edge) 7.5rem auto; }
+
 .no-gpu { top: 50%; left: 50%; translate: -50% -50%; font-size: 1.1rem; }
 
 @media (max-width: 760px) {

@@ -1,5 +1,8 @@
 // The page: the desert fills the window, and a few panels float over it.
+import widgets/toasts
 import widgets/tooltips
+import ./keys
+import ./panels/guide { Guide }
 import ./panels/inspector { Inspector }
 import ./panels/ledger { Ledger }
 import ./panels/toolbar { Toolbar }
@@ -7,7 +10,7 @@ import ./play
 import ./touch
 
 view Page() {
-  <main class="dark">
+  <main class="dark" on.keydown={keys.press(event)}>
     <touch.Desert/>
     <header class="panel title">
       <h1>"The Seed Door"</h1>
@@ -26,6 +29,8 @@ view Page() {
     if play.has_gpu == false {
       <p class="panel no-gpu" role="alert">"This page needs WebGPU."</p>
     }
+    <Guide/>
+    <toasts.ToastList/>
     <tooltips.Tooltips/>
   </main>
 }

@@ -189,6 +189,15 @@ test "a dust devil whirls where the wind drops its seeds" {
   expect colors.count(color => color.b > 140) > 10
 }
 
+test "the plus key zooms in" {
+  set_time_limit(300s)
+  viewer = Viewer()
+  viewer.tab.press("+")
+  viewer.draw()
+  doors = viewer.twin.desert.colonies.map(nest => nest.home.at)
+  expect doors.count(door => is_dark(viewer.color_at(door))) < 10
+}
+
 test "a browser without WebGPU is told so" {
   tab = open_blank_tab()
   tab.visit("/")

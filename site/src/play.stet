@@ -2,10 +2,11 @@
 import browser
 import gpu
 import graphics
+import widgets/toasts
 import ./art/scene
 import ./camera { Camera }
 import ./report { Report }
-import ./session { Order, Pace, Session }
+import ./session { Notice, Order, Pace, Session }
 
 // Every visit starts from the same desert.
 pub const luck = 7
@@ -38,6 +39,22 @@ pub fn window_size() -> (F64, F64) {
 
 pub view Screen(...canvas) {<canvas on.mount={@screen = element} ...></canvas>}
 
+// However fast the viewer clicks, there's one notice at a time.
+action explain(notice: Notice) {
+  skip if running
+
+  match notice {
+    :ground_is_full => {
+      toasts.show("The ground is covered in seeds. Let the ants catch up.")
+      await sleep(5s)
+    }
+    :nobody_is_out => {
+      text = "The nests here have stalled, so these seeds will wait for the scouts."
+      if await toasts.show_with_button(text, "Wake the scouts") { ask(:skip_to_dawn) }
+    }
+  }
+}
+
 // A browser may take its GPU away, as after a long sleep, and then have none for a while.
 task find_gpu {
   loop {
@@ -63,6 +80,7 @@ task play {
     size = window_size()
     session.camera.resize(size.0, size.1)
     for order in replace(edit @orders, []) { session.obey(order) }
+    if session.take_notice() is some(notice) { explain(notice) }
     session.advance((now - last_frame) / 1000, @pace)
     last_frame = now
 

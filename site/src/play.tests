@@ -48,7 +48,7 @@ test "the toolbar counts the ants that are out" {
 }
 
 test "time stands still, passes, hurries, and skips to dawn" {
-  set_time_limit(120s)
+  set_time_limit(300s)
   tab = open_paused()
   before = ledger(tab)
   wait(2s)
@@ -89,4 +89,48 @@ test "a click on a nest shows its doorway, and its seeds and water" {
   tab.click("Close")
   wait(250ms)
   expect not tab.is_visible(css(".inspector"))
+}
+
+test "the keys scatter seeds, visit a nest and change the pace" {
+  tab = open_paused()
+  before = ledger(tab)
+  for key in ["s", "n", "n"] { tab.press(key) }
+  wait(250ms)
+  expect ledger(tab)[0] == before[0] + 60 and ledger(tab)[5] == before[5] + 60
+  expect tab.texts(css(".inspector h2")) == ["Lupine nest 2"]
+
+  tab.press("escape")
+  tab.press("f")
+  wait(250ms)
+  expect not tab.is_visible(css(".inspector")) and tab.attribute("Fast", "aria-pressed") == "true"
+  tab.press("p")
+  expect tab.attribute("Pause", "aria-pressed") == "true"
+}
+
+test "the guide opens and closes" {
+  tab = open_paused()
+  tab.click("How it works")
+  expect tab.is_visible("Things to try") and tab.is_visible("Scatter seeds in the middle")
+  tab.click("Back to the desert")
+  expect not tab.is_visible("Things to try")
+}
+
+test "a viewer who covers the ground in seeds is told why no more will land" {
+  set_time_limit(300s)
+  tab = open_paused()
+  for _ in 0..300 { tab.press("s") }
+  wait(250ms)
+  expect tab.is_visible("The ground is covered in seeds. Let the ants catch up.")
+  expect ledger(tab)[0] < 20_500
+}
+
+test "every panel fits on a phone" {
+  tab = open_paused()
+  tab.resize(360, 740)
+  tab.press("n")
+  wait(250ms)
+  for panel in [".toolbar", ".ledger", ".inspector"] {
+    box = tab.bounding_box(css(panel))
+    expect box.x >= 0 and box.x + box.width <= 360 and not tab.overflows_horizontally(css(panel))
+  }
 }

@@ -17,6 +17,7 @@ const longest_frame = 0.1
 const skipping_speed = 16.0
 
 const mound_reach: F32 = 31
+const foraging_range: F32 = 170
 
 // A visit shows this many units across the window, which has room for the nest's trails.
 const visiting_span = 230.0
@@ -36,9 +37,14 @@ pub type Order =
   | tap(Spot)
   | hold(Spot)
   | let_go
+  | scatter_in_middle
+  | toggle_hold_in_middle
   | skip_to_dawn
   | visit_next(step: Int)
   | leave_nest
+
+// Why the viewer's seeds won't do what they hoped.
+pub type Notice = ground_is_full | nobody_is_out
 
 // `visited` is the nest whose doorway the viewer is looking into. `unspent` is the part of a tick
 // that has passed since the last whole one.
@@ -50,6 +56,7 @@ pub type Session {
   pub readonly visited: Size? = none,
   pub readonly unspent: F64 = 0,
   skipping_to: Tick = 0,
+  notice: Notice? = none,
 }
 
 pub fn Session.new(luck: Int, camera: Camera) -> Session {
@@ -67,6 +74,8 @@ pub fn Session.obey(edit self, order: Order) {
     :tap(spot) => @tap(@place_at(spot))
     :hold(spot) => @desert.hold(@place_at(spot))
     :let_go => @desert.let_go()
+    :scatter_in_middle => @scatter(@camera.middle())
+    :toggle_hold_in_middle => @toggle_hold(@camera.middle())
     :skip_to_dawn => @skipping_to = (clock.day(@desert.now) + 1) * clock.day_length
     :visit_next(step) => @visit(((@visited else -1) + step).floor_mod(@desert.colonies.size))
     :leave_nest => {
@@ -81,9 +90,32 @@ fn Session.tap(edit self, at: Vec2) {
   if @desert.colonies.find_where(nest => (nest.home.at - at).length() < mound_reach) is some(nest) {
     @visit(nest)
   } else {
-    _ = @desert.scatter(at)
+    @scatter(at)
   }
 }
+
+fn Session.scatter(edit self, at: Vec2) {
+  if not @desert.scatter(at) {
+    @notice = :ground_is_full
+  } else if @is_deserted(at) {
+    @notice = :nobody_is_out
+  }
+}
+
+fn Session.is_deserted(self, at: Vec2) -> Bool {
+  clock.period(@desert.now) != :dawn
+    and @desert.colonies.all(
+      nest => nest.outside.is_empty() or (nest.home.at - at).length() > foraging_range
+    )
+}
+
+fn Session.toggle_hold(edit self, at: Vec2) {
+  was_holding = @desert.hand is some(hand) and not hand.is_tired(@desert.now)
+  @desert.let_go()
+  if not was_holding { @desert.hold(at) }
+}
+
+pub fn Session.take_notice(edit self) -> Notice? { @notice.take() }
 
 fn Session.visit(edit self, nest: Size) {
   @visited = nest

@@ -53,3 +53,27 @@ test "visits go round all the nests, either way" {
 
   expect seen == [0, 29, 28, 29, 0]
 }
+
+test "the hold key takes hold, lets go, and takes hold afresh once the ants have pushed past" {
+  var session = new_session()
+  session.obey(:toggle_hold_in_middle)
+  expect session.desert.hand?.at == land.size / 2
+  session.obey(:toggle_hold_in_middle)
+  expect session.desert.hand is none
+
+  session.obey(:toggle_hold_in_middle)
+  play(edit session, 11)
+  session.obey(:toggle_hold_in_middle)
+  expect session.desert.hand?.since == session.desert.now
+}
+
+test "the viewer is told when no ant is out to find their seeds, and only then" {
+  var session = new_session()
+  play(edit session, 30)
+  for across in 0..16 {
+    at = Vec2 { x: F32(across) * 100, y: 0 }
+    nearby = session.desert.colonies.filter(nest => (nest.home.at - at).length() <= 170)
+    session.scatter(at)
+    expect (session.take_notice() == :nobody_is_out) == nearby.all(nest => nest.outside.is_empty())
+  }
+}

@@ -4,6 +4,7 @@ import ../play
 import ../report { Report }
 import ../rules/clock { Period }
 import ../session { Pace }
+import ./guide
 
 table icon_of(period: Period) -> icons.Drawing {
   :dawn             => icons.sunrise
@@ -33,6 +34,9 @@ pub view Toolbar(report: Report) {
       on.click={play.ask(:skip_to_dawn)}
     >
       <Icon name={icons.sunrise}/>
+    </button>
+    <button class="icon ghost" aria-label="How it works" data-tip="How it works" on.click={guide.open()}>
+      <Icon name={icons.circle_question_mark}/>
     </button>
   </div>
 }

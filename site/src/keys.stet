@@ -1,0 +1,42 @@
+// The keyboard, which can do all that the pointer can.
+import extra/gestures
+import widgets/shortcuts { Command }
+import ./panels/guide
+import ./play
+
+pub type Key = scatter | hold | next_nest | leave_nest | pause | fast | skip_to_dawn | guide
+
+pub const commands: List<Command<Key>> = [
+  Command { id: :scatter, label: "Scatter seeds in the middle", keys: "s" },
+  Command { id: :hold, label: "Hold up the ants in the middle, or let go", keys: "h" },
+  Command { id: :next_nest, label: "Visit the next nest", keys: "n" },
+  Command { id: :leave_nest, label: "Show the whole desert", keys: "escape" },
+  Command { id: :pause, label: "Pause or play", keys: "p" },
+  Command { id: :fast, label: "Go fast, or slow down", keys: "f" },
+  Command { id: :skip_to_dawn, label: "Skip to dawn", keys: "d" },
+  Command { id: :guide, label: "How it works", keys: "?" },
+]
+
+var listener = shortcuts.Listener()
+
+pub fn press(event: KeyEvent) {
+  (width, height) = play.window_size()
+  if @listener.press(event, commands) is some(key) {
+    obey(key)
+  } else if gestures.key(event, width, height) is some(motion) {
+    play.ask(:move(motion))
+  }
+}
+
+fn obey(key: Key) {
+  match key {
+    :scatter => play.ask(:scatter_in_middle)
+    :hold => play.ask(:toggle_hold_in_middle)
+    :next_nest => play.ask(:visit_next(1))
+    :leave_nest => play.ask(:leave_nest)
+    :pause => play.set_pace(if play.pace == :paused { :normal } else { :paused })
+    :fast => play.set_pace(if play.pace == :fast { :normal } else { :fast })
+    :skip_to_dawn => play.ask(:skip_to_dawn)
+    :guide => guide.open()
+  }
+}
