@@ -96,8 +96,8 @@ test "each ant in a doorway is drawn, with a wedge that's as long as her count" 
     fill = min(F32(ant.count) / F32(ant.threshold), 1)
     tip = 16.2 + 9.8 * fill
     expect is_dark(viewer.color_at(nest.home.at + outward * (10.6 + 2 * fill)))
-    expect viewer.color_at(nest.home.at + outward * (tip - 0.7)).r == 255
-    expect viewer.color_at(nest.home.at + outward * (tip + 0.7)).r < 245
+    expect viewer.color_at(nest.home.at + outward * (tip - 0.7)).r > 240
+    expect viewer.color_at(nest.home.at + outward * (tip + 0.7)).r < 230
   }
 }
 

@@ -42,8 +42,8 @@ test "the ledger shows where the seeds are, and goes on adding up" {
 
 test "the toolbar counts the ants that are out" {
   (tab, desert) = (open_paused(), twin())
-  ants = desert.colonies.sum(nest => 64 - nest.door.waiting.size).with_commas()
-  nests = desert.colonies.count(nest => nest.door.waiting.size < 64)
+  ants = desert.colonies.sum(nest => 128 - nest.door.waiting.size).with_commas()
+  nests = desert.colonies.count(nest => nest.door.waiting.size < 128)
   expect tab.texts(css(".toolbar small")) == ["{ants} ants out from {nests} of 30 nests"]
 }
 
@@ -81,7 +81,7 @@ test "a click on a nest shows its doorway, and its seeds and water" {
     ant => "{(F64(ant.count) / 1000).to_fixed(1)} of {(F64(ant.threshold) / 1000).to_fixed(1)}"
   )
   expect tab.texts(css(".inspector dd"))
-    == ["{nest.outside.size} of 64", "{nest.stored}", "{nest.water / 1000} trips"]
+    == ["{nest.outside.size} of 128", "{nest.stored}", "{nest.water / 1000} trips"]
 
   tab.click("Next nest")
   wait(250ms)

@@ -1,5 +1,5 @@
-// Turns what the pointer does on the desert into orders. A tap scatters seeds or visits a nest, a press that stays
-// still holds up the ants, and a drag or a pinch moves the camera.
+// Turns what the pointer does on the desert into orders. A tap scatters seeds or visits a nest, a
+// press that stays still holds up the ants, and a drag or a pinch moves the camera.
 import extra/gestures
 import ./play
 import ./session { Spot }

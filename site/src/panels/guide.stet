@@ -24,10 +24,14 @@ pub view Guide() {
     <ul>
       <li>"Scatter seeds between two nests, and see which finds them first."</li>
       <li>"Press and hold over a busy nest until its wedges go dark. Then let go."</li>
-      <li>"Hold for longer. Impatient ants drop their seeds, and plant a ring around your hand."</li>
+      <li>
+        "Hold for longer. Impatient ants drop their seeds, and plant a ring around your hand."
+      </li>
       <li>"Drag to move, and scroll or pinch to zoom. The arrow keys, + and − do that too."</li>
     </ul>
     <shortcuts.Sheet commands={keys.commands}/>
-    <footer><button class="primary" on.click={@is_open = false}>"Back to the desert"</button></footer>
+    <footer>
+      <button class="primary" on.click={@is_open = false}>"Back to the desert"</button>
+    </footer>
   </dialog.Dialog>
 }

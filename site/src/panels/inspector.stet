@@ -75,5 +75,5 @@ fn outline(samples: [Int]) -> Text {
   "{corners} {seconds_kept - 1},{population}"
 }
 
-expect outline([0, 10, 64]) == "77,64 77,64 78,54 79,0 79,64"
+expect outline([0, 10, 128]) == "77,128 77,128 78,118 79,0 79,128"
 expect percent(1100) == 50 and percent(9000) == 100

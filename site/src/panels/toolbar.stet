@@ -35,7 +35,12 @@ pub view Toolbar(report: Report) {
     >
       <Icon name={icons.sunrise}/>
     </button>
-    <button class="icon ghost" aria-label="How it works" data-tip="How it works" on.click={guide.open()}>
+    <button
+      class="icon ghost"
+      aria-label="How it works"
+      data-tip="How it works"
+      on.click={guide.open()}
+    >
       <Icon name={icons.circle_question_mark}/>
     </button>
   </div>

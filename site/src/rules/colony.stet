@@ -11,10 +11,10 @@ import ./land
 import ./meadow { Meadow }
 import ./walk { Walk }
 
-pub const population = 64
+pub const population = 128
 
-pub const water_capacity = 90 * ration
-pub const water_in_a_seed = 1000
+pub const water_capacity = 180 * ration
+pub const water_in_a_seed = 1300
 
 // Dew fills a dry nest this far each dawn, or one bad day would be its last.
 pub const dew_level = 12 * ration
@@ -67,7 +67,7 @@ pub fn Colony.step(
   @forage(edit ground, edit meadow, edit dice, hand, now)
   while @outside.find_where(ant => ant.is_at_door(@home)) is some(position) { @take_in(position) }
   for place in 0..door.doorway_size { @send_recruit(place, edit dice) }
-  if @is_scouting_time(now) { @send_scout(now, edit dice) }
+  if @is_scouting_time(now) { @send_scout(ground, now, edit dice) }
   if clock.time_of_day(now) == 0 { @collect_dew() }
   if @is_hungry(edit dice) { @eat() }
 }
@@ -133,15 +133,24 @@ fn Colony.is_scouting_time(self, now: Tick) -> Bool {
   clock.time_of_day(now) > sunrise and now % 4 == 0
 }
 
-fn Colony.send_scout(edit self, now: Tick, edit dice: Dice) {
+fn Colony.send_scout(edit self, ground: Ground, now: Tick, edit dice: Dice) {
   claim @seeds() == old @seeds()
   claim clock.period(now) == :dawn or @outside.size == old @outside.size
 
   if @water < ration { return }
   ant = @door.send_scout(now) else return
-  site = somewhere_near(@home.at, edit dice)
+  site = scent_near(@home.at, ground, edit dice)
   @outside.push(set_out(ant, @home.at + (site - @home.at).normalize_or_zero() * 8, site, edit dice))
   (@water, @trips) = (@water - ration, @trips + 1)
+}
+
+// The still air of dawn carries the smell of a heap, so a scout often knows where to try.
+fn scent_near(nest: Vec2, ground: Ground, edit dice: Dice) -> Vec2 {
+  for _ in 0..5 {
+    if ground.heap_near(somewhere_near(nest, edit dice)) is some(heap) { return heap }
+  }
+
+  somewhere_near(nest, edit dice)
 }
 
 fn somewhere_near(nest: Vec2, edit dice: Dice) -> Vec2 {
