@@ -14,7 +14,7 @@ canvas.holding { cursor: grabbing; }
   padding: 0.6rem 0.9rem;
   border-radius: 12px;
   color: #fdf1dc;
-  background: rgb(38 20 20 / 0.82);
+  background: rgb(38 20 20 / 0.9);
   box-shadow: 0 2px 14px rgb(30 10 10 / 0.3);
   font-size: 0.85rem;
   line-height: 1.35;
@@ -46,7 +46,7 @@ canvas.holding { cursor: grabbing; }
 
 .inspector { top: calc(var(--edge) + 4.1rem); right: var(--edge); width: 19.5rem; display: grid; gap: 0.55rem; }
 .inspector header { display: flex; align-items: center; }
-.inspector h2 { flex: 1; margin: 0; font-size: 1.1rem; }
+.inspector h2 { flex: 1; margin: 0; font-family: var(--font-heading); font-size: 1.1rem; }
 .inspector .mood { min-height: 2.7em; }
 .inspector figure { margin: 0; }
 .inspector figcaption { margin-top: 0.2rem; color: #d9bfa3; font-size: 0.75rem; }
@@ -63,6 +63,7 @@ canvas.holding { cursor: grabbing; }
 
 .guide { width: min(38rem, 100% - 2rem); font-size: 0.9rem; }
 .guide h2 { outline: none; }
+.guide p { color: inherit; }
 .toasts { --toasts-inset: auto var(--edge) 7.5rem auto; }
 
 .no-gpu { top: 50%; left: 50%; translate: -50% -50%; font-size: 1.1rem; }

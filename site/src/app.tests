@@ -198,6 +198,28 @@ test "the plus key zooms in" {
   expect doors.count(door => is_dark(viewer.color_at(door))) < 10
 }
 
+test "a visited nest comes to the middle, in a dashed ring, with beads for its water" {
+  set_time_limit(300s)
+  var viewer = Viewer()
+  nest = viewer.twin.desert.colonies[0]
+  viewer.tab.press("n")
+  viewer.twin.obey(:visit_next(1))
+  wait(4s)
+  for _ in 0..40 { viewer.twin.advance(0.1, :paused) }
+  viewer.draw()
+
+  expect is_dark(viewer.tab.color_at(canvas, 400, 250))
+  ring = List.filled_by(30, k => viewer.color_at(nest.home.at + direction(F32(k)) * 54))
+  expect 6 < ring.count(color => color.b > 150) < 24
+
+  beads =
+    List.filled_by(24, k => viewer.color_at(nest.home.at + direction((F32(k) - 5.5) * 0.2618) * 30))
+  full = nest.water * 24 / colony.water_capacity
+  expect 3 < full < 23
+  expect beads[..full].count(color => color.b > 190) > full * 2 / 3
+  expect beads[full + 1..].count(is_blue) == 0
+}
+
 test "a browser without WebGPU is told so" {
   tab = open_blank_tab()
   tab.visit("/")

@@ -1,10 +1,12 @@
-// Which part of the desert the window shows. The desert always fills the window.
+// Which part of the desert the window shows. Zoomed out, the desert just fills the window.
 import shading { Camera2d, Vec2, vec2 }
 import extra/gestures { Motion, Placement }
 import ./rules/land
 
 // This is in pixels for each of the desert's units, and shows an ant's knees.
 const greatest_scale = 14.0
+
+const overhang = 150.0
 
 // `width` and `height` are the window's, in pixels. While there's a `goal`, it glides there.
 pub type Camera {
@@ -80,10 +82,12 @@ fn Camera.centered_on(self, center: Vec2, wanted_scale: F64) -> Placement {
   })
 }
 
+// Zoomed in, it may look a little past the edges, or a nest there could hide under a panel.
 fn Camera.within_desert(self, placement: Placement) -> Placement {
+  slack = overhang * (placement.scale - @least_scale())
   Placement {
-    x: min(max(placement.x, @width - land.width * placement.scale), 0),
-    y: min(max(placement.y, @height - land.height * placement.scale), 0),
+    x: min(max(placement.x, @width - land.width * placement.scale - slack), slack),
+    y: min(max(placement.y, @height - land.height * placement.scale - slack), slack),
     scale: placement.scale,
   }
 }

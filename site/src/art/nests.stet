@@ -2,7 +2,8 @@
 // the mound is the colony's water.
 import math { tau }
 import shading {
-  Quad, Rgba, Vec2, direction, floor, noise, rgb, saturate, smoothstep, transparent, vec2,
+  Quad, Rgba, Vec2, direction, floor, noise, rgb, saturate, sin, smoothstep, transparent, vec2,
+  white,
 }
 import ../rules/colony { Colony }
 import ../rules/forager { rim_radius }
@@ -14,10 +15,10 @@ const mound_radius: F32 = 29
 const bead_count = 24
 
 // `water` runs from 0 to 1.
-pub data Nest { at: Vec2, water: F32 }
+pub data Nest { at: Vec2, water: F32, is_visited: Bool }
 
-pub fn Nest.of(nest: Colony) -> Nest {
-  Nest { at: nest.home.at, water: F32(nest.water) / colony.water_capacity }
+pub fn Nest.of(nest: Colony, is_visited: Bool) -> Nest {
+  Nest { at: nest.home.at, water: F32(nest.water) / colony.water_capacity, is_visited }
 }
 
 pub fn Nest.quad(self) -> Quad { Quad.square(@at, rim_radius + 16) }
@@ -44,7 +45,13 @@ pub fn Nest.color_at(self, at: Vec2, stage: Stage) -> Rgba {
   floor_color =
     stage.light.on(rgb(0.36, 0.17, 0.085) * (depth * depth * (0.8 + grit * 0.4)), outward * -0.45)
   color = paint(color, floor_color, stage.cover((distance - crater_radius) * 0.6))
+  if @is_visited { color = paint(color, white, dashed_ring(offset, stage)) }
   @paint_beads(color, offset, stage)
+}
+
+fn dashed_ring(offset: Vec2, stage: Stage) -> F32 {
+  dashes = smoothstep(-0.1, 0.1, sin(offset.y.atan2(offset.x + 0.0001) * 48 - stage.seconds * 3))
+  stage.line(offset.length() - rim_radius - 14, 0.6) * dashes * 0.8
 }
 
 // The beads run clockwise from the top, and dry up from the last.
@@ -53,7 +60,7 @@ fn Nest.paint_beads(self, below: Rgba, offset: Vec2, stage: Stage) -> Rgba {
   center = direction(((bead + 0.5) / bead_count - 0.25) * tau) * (mound_radius + 1)
   fullness = saturate(@water * bead_count - bead)
   glint = smoothstep(0.6, 0.1, (offset - center + stage.light.shadow * 0.35).length())
-  color = water_blue.mix(rgb(1, 1, 1), glint * 0.8) * (1 - stage.light.night * 0.5)
+  color = water_blue.mix(white, glint * 0.8) * (1 - stage.light.night * 0.5)
   paint(
     below,
     color,

@@ -57,8 +57,9 @@ fn draw_sand(edit pass: RenderPass, session: Session, stage: Stage) {
 }
 
 fn draw_nests(edit pass: RenderPass, session: Session, stage: Stage) {
+  colonies = session.desert.colonies
   pass.draw_quads(
-    gpu.Buffer.of(session.desert.colonies.map(nest => Nest.of(nest))),
+    gpu.Buffer.of(List.filled_by(colonies.size, k => Nest.of(colonies[k], session.visited == k))),
     :premultiplied,
     nest => nest.quad(),
     (pixel, nest) => nest.color_at(pixel.position_2d(), stage),

@@ -44,5 +44,6 @@ pub fn facing(offset: Vec2, heading: Vec2) -> Vec2 {
 
 // A random number from 0 to 1 that's always the same for the same place.
 pub fn quirk(at: Vec2) -> F32 {
-  random((at.x * 16).to_int_clamped(0, 30_000) * 30_011 + (at.y * 16).to_int_clamped(0, 30_000))
+  fine = at * 16 + 3000
+  random(fine.x.to_int_clamped(0, 30_000) * 30_011 + fine.y.to_int_clamped(0, 30_000))
 }

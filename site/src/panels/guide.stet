@@ -12,7 +12,7 @@ pub view Guide() {
   <dialog.Dialog class="guide" aria-label="How it works" on.close={@is_open = false}>
     <h2 tabindex="-1" autofocus>"How it works"</h2>
     <p>
-      "Every trip costs water, and only seeds earn it back. Nobody is in charge. Each ant in a "
+      "Every trip costs water, and seeds earn it back. Nobody is in charge. Each ant in a "
       "doorway counts her meetings with sisters who carry a seed, and her count keeps fading. If it "
       "reaches her threshold, she goes out. Only six scouts at each dawn leave unasked."
     </p>
