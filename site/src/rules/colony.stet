@@ -19,7 +19,7 @@ pub const water_in_a_seed = 1300
 // Dew fills a dry nest this far each dawn, or one bad day would be its last.
 pub const dew_level = 12 * ration
 
-// `lead` is where the latest seed came from, and `trips` counts every ant that has ever left.
+// `lead` is where the latest seed came from, and `dew` is all that it has ever collected.
 pub type Colony {
   pub readonly home: Home,
   pub readonly door: Door,
@@ -27,7 +27,6 @@ pub type Colony {
   pub readonly stored: Size = 0,
   pub readonly eaten: Size = 0,
   pub readonly water: Size = water_capacity,
-  pub readonly trips: Size = 0,
   dew: Size = 0,
   lead: Vec2,
 }
@@ -36,7 +35,7 @@ pub type Colony {
   // The door has counted just those ants that really brought a seed in.
   claim @door.deliveries == @stored + @eaten
   // Every trip costs water, and only eaten seeds and dew bring any back.
-  claim @water + @outside.sum(ant => ant.water) + @trips
+  claim @water + @outside.sum(ant => ant.water) + @door.recruits + @door.scouts
     <= water_capacity + @eaten * water_in_a_seed + @dew
 
 pub fn Colony.new(home: Home, edit dice: Dice) -> Colony {
@@ -48,10 +47,18 @@ pub fn Colony.new(home: Home, edit dice: Dice) -> Colony {
   Colony { home, door: Door(thresholds), lead: home.at + dice.direction() * 100 }
 }
 
+// How many times an ant has left.
+pub fn Colony.trips(self) -> Int { @door.recruits + @door.scouts }
+
 pub fn Colony.carried(self) -> Int { @outside.count(ant => ant.has_seed) }
 
 // All the seeds that it has ever taken from the ground and not dropped.
 pub fn Colony.seeds(self) -> Int { @carried() + @stored + @eaten }
+
+// Whether every waiting ant is short of her threshold.
+spec fn is_calm(gate: Door) -> Bool {
+  every ant in gate.waiting { ant.count < ant.threshold }
+}
 
 pub fn Colony.step(
   edit self,
@@ -61,12 +68,22 @@ pub fn Colony.step(
   hand: Hand?,
   now: Tick,
 ) {
+  spec is_settled = clock.period(now) != :dawn and is_calm(old @door)
+
   claim @seeds() + ground.size + meadow.total() == old (@seeds() + ground.size + meadow.total())
+
+  // Once dawn is over, only a seed at the door can stir a nest in which no ant was ready to leave.
+  // Without one, nobody leaves and every count fades, however many come home empty-handed.
+  claim if is_settled and @door.deliveries == old @door.deliveries {
+    @trips() == old @trips() and every k, before in old @door.waiting {
+      @door.waiting[k].count < before.count or @door.waiting[k].count == 0
+    }
+  }
 
   @door.fade()
   @forage(edit ground, edit meadow, edit dice, hand, now)
-  while @outside.find_where(ant => ant.is_at_door(@home)) is some(position) { @take_in(position) }
-  for place in 0..door.doorway_size { @send_recruit(place, edit dice) }
+  @take_in_arrivals()
+  @send_recruits(edit dice)
   if @is_scouting_time(now) { @send_scout(ground, now, edit dice) }
   if clock.time_of_day(now) == 0 { @collect_dew() }
   if @is_hungry(edit dice) { @eat() }
@@ -88,6 +105,25 @@ fn Colony.forage(
 }
 
 // ## The door
+
+// Whether the same ants are waiting with the same counts, and any newcomers have counted nothing.
+spec fn has_same_counts(before: Door, after: Door) -> Bool {
+  before.waiting.size <= after.waiting.size and every k, ant in after.waiting {
+    if k < before.waiting.size { ant == before.waiting[k] } else { ant.count == 0 }
+  }
+}
+
+fn Colony.take_in_arrivals(edit self) {
+  claim @seeds() == old @seeds() and @trips() == old @trips()
+  claim if @door.deliveries == old @door.deliveries { has_same_counts(old @door, @door) }
+
+  while @outside.find_where(ant => ant.is_at_door(@home)) is some(position) {
+    invariant @door.deliveries >= old @door.deliveries
+    invariant if @door.deliveries == old @door.deliveries { has_same_counts(old @door, @door) }
+
+    @take_in(position)
+  }
+}
 
 fn Colony.take_in(edit self, position: Size) {
   require position < @outside.size
@@ -112,6 +148,17 @@ fn place_facing(way: Vec2) -> Place {
   (turns * door.doorway_size + 0.5).to_int_clamped(0, 2 * door.doorway_size) % door.doorway_size
 }
 
+fn Colony.send_recruits(edit self, edit dice: Dice) {
+  claim @seeds() == old @seeds() and @door.deliveries == old @door.deliveries
+  claim if is_calm(old @door) { identical(self, old self) }
+
+  for place in 0..door.doorway_size {
+    invariant if is_calm(old @door) { identical(self, old self) }
+
+    @send_recruit(place, edit dice)
+  }
+}
+
 // Most recruits go where the latest seed came from, which is how trails form.
 fn Colony.send_recruit(edit self, place: Place, edit dice: Dice) {
   spec is_ready = old @door.waiting.get(place) is some(waiter) and waiter.count >= waiter.threshold
@@ -123,7 +170,7 @@ fn Colony.send_recruit(edit self, place: Place, edit dice: Dice) {
   ant = @door.release(place) else return
   site = if dice.chance(0.8) { dice.near(@lead, 22) } else { somewhere_near(@home.at, edit dice) }
   @outside.push(set_out(ant, @home.at + facing(place) * 8, site, edit dice))
-  (@water, @trips) = (@water - ration, @trips + 1)
+  @water -= ration
 }
 
 // The sun reaches the eastern nests first. Scouts leave close together, since they'll have to come
@@ -141,7 +188,7 @@ fn Colony.send_scout(edit self, ground: Ground, now: Tick, edit dice: Dice) {
   ant = @door.send_scout(now) else return
   site = scent_near(@home.at, ground, edit dice)
   @outside.push(set_out(ant, @home.at + (site - @home.at).normalize_or_zero() * 8, site, edit dice))
-  (@water, @trips) = (@water - ration, @trips + 1)
+  @water -= ration
 }
 
 // The still air of dawn carries the smell of a heap, so a scout often knows where to try.

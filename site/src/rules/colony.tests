@@ -42,7 +42,7 @@ test "on barren ground, only the scouts ever leave, and their water is gone for 
   expect plot.colony.outside.size == 6
 
   plot.run(150)
-  expect plot.colony.trips == 12 and plot.colony.outside.is_empty()
+  expect plot.colony.trips() == 12 and plot.colony.outside.is_empty()
   expect plot.colony.water < water_capacity - 12 * 700
 }
 
@@ -58,19 +58,28 @@ test "holding up the returners stops anyone from leaving, and letting them go st
   plot.run(30)
   over_door = Hand { at: nest, since: plot.now }
   plot.run(1, hand: over_door)
-  before = plot.colony.trips
+  before = plot.colony.trips()
   plot.run(8, hand: over_door)
-  expect plot.colony.trips == before
+  expect plot.colony.trips() == before
 
   plot.run(3)
-  expect plot.colony.trips > before + 20
+  expect plot.colony.trips() > before + 20
 }
 
 test "a nest that's dry sends nobody, until the dew lets its scouts out" {
   var plot = Plot(0)
   (plot.colony.water, plot.now) = (ration - 1, 1)
   plot.run(79)
-  expect plot.colony.trips == 0
+  expect plot.colony.trips() == 0
   plot.run(10)
-  expect plot.colony.trips == 6
+  expect plot.colony.trips() == 6
+}
+
+test "each ant keeps her own threshold from trip to trip" {
+  var plot = Plot(2000)
+  before = plot.colony.door.waiting.map(ant => ant.threshold).sorted()
+  plot.run(60)
+  after = plot.colony.door.waiting.map(ant => ant.threshold)
+    + plot.colony.outside.map(ant => ant.threshold)
+  expect plot.colony.trips() > 2 * population and after.sorted() == before
 }

@@ -20,15 +20,17 @@ pub type Place = Int where 0 <= it < doorway_size
 pub data Ant { threshold: Threshold, count: Size = 0 }
 
 // The first ants in `waiting` stand in the doorway, and the rest are below ground. `deliveries`
-// counts the ants that have ever come in with a seed, and `recruits` those that meetings sent out.
+// counts the ants that have ever come in with a seed, `recruits` those that meetings sent out,
+// and `scouts` those that left unasked.
 pub type Door {
   pub readonly waiting: List<Ant>,
   pub readonly deliveries: Size = 0,
   pub readonly recruits: Size = 0,
+  pub readonly scouts: Size = 0,
   scouting_day: Size = 0,
-  scouts_sent: Size = 0,
+  scouts_that_day: Size = 0,
 }
-  claim @scouts_sent <= scouts_per_dawn
+  claim @scouts_that_day <= scouts_per_dawn
   // Nothing but seeds can stir a nest: before the first one comes, no ant has counted anything, and
   // only scouts have left.
   claim if @deliveries == 0 {
@@ -65,6 +67,7 @@ pub fn passes(entrance: Place, position: Size) -> Bool {
 pub fn Door.admit(edit self, threshold: Threshold, entrance: Place, has_seed: Bool) {
   claim @waiting.size == old @waiting.size + 1 and @waiting.last() == Ant { threshold }
   claim @deliveries == old @deliveries + (if has_seed { 1 } else { 0 })
+  claim identical(self, Door { ..old self, waiting: @waiting, deliveries: @deliveries })
 
   // An empty-handed ant adds to nobody's count.
   claim if not has_seed { @waiting == old @waiting + [Ant { threshold }] }
@@ -94,7 +97,7 @@ pub fn Door.release(edit self, place: Place) -> Ant? {
   claim if result is some(ant) { ant == (old @waiting)[place] and ant.count > meeting }
   claim if result is some(ant) { is_permutation(@waiting + [ant], old @waiting) }
   claim if result is none { identical(self, old self) }
-  claim @deliveries == old @deliveries
+  claim identical(self, Door { ..old self, waiting: @waiting, recruits: @recruits })
 
   ant = try @waiting.get(place)
   if ant.count < ant.threshold { return none }
@@ -104,7 +107,7 @@ pub fn Door.release(edit self, place: Place) -> Ant? {
 
 // How many scouts have left on the day of `now`.
 pub fn Door.scouts_today(self, now: Tick) -> Size {
-  if clock.day(now) > @scouting_day { 0 } else { @scouts_sent }
+  if clock.day(now) > @scouting_day { 0 } else { @scouts_that_day }
 }
 
 // The one exception to the rule: at dawn, a few ants leave whatever their counts are. Returns the
@@ -114,12 +117,20 @@ pub fn Door.send_scout(edit self, now: Tick) -> Ant? {
 
   claim (result is not none) == (is_allowed and old @waiting.size > 0)
   claim if result is some(ant) { is_permutation(@waiting + [ant], old @waiting) }
-  claim if result is not none { @scouts_today(now) == old @scouts_today(now) + 1 }
+
+  // She counts against the limit for the rest of that day.
+  claim every time: Tick {
+    if result is not none and time / clock.day_length == now / clock.day_length {
+      @scouts_today(time) == old @scouts_today(now) + 1
+    }
+  }
+
   claim if result is none { identical(self, old self) }
   claim @deliveries == old @deliveries
 
   sent = @scouts_today(now)
   if clock.period(now) != :dawn or sent == scouts_per_dawn or @waiting.is_empty() { return none }
-  (@scouting_day, @scouts_sent) = (max(@scouting_day, clock.day(now)), sent + 1)
+  (@scouting_day, @scouts_that_day) = (max(@scouting_day, clock.day(now)), sent + 1)
+  @scouts += 1
   @waiting.swap_remove(sent % @waiting.size)
 }
