@@ -25,7 +25,7 @@ canvas.holding { cursor: grabbing; }
 .panel small, .panel dt { color: #d9bfa3; font-size: 0.75rem; }
 
 /* Panels with nothing to press let the pointer through to the desert. */
-.title, .ledger { pointer-events: none; }
+.title, .ledger, .no-gpu { pointer-events: none; }
 
 .title { top: var(--edge); left: var(--edge); max-width: 17.5rem; }
 .title h1 { margin: 0 0 0.15rem; font-size: 1.4rem; font-weight: 600; }

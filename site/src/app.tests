@@ -220,6 +220,22 @@ test "a visited nest comes to the middle, in a dashed ring, with beads for its w
   expect beads[full + 1..].count(is_blue) == 0
 }
 
+test "by night the sand is a deep blue, and carried seeds shine on it" {
+  set_time_limit(300s)
+  var viewer = Viewer()
+  viewer.tab.click("Fast")
+  wait(11s)
+  viewer.tab.click("Pause")
+  viewer.draw()
+  for _ in 0..11 * 16 { viewer.twin.advance(1.0 / 16, :fast) }
+
+  sand = viewer.color_at(bare_spot(viewer.twin.desert))
+  expect sand.r < 80 and 130 > sand.b > 55 and sand.b > sand.r
+  carriers = viewer.twin.desert.colonies.flat_map(nest => nest.outside).filter(ant => ant.has_seed)
+  jaws = carriers[..40].map(ant => viewer.color_at(ant.walk.before + ant.walk.heading * 4.7))
+  expect jaws.count(color => color.r > 150) > 20
+}
+
 test "a browser without WebGPU is told so" {
   tab = open_blank_tab()
   tab.visit("/")

@@ -1,4 +1,5 @@
 // What the panels say. None of these needs a GPU.
+import shading { Vec2 }
 import test_tabs { BrowserTab, css, open_blank_tab, wait }
 import ./rules/desert { Desert }
 
@@ -133,4 +134,46 @@ test "every panel fits on a phone" {
     box = tab.bounding_box(css(panel))
     expect box.x >= 0 and box.x + box.width <= 360 and not tab.overflows_horizontally(css(panel))
   }
+}
+
+test "a press on a nest holds up its ants and scatters nothing, and lifting it lets them in" {
+  set_time_limit(300s)
+  tab = open_paused()
+  tab.press("n")
+  wait(3s)
+  supplied = ledger(tab)[5]
+  box = tab.bounding_box(css("canvas"))
+  tab.point_at(css("canvas"), box.width / 2, box.height / 2 + 130)
+  tab.pointer_down()
+  wait(500ms)
+  tab.pointer_up()
+  wait(250ms)
+  expect ledger(tab)[5] == supplied
+
+  tab.click("Play")
+  tab.point_at(css("canvas"), box.width / 2, box.height / 2)
+  tab.pointer_down()
+  wait(7s)
+  expect tab.texts(css(".mood")) == ["Returning ants are held up, so the counts are fading."]
+  tab.pointer_up()
+  wait(250ms)
+  expect tab.texts(css(".mood")) == ["Seeds are on their way home."]
+}
+
+test "seeds that no ant is out to find come with an offer to wake the scouts" {
+  set_time_limit(300s)
+  tab = open_paused()
+  tab.resize(800, 500)
+  wait(250ms)
+  nests = twin().colonies.map(nest => nest.home.at)
+  edge = List.filled_by(200, k => Vec2 { x: if k < 100 { 4 } else { 1596 }, y: F32(k % 100) * 10 })
+  lonely = edge.last_where(at => nests.all(nest => (nest - at).length() > 175))
+    else panic("no place is lonely")
+  tab.point_at(css("canvas"), F64(lonely.x) / 2, F64(lonely.y) / 2)
+  tab.pointer_down()
+  tab.pointer_up()
+  wait(250ms)
+  tab.click("Wake the scouts")
+  wait(5s)
+  expect tab.is_visible("Day 2, dawn")
 }
