@@ -72,6 +72,20 @@ test "a loose seed is drawn where it lies" {
   expect is_ivory(viewer.color_at(seed.at)) and is_sand(viewer.color_at(seed.at + vec2(6, 0)))
 }
 
+test "a dropped seed is drawn on the rim while it waits to sprout" {
+  set_time_limit(300s)
+  var viewer = Viewer()
+  desert = viewer.twin.desert
+  ants = desert.colonies.flat_map(nest => nest.outside)
+  clear = desert.meadow.seeds.filter(
+    seed => ants.all(ant => ant.walk.distance_to(seed.at) > 10)
+      and desert.meadow.flowers.all(flower => (flower.at - seed.at).length() > 6)
+  )
+  seed = clear.min_by(other => (other.at - vec2(800, 500)).length()) else panic("no seed is clear")
+  viewer.zoom_in_on(seed.at)
+  expect is_ivory(viewer.color_at(seed.at))
+}
+
 // The places in a doorway whose ants have counted something, and that no forager is in front of.
 fn clear_places(nest: Colony) -> List<Int> {
   var places = List<Int>()

@@ -9,6 +9,7 @@ with test_tabs
 fn open_paused() -> BrowserTab {
   tab = open_blank_tab()
   tab.set_reduced_motion(true)
+  tab.add_touch_screen()
   tab.set_frame_rate(16)
   tab.visit("/")
   wait(250ms)
@@ -176,4 +177,21 @@ test "seeds that no ant is out to find come with an offer to wake the scouts" {
   tab.click("Wake the scouts")
   wait(5s)
   expect tab.is_visible("Day 2, dawn")
+}
+
+test "one finger's tap scatters seeds, and a pinch doesn't" {
+  tab = open_paused()
+  supplied = ledger(tab)[5]
+  tab.finger_down(css("canvas"), 20, 300)
+  tab.finger_up()
+  wait(250ms)
+  expect ledger(tab)[5] == supplied + 60
+
+  tab.finger_down(css("canvas"), 20, 300)
+  tab.finger_down(css("canvas"), 20, 400, finger: 2)
+  tab.finger_move(css("canvas"), 20, 500, finger: 2)
+  tab.finger_up(finger: 2)
+  tab.finger_up()
+  wait(250ms)
+  expect ledger(tab)[5] == supplied + 60
 }
