@@ -49,7 +49,7 @@ fn outline(at: Vec2) -> F32 { ellipse(at, vec2(1.55, 0.85 - saturate(at.x * 0.5)
 pub fn halo(offset: Vec2, stage: Stage) -> Rgba {
   distance = offset.length()
   glow(
-    gold * (exp(distance * -0.55) * smoothstep(6, 3, distance) * (0.8 + stage.light.night * 0.5))
+    gold * (exp(distance * -0.55) * smoothstep(6, 0.5, distance) * (0.8 + stage.light.night * 0.5))
   )
 }
 

@@ -1,8 +1,8 @@
 // The shade of the viewer's hand. A bright line around it runs down like a clock.
 import math { tau }
-import shading { Quad, Rgba, Vec2, exp, rgb, saturate, smoothstep }
+import shading { Quad, Rgba, Vec2, rgb, saturate, smoothstep }
 import ../rules/hand { Hand }
-import ./stage { Stage, glow, paint }
+import ./stage { Stage, paint }
 
 // `left` is the share of the hold that's still to come.
 pub data Shade { at: Vec2, left: F32 }
@@ -23,10 +23,9 @@ pub fn Shade.color_at(self, at: Vec2, stage: Stage) -> Rgba {
     (0.45 + smoothstep(-30, 0, outside) * 0.3) * smoothstep(7, 4, outside) * saturate(@left * 30)
   var color = rgb(0.01, 0.03, 0.08).opaque() * depth
   color = paint(color, ivory, stage.line(outside - 7, 0.6) * 0.5)
-  if around > @left { return color }
   paint(
-    color + glow(ivory * (exp((outside - 7).abs() * -0.6) * 0.3)),
+    color,
     ivory,
-    stage.line(outside - 7, 2.2),
+    stage.line(outside - 7, 2) * stage.cover((around - @left) * tau * hand.radius),
   )
 }
