@@ -152,7 +152,8 @@ fn Colony.send_recruits(edit self, edit dice: Dice) {
   claim @seeds() == old @seeds() and @door.deliveries == old @door.deliveries
   claim if is_calm(old @door) { identical(self, old self) }
 
-  for place in 0..door.doorway_size { @send_recruit(place, edit dice) }
+  // The last in line fills each gap, so going backward means that she has had her turn already.
+  for place in reverse 0..door.doorway_size { @send_recruit(place, edit dice) }
 }
 
 // Most recruits go where the latest seed came from, which is how trails form.

@@ -21,11 +21,13 @@ fn Plot.new(seeds: Size) -> Plot {
   }
 }
 
+fn Plot.tick(edit self, hand: Hand? = none) {
+  @colony.step(edit @ground, edit @meadow, edit @dice, hand, @now)
+  @now += 1
+}
+
 fn Plot.run(edit self, seconds: Int, hand: Hand? = none) {
-  for _ in 0..seconds * clock.ticks_per_second {
-    @colony.step(edit @ground, edit @meadow, edit @dice, hand, @now)
-    @now += 1
-  }
+  for _ in 0..seconds * clock.ticks_per_second { @tick(hand: hand) }
 }
 
 test place_facing {
@@ -64,6 +66,20 @@ test "holding up the returners stops anyone from leaving, and letting them go st
 
   plot.run(3)
   expect plot.colony.trips() > before + 20
+}
+
+test "a ready ant isn't passed over, even when the line is so short that she steps into a gap" {
+  var plot = Plot(6000), short_lines = 0
+  for _ in 0..40 * clock.ticks_per_second {
+    plot.tick()
+    line = plot.colony.door.waiting
+    if plot.colony.water >= ration + water_in_a_seed {
+      expect line.all(ant => ant.count < ant.threshold)
+      if line.size < door.doorway_size { short_lines += 1 }
+    }
+  }
+
+  expect short_lines > 30
 }
 
 test "a nest that's dry sends nobody, until the dew lets its scouts out" {
