@@ -82,7 +82,7 @@ pub fn Colony.step(
 
   @door.fade()
   @forage(edit ground, edit meadow, edit dice, hand, now)
-  @take_in_arrivals()
+  @take_in_arrivals(hand, now)
   @send_recruits(edit dice)
   if @is_scouting_time(now) { @send_scout(ground, now, edit dice) }
   if clock.time_of_day(now) == 0 { @collect_dew() }
@@ -113,11 +113,11 @@ spec fn has_same_counts(before: Door, after: Door) -> Bool {
   }
 }
 
-fn Colony.take_in_arrivals(edit self) {
+fn Colony.take_in_arrivals(edit self, hand: Hand?, now: Tick) {
   claim @seeds() == old @seeds() and @trips() == old @trips()
   claim if @door.deliveries == old @door.deliveries { has_same_counts(old @door, @door) }
 
-  while @outside.find_where(ant => ant.is_at_door(@home)) is some(position) {
+  while @outside.find_where(ant => ant.can_come_in(@home, hand, now)) is some(position) {
     invariant @door.deliveries >= old @door.deliveries
     invariant if @door.deliveries == old @door.deliveries { has_same_counts(old @door, @door) }
 

@@ -68,6 +68,23 @@ test "holding up the returners stops anyone from leaving, and letting them go st
   expect plot.colony.trips() > before + 20
 }
 
+test "a hand over the nest also stops the ants who find their seeds on the doorstep" {
+  var plot = Plot(2000)
+  plot.run(30)
+  for _ in 0..300 {
+    at = plot.dice.near(nest, forager.doorway_radius)
+    plot.ground.put(Seed { at, from: at, landed: 0 })
+  }
+
+  (over_door, before) = (Hand { at: nest + vec2(20, 0), since: plot.now }, copy plot.colony.door)
+  plot.run(9, hand: over_door)
+  expect plot.colony.door.deliveries == before.deliveries
+  expect plot.colony.door.recruits == before.recruits
+  expect plot.colony.outside.any(
+    ant => ant.has_seed and ant.walk.distance_to(nest) < forager.doorway_radius
+  )
+}
+
 test "a ready ant isn't passed over, even when the line is so short that she steps into a gap" {
   var plot = Plot(6000), short_lines = 0
   for _ in 0..40 * clock.ticks_per_second {

@@ -67,6 +67,11 @@ pub fn Forager.is_at_door(self, home: Home) -> Bool {
   @errand == :returning and @walk.distance_to(home.at) < doorway_radius
 }
 
+// One who turns for home on the doorstep is at the door before the hand has had a chance to stop her.
+pub fn Forager.can_come_in(self, home: Home, hand: Hand?, now: Tick) -> Bool {
+  @is_at_door(home) and not (hand is some(over) and over.holds(@walk.at, now))
+}
+
 pub fn Forager.step(
   edit self,
   edit ground: Ground,
