@@ -55,6 +55,9 @@ pub fn Colony.carried(self) -> Int { @outside.count(ant => ant.has_seed) }
 // All the seeds that it has ever taken from the ground and not dropped.
 pub fn Colony.seeds(self) -> Int { @carried() + @stored + @eaten }
 
+// How many of the ants outside came out of the door in the latest tick.
+spec fn Colony.departures(self) -> Int { @outside.count(ant => ant.has_just_left()) }
+
 // Whether every waiting ant is short of her threshold.
 spec fn is_calm(gate: Door) -> Bool {
   every ant in gate.waiting { ant.count < ant.threshold }
@@ -72,10 +75,13 @@ pub fn Colony.step(
 
   claim @seeds() + ground.size + meadow.total() == old (@seeds() + ground.size + meadow.total())
 
+  // The trips that the door counts are the ants that really went out.
+  claim @trips() == old @trips() + @departures()
+
   // Once dawn is over, only a seed at the door can stir a nest in which no ant was ready to leave.
   // Without one, nobody leaves and every count fades, however many come home empty-handed.
   claim if is_settled and @door.deliveries == old @door.deliveries {
-    @trips() == old @trips() and every k, before in old @door.waiting {
+    @departures() == 0 and @trips() == old @trips() and every k, before in old @door.waiting {
       @door.waiting[k].count < before.count or @door.waiting[k].count == 0
     }
   }
@@ -98,6 +104,7 @@ fn Colony.forage(
   now: Tick,
 ) {
   claim @seeds() + ground.size + meadow.total() == old (@seeds() + ground.size + meadow.total())
+  claim @departures() == 0
 
   for edit ant in @outside {
     ant.step(edit ground, edit meadow, edit dice, @home, hand, now)
@@ -116,6 +123,7 @@ spec fn has_same_counts(before: Door, after: Door) -> Bool {
 fn Colony.take_in_arrivals(edit self, hand: Hand?, now: Tick) {
   claim @seeds() == old @seeds() and @trips() == old @trips()
   claim if @door.deliveries == old @door.deliveries { has_same_counts(old @door, @door) }
+  claim @departures() <= old @departures()
 
   while @outside.find_where(ant => ant.can_come_in(@home, hand, now)) is some(position) {
     invariant @door.deliveries >= old @door.deliveries
@@ -150,6 +158,7 @@ fn place_facing(way: Vec2) -> Place {
 
 fn Colony.send_recruits(edit self, edit dice: Dice) {
   claim @seeds() == old @seeds() and @door.deliveries == old @door.deliveries
+  claim @trips() - old @trips() == @departures() - old @departures()
   claim if is_calm(old @door) { identical(self, old self) }
 
   // The last in line fills each gap, so going backward means that she has had her turn already.
@@ -179,6 +188,7 @@ fn Colony.is_scouting_time(self, now: Tick) -> Bool {
 
 fn Colony.send_scout(edit self, ground: Ground, now: Tick, edit dice: Dice) {
   claim @seeds() == old @seeds()
+  claim @trips() - old @trips() == @departures() - old @departures()
   claim clock.period(now) == :dawn or @outside.size == old @outside.size
 
   if @water < ration { return }

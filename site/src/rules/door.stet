@@ -36,6 +36,10 @@ pub type Door {
   claim if @deliveries == 0 {
     @recruits == 0 and every ant in @waiting { ant.count == 0 }
   }
+  // Each ant that leaves the line is counted, as a recruit or as a scout.
+  claim every method except [admit] {
+    @waiting.size + @recruits + @scouts == old (@waiting.size + @recruits + @scouts)
+  }
 
 pub fn Door.new(thresholds: [Threshold]) -> Door {
   claim result.waiting.size == thresholds.size and result.deliveries == 0
@@ -126,7 +130,7 @@ pub fn Door.send_scout(edit self, now: Tick) -> Ant? {
   }
 
   claim if result is none { identical(self, old self) }
-  claim @deliveries == old @deliveries
+  claim @deliveries == old @deliveries and @recruits == old @recruits
 
   sent = @scouts_today(now)
   if clock.period(now) != :dawn or sent == scouts_per_dawn or @waiting.is_empty() { return none }

@@ -43,6 +43,8 @@ pub type Forager {
 }
 
 pub fn Forager.new(threshold: Threshold, walk: Walk, site: Vec2) -> Forager {
+  claim result.has_just_left() and result.threshold == threshold and not result.has_seed
+
   Forager { threshold, walk, site }
 }
 
@@ -63,11 +65,15 @@ pub fn Forager.load(self) -> Int {
   if @has_seed { 1 } else { 0 }
 }
 
+// She loses water on every tick outside, so only on her first does she have all that she took.
+pub spec fn Forager.has_just_left(self) -> Bool { @water == ration - 1 }
+
 pub fn Forager.is_at_door(self, home: Home) -> Bool {
   @errand == :returning and @walk.distance_to(home.at) < doorway_radius
 }
 
-// One who turns for home on the doorstep is at the door before the hand has had a chance to stop her.
+// One who turns for home on the doorstep is at the door before the hand has had a chance to stop
+// her.
 pub fn Forager.can_come_in(self, home: Home, hand: Hand?, now: Tick) -> Bool {
   @is_at_door(home) and not (hand is some(over) and over.holds(@walk.at, now))
 }
