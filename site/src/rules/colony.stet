@@ -8,6 +8,7 @@ import ./forager { Forager, Home, ration }
 import ./ground { Ground }
 import ./hand { Hand }
 import ./land
+import ./laws { departures, water_spent }
 import ./meadow { Meadow }
 import ./walk { Walk }
 
@@ -27,7 +28,7 @@ pub type Colony {
   pub readonly stored: Size = 0,
   pub readonly eaten: Size = 0,
   pub readonly water: Size = water_capacity,
-  dew: Size = 0,
+  pub readonly dew: Size = 0,
   lead: Vec2,
 }
   // No ant is ever lost or made, so the only way to be outside is to have been let out of the door.
@@ -55,9 +56,6 @@ pub fn Colony.carried(self) -> Int { @outside.count(ant => ant.has_seed) }
 // All the seeds that it has ever taken from the ground and not dropped.
 pub fn Colony.seeds(self) -> Int { @carried() + @stored + @eaten }
 
-// How many of the ants outside came out of the door in the latest tick.
-spec fn Colony.departures(self) -> Int { @outside.count(ant => ant.has_just_left()) }
-
 // Whether every waiting ant is short of her threshold.
 spec fn is_calm(gate: Door) -> Bool {
   every ant in gate.waiting { ant.count < ant.threshold }
@@ -76,12 +74,15 @@ pub fn Colony.step(
   claim @seeds() + ground.size + meadow.total() == old (@seeds() + ground.size + meadow.total())
 
   // The trips that the door counts are the ants that really went out.
-  claim @trips() == old @trips() + @departures()
+  claim @trips() == old @trips() + departures(self)
+
+  claim laws.trips_cost_water(old self, self)
+  claim laws.dew_is_scarce(old self, self, now)
 
   // Once dawn is over, only a seed at the door can stir a nest in which no ant was ready to leave.
   // Without one, nobody leaves and every count fades, however many come home empty-handed.
   claim if is_settled and @door.deliveries == old @door.deliveries {
-    @departures() == 0 and @trips() == old @trips() and every k, before in old @door.waiting {
+    departures(self) == 0 and @trips() == old @trips() and every k, before in old @door.waiting {
       @door.waiting[k].count < before.count or @door.waiting[k].count == 0
     }
   }
@@ -104,7 +105,7 @@ fn Colony.forage(
   now: Tick,
 ) {
   claim @seeds() + ground.size + meadow.total() == old (@seeds() + ground.size + meadow.total())
-  claim @departures() == 0
+  claim departures(self) == 0 and water_spent(self) >= water_spent(old self)
 
   for edit ant in @outside {
     ant.step(edit ground, edit meadow, edit dice, @home, hand, now)
@@ -123,7 +124,7 @@ spec fn has_same_counts(before: Door, after: Door) -> Bool {
 fn Colony.take_in_arrivals(edit self, hand: Hand?, now: Tick) {
   claim @seeds() == old @seeds() and @trips() == old @trips()
   claim if @door.deliveries == old @door.deliveries { has_same_counts(old @door, @door) }
-  claim @departures() <= old @departures()
+  claim departures(self) <= departures(old self) and water_spent(self) >= water_spent(old self)
 
   while @outside.find_where(ant => ant.can_come_in(@home, hand, now)) is some(position) {
     invariant @door.deliveries >= old @door.deliveries
@@ -158,7 +159,8 @@ fn place_facing(way: Vec2) -> Place {
 
 fn Colony.send_recruits(edit self, edit dice: Dice) {
   claim @seeds() == old @seeds() and @door.deliveries == old @door.deliveries
-  claim @trips() - old @trips() == @departures() - old @departures()
+  claim @trips() - old @trips() == departures(self) - departures(old self)
+  claim water_spent(self) - water_spent(old self) == @trips() - old @trips()
   claim if is_calm(old @door) { identical(self, old self) }
 
   // The last in line fills each gap, so going backward means that she has had her turn already.
@@ -188,7 +190,8 @@ fn Colony.is_scouting_time(self, now: Tick) -> Bool {
 
 fn Colony.send_scout(edit self, ground: Ground, now: Tick, edit dice: Dice) {
   claim @seeds() == old @seeds()
-  claim @trips() - old @trips() == @departures() - old @departures()
+  claim @trips() - old @trips() == departures(self) - departures(old self)
+  claim water_spent(self) - water_spent(old self) == @trips() - old @trips()
   claim clock.period(now) == :dawn or @outside.size == old @outside.size
 
   if @water < ration { return }
