@@ -8,7 +8,7 @@ import ./forager { Forager, Home, ration }
 import ./ground { Ground }
 import ./hand { Hand }
 import ./land
-import ./laws { departures, water_spent }
+import ./laws { Arrival, Passage, departures, has_met, water_spent }
 import ./meadow { Meadow }
 import ./walk { Walk }
 
@@ -21,6 +21,7 @@ pub const water_in_a_seed = 1300
 pub const dew_level = 12 * ration
 
 // `lead` is where the latest seed came from, and `dew` is all that it has ever collected.
+// `passage` is the latest tick's, and is only there for the laws to read.
 pub type Colony {
   pub readonly home: Home,
   pub readonly door: Door,
@@ -29,6 +30,7 @@ pub type Colony {
   pub readonly eaten: Size = 0,
   pub readonly water: Size = water_capacity,
   pub readonly dew: Size = 0,
+  pub readonly passage: ProofOnly<Passage> = proof_only(Passage {}),
   lead: Vec2,
 }
   // No ant is ever lost or made, so the only way to be outside is to have been let out of the door.
@@ -76,6 +78,8 @@ pub fn Colony.step(
   // The trips that the door counts are the ants that really went out.
   claim @trips() == old @trips() + departures(self)
 
+  claim laws.counts_fade_and_gain(old self, self)
+  claim laws.only_the_ready_leave(old self, self)
   claim laws.trips_cost_water(old self, self)
   claim laws.dew_is_scarce(old self, self, now)
 
@@ -89,9 +93,11 @@ pub fn Colony.step(
 
   @door.fade()
   @forage(edit ground, edit meadow, edit dice, hand, now)
-  @take_in_arrivals(hand, now)
-  @send_recruits(edit dice)
-  if @is_scouting_time(now) { @send_scout(ground, now, edit dice) }
+  arrivals = @take_in_arrivals(hand, now)
+  spec line = @door.waiting
+  recruits = @send_recruits(edit dice)
+  scouts = @send_scout(ground, now, edit dice)
+  @passage = proof_only(Passage { arrivals, line, recruits, scouts })
   if clock.time_of_day(now) == 0 { @collect_dew() }
   if @is_hungry(edit dice) { @eat() }
 }
@@ -121,20 +127,28 @@ spec fn has_same_counts(before: Door, after: Door) -> Bool {
   }
 }
 
-fn Colony.take_in_arrivals(edit self, hand: Hand?, now: Tick) {
+fn Colony.take_in_arrivals(edit self, hand: Hand?, now: Tick) -> ProofOnly<List<Arrival>> {
+  claim has_met(old @door.waiting, result, @door.waiting)
+  claim result.count(ant => ant.has_seed) == @door.deliveries - old @door.deliveries
   claim @seeds() == old @seeds() and @trips() == old @trips()
   claim if @door.deliveries == old @door.deliveries { has_same_counts(old @door, @door) }
   claim departures(self) <= departures(old self) and water_spent(self) >= water_spent(old self)
 
+  spec var arrivals: List<Arrival> = []
   while @outside.find_where(ant => ant.can_come_in(@home, hand, now)) is some(position) {
     invariant @door.deliveries >= old @door.deliveries
     invariant if @door.deliveries == old @door.deliveries { has_same_counts(old @door, @door) }
+    invariant has_met(old @door.waiting, arrivals, @door.waiting)
+    invariant arrivals.count(ant => ant.has_seed) == @door.deliveries - old @door.deliveries
 
-    @take_in(position)
+    arrival = @take_in(position)
+    spec arrivals = arrivals + [arrival]
   }
+
+  proof_only(arrivals)
 }
 
-fn Colony.take_in(edit self, position: Size) {
+fn Colony.take_in(edit self, position: Size) -> ProofOnly<Arrival> {
   require position < @outside.size
   claim @seeds() == old @seeds()
 
@@ -144,9 +158,11 @@ fn Colony.take_in(edit self, position: Size) {
   }
 
   ant = @outside.swap_remove(position)
-  @door.admit(ant.threshold, place_facing(ant.walk.at - @home.at), ant.has_seed)
+  entrance = place_facing(ant.walk.at - @home.at)
+  @door.admit(ant.threshold, entrance, ant.has_seed)
   @water = min(@water + ant.water, water_capacity)
   if ant.has_seed { (@stored, @lead) = (@stored + 1, ant.site) }
+  proof_only(Arrival { threshold: ant.threshold, entrance, has_seed: ant.has_seed })
 }
 
 // Which way a place in the doorway faces.
@@ -157,28 +173,41 @@ fn place_facing(way: Vec2) -> Place {
   (turns * door.doorway_size + 0.5).to_int_clamped(0, 2 * door.doorway_size) % door.doorway_size
 }
 
-fn Colony.send_recruits(edit self, edit dice: Dice) {
+fn Colony.send_recruits(edit self, edit dice: Dice) -> ProofOnly<List<Ant>> {
+  claim is_permutation(@door.waiting + result, old @door.waiting)
+  claim every ant in result { ant.count >= ant.threshold }
+  claim @door.recruits == old @door.recruits + result.size and @door.scouts == old @door.scouts
   claim @seeds() == old @seeds() and @door.deliveries == old @door.deliveries
   claim @trips() - old @trips() == departures(self) - departures(old self)
   claim water_spent(self) - water_spent(old self) == @trips() - old @trips()
   claim if is_calm(old @door) { identical(self, old self) }
 
+  spec var recruits: List<Ant> = []
+
   // The last in line fills each gap, so going backward means that she has had her turn already.
-  for place in reverse 0..door.doorway_size { @send_recruit(place, edit dice) }
+  for place in reverse 0..door.doorway_size {
+    invariant is_permutation(@door.waiting + recruits, old @door.waiting)
+
+    recruit = @send_recruit(place, edit dice)
+    spec recruits = recruit + recruits
+  }
+
+  proof_only(recruits)
 }
 
 // Most recruits go where the latest seed came from, which is how trails form.
-fn Colony.send_recruit(edit self, place: Place, edit dice: Dice) {
+fn Colony.send_recruit(edit self, place: Place, edit dice: Dice) -> ProofOnly<List<Ant>> {
   spec is_ready = old @door.waiting.get(place) is some(waiter) and waiter.count >= waiter.threshold
 
   claim @seeds() == old @seeds()
   claim @outside.size == old @outside.size + (if is_ready and old @water >= ration { 1 } else { 0 })
 
-  if @water < ration { return }
-  ant = @door.release(place) else return
+  if @water < ration { return proof_only([]) }
+  ant = @door.release(place) else return proof_only([])
   site = if dice.chance(0.8) { dice.near(@lead, 22) } else { somewhere_near(@home.at, edit dice) }
   @outside.push(set_out(ant, @home.at + facing(place) * 8, site, edit dice))
   @water -= ration
+  proof_only([ant])
 }
 
 // The sun reaches the eastern nests first. Scouts leave close together, since they'll have to come
@@ -188,17 +217,25 @@ fn Colony.is_scouting_time(self, now: Tick) -> Bool {
   clock.time_of_day(now) > sunrise and now % 4 == 0
 }
 
-fn Colony.send_scout(edit self, ground: Ground, now: Tick, edit dice: Dice) {
+fn Colony.send_scout(
+  edit self,
+  ground: Ground,
+  now: Tick,
+  edit dice: Dice,
+) -> ProofOnly<List<Ant>> {
+  claim is_permutation(@door.waiting + result, old @door.waiting)
+  claim @door.scouts == old @door.scouts + result.size and @door.recruits == old @door.recruits
   claim @seeds() == old @seeds()
   claim @trips() - old @trips() == departures(self) - departures(old self)
   claim water_spent(self) - water_spent(old self) == @trips() - old @trips()
   claim clock.period(now) == :dawn or @outside.size == old @outside.size
 
-  if @water < ration { return }
-  ant = @door.send_scout(now) else return
+  if not @is_scouting_time(now) or @water < ration { return proof_only([]) }
+  ant = @door.send_scout(now) else return proof_only([])
   site = scent_near(@home.at, ground, edit dice)
   @outside.push(set_out(ant, @home.at + (site - @home.at).normalize_or_zero() * 8, site, edit dice))
   @water -= ration
+  proof_only([ant])
 }
 
 // The still air of dawn carries the smell of a heap, so a scout often knows where to try.

@@ -1,6 +1,7 @@
 // The rule of the door: who may leave a nest, and when. Other modules can only change a Door
 // through these methods, so the rule holds whatever they do.
 import ./clock { Tick }
+import ./laws
 
 // What one meeting adds to a count. Counts are in thousandths, so that they can fade smoothly.
 pub const meeting = 1000
@@ -57,6 +58,8 @@ pub fn Door.fade(edit self) {
     @waiting[k].threshold == before.threshold
       and (@waiting[k].count < before.count or @waiting[k].count == 0)
   }
+
+  claim @waiting == laws.faded(old @waiting)
 
   for edit ant in @waiting { ant.count = ant.count * 993 / 1000 }
 }

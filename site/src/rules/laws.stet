@@ -3,10 +3,69 @@
 // slip would change both.
 import ./clock { Tick }
 import ./colony { Colony, water_capacity, water_in_a_seed }
+import ./door { Ant, Place, Threshold, meeting, passes }
 import ./forager { ration }
 
 // How many of the ants outside came out of the door in the latest tick.
 pub spec fn departures(nest: Colony) -> Int { nest.outside.count(ant => ant.has_just_left()) }
+
+// ## The door
+
+pub data Arrival { threshold: Threshold, entrance: Place, has_seed: Bool }
+
+// What went on at a door in one tick. `line` is the waiting ants once all the arrivals were in, and
+// before anyone left. The laws tie each part to the real nest, so a false account can't satisfy
+// them.
+pub spec data Passage {
+  arrivals: List<Arrival> = [],
+  line: List<Ant> = [],
+  recruits: List<Ant> = [],
+  scouts: List<Ant> = [],
+}
+
+// Whether `line` is what `arrivals` make of `waiting`. Each joins the back with no count, and each
+// that has a seed adds one meeting for the ants ahead of her that she passes.
+pub spec fn has_met(waiting: [Ant], arrivals: [Arrival], line: [Ant]) -> Bool {
+  line.size == waiting.size + arrivals.size and every k, ant in line {
+    if k < waiting.size {
+      ant.threshold == waiting[k].threshold
+        and ant.count == waiting[k].count + meeting * meetings(arrivals, k)
+    } else {
+      ant.threshold == arrivals[k - waiting.size].threshold
+        and ant.count == meeting * meetings(arrivals[k - waiting.size + 1..], k)
+    }
+  }
+}
+
+spec fn meetings(arrivals: [Arrival], position: Size) -> Int {
+  arrivals.count(ant => ant.has_seed and passes(ant.entrance, position))
+}
+
+pub spec fn faded(waiting: [Ant]) -> [Ant] {
+  waiting.map(ant => Ant { ..ant, count: ant.count * 993 / 1000 })
+}
+
+// On every tick, each count fades once, and then gains only what loaded sisters add to it. The
+// loaded ones are just those whose seeds the nest took in.
+pub spec fn counts_fade_and_gain(before: Colony, after: Colony) -> Bool {
+  has_met(faded(before.door.waiting), after.passage.arrivals, after.passage.line)
+    and after.passage.arrivals.count(ant => ant.has_seed) == seeds_taken_in(before, after)
+}
+
+spec fn seeds_taken_in(before: Colony, after: Colony) -> Int {
+  after.stored + after.eaten - (before.stored + before.eaten)
+}
+
+// Everyone in the line is still there with the same count, or has left as a recruit or a scout.
+// Each recruit had reached her own threshold.
+pub spec fn only_the_ready_leave(before: Colony, after: Colony) -> Bool {
+  (recruits, scouts) = (after.passage.recruits, after.passage.scouts)
+  is_permutation(after.door.waiting + scouts + recruits, after.passage.line)
+    and (every ant in recruits { ant.count >= ant.threshold })
+    and recruits.size + scouts.size == departures(after)
+    and recruits.size == after.door.recruits - before.door.recruits
+    and scouts.size == after.door.scouts - before.door.scouts
+}
 
 // ## Water
 
