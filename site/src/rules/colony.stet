@@ -8,7 +8,7 @@ import ./forager { Forager, Home, ration }
 import ./ground { Ground }
 import ./hand { Hand }
 import ./land
-import ./laws { Arrival, Passage, departures, has_met, water_spent }
+import ./laws { Arrival, Passage, departures, has_met, is_calm, water_spent }
 import ./meadow { Meadow }
 import ./walk { Walk }
 
@@ -58,11 +58,6 @@ pub fn Colony.carried(self) -> Int { @outside.count(ant => ant.has_seed) }
 // All the seeds that it has ever taken from the ground and not dropped.
 pub fn Colony.seeds(self) -> Int { @carried() + @stored + @eaten }
 
-// Whether every waiting ant is short of her threshold.
-spec fn is_calm(gate: Door) -> Bool {
-  every ant in gate.waiting { ant.count < ant.threshold }
-}
-
 pub fn Colony.step(
   edit self,
   edit ground: Ground,
@@ -71,7 +66,7 @@ pub fn Colony.step(
   hand: Hand?,
   now: Tick,
 ) {
-  spec is_settled = clock.period(now) != :dawn and is_calm(old @door)
+  spec is_settled = clock.period(now) != :dawn and is_calm(old @door.waiting)
 
   claim @seeds() + ground.size + meadow.total() == old (@seeds() + ground.size + meadow.total())
 
@@ -80,6 +75,8 @@ pub fn Colony.step(
 
   claim laws.counts_fade_and_gain(old self, self)
   claim laws.only_the_ready_leave(old self, self)
+  claim laws.scouts_are_few(old self, self, now)
+  claim laws.the_ready_do_leave(old self, self)
   claim laws.trips_cost_water(old self, self)
   claim laws.dew_is_scarce(old self, self, now)
 
@@ -98,8 +95,7 @@ pub fn Colony.step(
   recruits = @send_recruits(edit dice)
   scouts = @send_scout(ground, now, edit dice)
   @passage = proof_only(Passage { arrivals, line, recruits, scouts })
-  if clock.time_of_day(now) == 0 { @collect_dew() }
-  if @is_hungry(edit dice) { @eat() }
+  @replenish(now, edit dice)
 }
 
 fn Colony.forage(
@@ -176,17 +172,20 @@ fn place_facing(way: Vec2) -> Place {
 fn Colony.send_recruits(edit self, edit dice: Dice) -> ProofOnly<List<Ant>> {
   claim is_permutation(@door.waiting + result, old @door.waiting)
   claim every ant in result { ant.count >= ant.threshold }
+  claim is_calm(@door.waiting) or @water < ration
   claim @door.recruits == old @door.recruits + result.size and @door.scouts == old @door.scouts
   claim @seeds() == old @seeds() and @door.deliveries == old @door.deliveries
   claim @trips() - old @trips() == departures(self) - departures(old self)
   claim water_spent(self) - water_spent(old self) == @trips() - old @trips()
-  claim if is_calm(old @door) { identical(self, old self) }
+  claim if is_calm(old @door.waiting) { identical(self, old self) }
 
   spec var recruits: List<Ant> = []
 
   // The last in line fills each gap, so going backward means that she has had her turn already.
   for place in reverse 0..door.doorway_size {
     invariant is_permutation(@door.waiting + recruits, old @door.waiting)
+    invariant @water < ration
+      or every k, ant in @door.waiting { k < place or ant.count < ant.threshold }
 
     recruit = @send_recruit(place, edit dice)
     spec recruits = recruit + recruits
@@ -257,6 +256,23 @@ fn set_out(ant: Ant, from: Vec2, site: Vec2, edit dice: Dice) -> Forager {
 }
 
 // ## Seeds and water
+
+fn Colony.replenish(edit self, now: Tick, edit dice: Dice) {
+  claim identical(self, Colony {
+    ..old self,
+    stored: @stored,
+    eaten: @eaten,
+    water: @water,
+    dew: @dew,
+  })
+
+  claim @stored + @eaten == old (@stored + @eaten)
+  claim water_spent(self) >= water_spent(old self)
+  claim laws.dew_is_scarce(old self, self, now)
+
+  if clock.time_of_day(now) == 0 { @collect_dew() }
+  if @is_hungry(edit dice) { @eat() }
+}
 
 // It eats for the water when it's running low, and for the food when its store is large.
 fn Colony.is_hungry(self, edit dice: Dice) -> Bool {

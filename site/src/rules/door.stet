@@ -37,6 +37,8 @@ pub type Door {
   claim if @deliveries == 0 {
     @recruits == 0 and every ant in @waiting { ant.count == 0 }
   }
+  // Nobody meets anyone below ground.
+  claim every k, ant in @waiting { k < doorway_size or ant.count == 0 }
   // Each ant that leaves the line is counted, as a recruit or as a scout.
   claim every method except [admit] {
     @waiting.size + @recruits + @scouts == old (@waiting.size + @recruits + @scouts)

@@ -67,7 +67,58 @@ pub spec fn only_the_ready_leave(before: Colony, after: Colony) -> Bool {
     and scouts.size == after.door.scouts - before.door.scouts
 }
 
+// Scouts leave only at dawn, and each counts against a limit of six for the rest of that day.
+pub spec fn scouts_are_few(before: Colony, after: Colony, now: Tick) -> Bool {
+  scouts = after.passage.scouts.size
+  (scouts == 0 or now % clock.day_length < clock.dawn_length) and every time: Tick {
+    if time / clock.day_length == now / clock.day_length {
+      after.door.scouts_today(time) == before.door.scouts_today(now) + scouts <= 6
+    }
+  }
+}
+
+// Whether every waiting ant is short of her threshold.
+pub spec fn is_calm(waiting: [Ant]) -> Bool {
+  every ant in waiting { ant.count < ant.threshold }
+}
+
+// A ready ant goes out at once, unless the nest had no ration left for her.
+pub spec fn the_ready_do_leave(before: Colony, after: Colony) -> Bool {
+  is_calm(after.door.waiting)
+    or after.water - water_from_seeds(before, after) - (after.dew - before.dew) < ration
+}
+
+// A check on the laws themselves, which mentions neither the passage nor the rate of fading. Apart
+// from a meeting for each seed that came in, a tick leaves every ant with nothing, or less than she
+// had.
+pub proof fn no_count_lingers(before: Colony, after: Colony, ant: Ant) {
+  require counts_fade_and_gain(before, after), only_the_ready_leave(before, after)
+  require after.door.waiting.has(ant)
+
+  spec gain = meeting * seeds_taken_in(before, after)
+  claim ant.count <= gain or any earlier in before.door.waiting {
+    earlier.threshold == ant.threshold and ant.count - gain < earlier.count
+  }
+
+  (arrivals, line, waited) = (after.passage.arrivals, after.passage.line, before.door.waiting.size)
+  prove line.has(ant)
+  if line.find(ant) is some(k) {
+    if k < waited {
+      prove meetings(arrivals, k) <= seeds_taken_in(before, after)
+      prove ant.count <= gain or ant.count - gain < before.door.waiting[k].count
+    } else {
+      later = arrivals[k - waited + 1..]
+      prove meetings(later, k) <= later.count(other => other.has_seed)
+      prove later.count(other => other.has_seed) <= seeds_taken_in(before, after)
+    }
+  }
+}
+
 // ## Water
+
+spec fn water_from_seeds(before: Colony, after: Colony) -> Int {
+  (after.eaten - before.eaten) * water_in_a_seed
+}
 
 // All that the nest has ever had, less what's still in it or with its ants.
 pub spec fn water_spent(nest: Colony) -> Int {
@@ -87,8 +138,7 @@ pub spec fn dew_is_scarce(before: Colony, after: Colony, now: Tick) -> Bool {
   dew = after.dew - before.dew
   if now % clock.day_length != 0 { return dew == 0 }
 
-  from_seeds = (after.eaten - before.eaten) * water_in_a_seed
   0 <= dew <= 12 * ration
     and after.water >= 12 * ration
-    and (dew == 0 or after.water - from_seeds == 12 * ration)
+    and (dew == 0 or after.water - water_from_seeds(before, after) == 12 * ration)
 }
