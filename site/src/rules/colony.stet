@@ -42,7 +42,7 @@ pub type Colony {
     <= water_capacity + @eaten * water_in_a_seed + @dew
 
 pub fn Colony.new(home: Home, edit dice: Dice) -> Colony {
-  claim result.seeds() == 0
+  claim result.seeds() == 0 and result.trips() == 0 and result.dew == 0
 
   var thresholds = List<Threshold>()
   for _ in 0..population { thresholds.push(1100 + dice.below(1000)) }
@@ -73,12 +73,7 @@ pub fn Colony.step(
   // The trips that the door counts are the ants that really went out.
   claim @trips() == old @trips() + departures(self)
 
-  claim laws.counts_fade_and_gain(old self, self)
-  claim laws.only_the_ready_leave(old self, self)
-  claim laws.scouts_are_few(old self, self, now)
-  claim laws.the_ready_do_leave(old self, self)
-  claim laws.trips_cost_water(old self, self)
-  claim laws.dew_is_scarce(old self, self, now)
+  claim laws.are_kept(old self, self, now)
 
   // Once dawn is over, only a seed at the door can stir a nest in which no ant was ready to leave.
   // Without one, nobody leaves and every count fades, however many come home empty-handed.

@@ -7,6 +7,7 @@ import ./forager { Home }
 import ./ground { Ground, Seed }
 import ./hand { Hand }
 import ./land
+import ./laws
 import ./meadow { Meadow, Plant, Species }
 import ./shrub { Shrub }
 import ./wind
@@ -37,6 +38,12 @@ pub type Desert {
 }
   // No seed is ever made or lost, once it has been supplied.
   claim @ground.size + @meadow.total() + @colonies.sum(nest => nest.seeds()) == @supplied
+  // The books can't be balanced by forgetting a seed that was supplied.
+  claim every method { @supplied >= old @supplied }
+  // Only time changes a nest, so nothing that the viewer does can get around the laws.
+  claim every pub method except [step] { identical(@colonies, old @colonies) and @now == old @now }
+  // However long it runs, a nest gets at most six scouts and twelve rations of dew for each day.
+  claim every nest in @colonies { laws.is_within_allowance(nest, @now) }
 
 pub fn Desert.new(luck: Int) -> Desert {
   var desert = Desert { ground: Ground(), meadow: Meadow(), dice: Dice(luck) }
@@ -99,25 +106,38 @@ pub fn Desert.let_go(edit self) { @hand = none }
 // ## Time
 
 pub fn Desert.step(edit self) {
+  claim @now == old @now + 1 and @colonies.size == old @colonies.size
+  claim every k, before in old @colonies { laws.are_kept(before, @colonies[k], old @now) }
+
+  now = @now
   for edit nest in @colonies {
-    nest.step(edit @ground, edit @meadow, edit @dice, @hand, @now)
+    nest.step(edit @ground, edit @meadow, edit @dice, @hand, now)
   }
 
-  var wild = wind.seeds(@now, edit @dice)
+  @now += 1
+  prove every k, nest in @colonies { laws.is_within_allowance(nest, @now) } by {
+    laws.stays_within_allowance((old @colonies)[k], nest, now, @now)
+  }
+
+  @grow_and_shed(now)
+}
+
+fn Desert.grow_and_shed(edit self, now: Tick) {
+  claim identical(@colonies, old @colonies) and @now == old @now
+
+  var wild = wind.seeds(now, edit @dice)
   for shrub in @shrubs {
-    if shrub.is_shedding(@now) { wild.push(shrub.seed(@now, edit @dice)) }
+    if shrub.is_shedding(now) { wild.push(shrub.seed(now, edit @dice)) }
   }
 
-  if @now % 10 == 0 {
+  if now % 10 == 0 {
     // A flower leaves a seed behind when it withers.
-    for flower in @meadow.grow(@now) { wild.push(Seed.thrown(flower.at, 45, @now, edit @dice)) }
+    for flower in @meadow.grow(now) { wild.push(Seed.thrown(flower.at, 45, now, edit @dice)) }
   }
 
   for seed in wild {
     if @ground.size < most_wild_seeds { @supply(seed) }
   }
-
-  @now += 1
 }
 
 // ## The books

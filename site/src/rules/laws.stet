@@ -6,6 +6,15 @@ import ./colony { Colony, water_capacity, water_in_a_seed }
 import ./door { Ant, Place, Threshold, meeting, passes }
 import ./forager { ration }
 
+pub spec fn are_kept(before: Colony, after: Colony, now: Tick) -> Bool {
+  counts_fade_and_gain(before, after)
+    and only_the_ready_leave(before, after)
+    and scouts_are_few(before, after, now)
+    and the_ready_do_leave(before, after)
+    and trips_cost_water(before, after)
+    and dew_is_scarce(before, after, now)
+}
+
 // How many of the ants outside came out of the door in the latest tick.
 pub spec fn departures(nest: Colony) -> Int { nest.outside.count(ant => ant.has_just_left()) }
 
@@ -141,4 +150,18 @@ pub spec fn dew_is_scarce(before: Colony, after: Colony, now: Tick) -> Bool {
   0 <= dew <= 12 * ration
     and after.water >= 12 * ration
     and (dew == 0 or after.water - water_from_seeds(before, after) == 12 * ration)
+}
+
+// ## Over the days
+
+// Whether a nest has had no more scouts or dew than the days before `now` allow.
+pub spec fn is_within_allowance(nest: Colony, now: Tick) -> Bool {
+  nest.door.scouts <= 6 * (now / clock.day_length) + nest.door.scouts_today(now)
+    and nest.door.scouts_today(now) <= 6
+    and nest.dew <= 12 * ration * now.ceil_div(clock.day_length)
+}
+
+pub proof fn stays_within_allowance(before: Colony, after: Colony, now: Tick, next: Tick) {
+  require is_within_allowance(before, now), are_kept(before, after, now), next == now + 1
+  claim is_within_allowance(after, next)
 }
