@@ -8,7 +8,7 @@ import ./forager { Forager, Home, ration }
 import ./ground { Ground }
 import ./hand { Hand }
 import ./land
-import ./laws { Arrival, Passage, departures, has_met, is_calm, water_spent }
+import ./laws { Arrival, Passage, departures, has_met, is_calm, thresholds_are_kept, water_spent }
 import ./meadow { Meadow }
 import ./walk { Walk }
 
@@ -102,6 +102,7 @@ fn Colony.forage(
   now: Tick,
 ) {
   claim @seeds() + ground.size + meadow.total() == old (@seeds() + ground.size + meadow.total())
+  claim thresholds_are_kept(old self, self)
   claim departures(self) == 0 and water_spent(self) >= water_spent(old self)
 
   for edit ant in @outside {
@@ -123,6 +124,8 @@ fn Colony.take_in_arrivals(edit self, hand: Hand?, now: Tick) -> ProofOnly<List<
   claim result.count(ant => ant.has_seed) == @door.deliveries - old @door.deliveries
   claim @seeds() == old @seeds() and @trips() == old @trips()
   claim if @door.deliveries == old @door.deliveries { has_same_counts(old @door, @door) }
+  claim thresholds_are_kept(old self, self)
+  claim every ant in @outside { not ant.can_come_in(@home, hand, now) }
   claim departures(self) <= departures(old self) and water_spent(self) >= water_spent(old self)
 
   spec var arrivals: List<Arrival> = []
@@ -132,15 +135,20 @@ fn Colony.take_in_arrivals(edit self, hand: Hand?, now: Tick) -> ProofOnly<List<
     invariant has_met(old @door.waiting, arrivals, @door.waiting)
     invariant arrivals.count(ant => ant.has_seed) == @door.deliveries - old @door.deliveries
 
-    arrival = @take_in(position)
+    arrival = @take_in(position, hand, now)
     spec arrivals = arrivals + [arrival]
   }
 
   proof_only(arrivals)
 }
 
-fn Colony.take_in(edit self, position: Size) -> ProofOnly<Arrival> {
+fn Colony.take_in(edit self, position: Size, hand: Hand?, now: Tick) -> ProofOnly<Arrival> {
   require position < @outside.size
+
+  // Nobody comes in from afar, or from under the viewer's hand.
+  proved require @outside[position].is_at_door(@home)
+  proved require if hand is some(over) { not over.holds(@outside[position].walk.at, now) }
+  claim thresholds_are_kept(old self, self)
   claim @seeds() == old @seeds()
 
   // An empty-handed ant leaves every count as it was.
@@ -167,6 +175,7 @@ fn place_facing(way: Vec2) -> Place {
 fn Colony.send_recruits(edit self, edit dice: Dice) -> ProofOnly<List<Ant>> {
   claim is_permutation(@door.waiting + result, old @door.waiting)
   claim every ant in result { ant.count >= ant.threshold }
+  claim thresholds_are_kept(old self, self)
   claim is_calm(@door.waiting) or @water < ration
   claim @door.recruits == old @door.recruits + result.size and @door.scouts == old @door.scouts
   claim @seeds() == old @seeds() and @door.deliveries == old @door.deliveries
@@ -194,6 +203,7 @@ fn Colony.send_recruit(edit self, place: Place, edit dice: Dice) -> ProofOnly<Li
   spec is_ready = old @door.waiting.get(place) is some(waiter) and waiter.count >= waiter.threshold
 
   claim @seeds() == old @seeds()
+  claim thresholds_are_kept(old self, self)
   claim @outside.size == old @outside.size + (if is_ready and old @water >= ration { 1 } else { 0 })
 
   if @water < ration { return proof_only([]) }
@@ -222,6 +232,7 @@ fn Colony.send_scout(
   claim @seeds() == old @seeds()
   claim @trips() - old @trips() == departures(self) - departures(old self)
   claim water_spent(self) - water_spent(old self) == @trips() - old @trips()
+  claim thresholds_are_kept(old self, self)
   claim clock.period(now) == :dawn or @outside.size == old @outside.size
 
   if not @is_scouting_time(now) or @water < ration { return proof_only([]) }

@@ -68,6 +68,10 @@ pub fn Door.fade(edit self) {
 
 // Whether an ant that comes in at `entrance` passes the one that's waiting at `position`.
 pub fn passes(entrance: Place, position: Size) -> Bool {
+  // She passes the place at the entrance, and two on each side of it.
+  spec apart = (position - entrance).abs()
+  claim result == (position < doorway_size and min(apart, doorway_size - apart) <= 2)
+
   position < doorway_size
     and (position + doorway_size + reach / 2 - entrance) % doorway_size < reach
 }

@@ -11,6 +11,7 @@ pub spec fn are_kept(before: Colony, after: Colony, now: Tick) -> Bool {
     and only_the_ready_leave(before, after)
     and scouts_are_few(before, after, now)
     and the_ready_do_leave(before, after)
+    and thresholds_are_kept(before, after)
     and trips_cost_water(before, after)
     and dew_is_scarce(before, after, now)
 }
@@ -95,6 +96,16 @@ pub spec fn is_calm(waiting: [Ant]) -> Bool {
 pub spec fn the_ready_do_leave(before: Colony, after: Colony) -> Bool {
   is_calm(after.door.waiting)
     or after.water - water_from_seeds(before, after) - (after.dew - before.dew) < ration
+}
+
+// Ants have no names, so this says that as many have each threshold as before, inside and out.
+pub spec fn thresholds_are_kept(before: Colony, after: Colony) -> Bool {
+  every threshold: Threshold { ants_with(threshold, after) == ants_with(threshold, before) }
+}
+
+spec fn ants_with(threshold: Threshold, nest: Colony) -> Int {
+  nest.door.waiting.count(ant => ant.threshold == threshold)
+    + nest.outside.count(ant => ant.threshold == threshold)
 }
 
 // A check on the laws themselves, which mentions neither the passage nor the rate of fading. Apart
