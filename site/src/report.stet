@@ -40,6 +40,8 @@ pub table Mood | sentence: Str {
 }
 
 pub fn Report.of(session: Session) -> Report {
+  claim result.tally == session.desert.tally()
+
   desert = session.desert
   Report {
     day: clock.day(desert.now) + 1,

@@ -73,6 +73,9 @@ pub fn Colony.step(
   // The trips that the door counts are the ants that really went out.
   claim @trips() == old @trips() + departures(self)
 
+  // An eaten seed stays eaten, so it gives its water just once.
+  claim @eaten >= old @eaten
+
   claim laws.are_kept(old self, self, now)
 
   // Once dawn is over, only a seed at the door can stir a nest in which no ant was ready to leave.
@@ -272,7 +275,7 @@ fn Colony.replenish(edit self, now: Tick, edit dice: Dice) {
     dew: @dew,
   })
 
-  claim @stored + @eaten == old (@stored + @eaten)
+  claim @stored + @eaten == old (@stored + @eaten) and @eaten >= old @eaten
   claim water_spent(self) >= water_spent(old self)
   claim laws.dew_is_scarce(old self, self, now)
 

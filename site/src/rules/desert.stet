@@ -92,6 +92,7 @@ fn Desert.supply(edit self, seed: Seed) {
 pub fn Desert.scatter(edit self, at: Vec2) -> Bool {
   claim result == (old @ground.size + handful <= most_seeds)
   claim @ground.size == old @ground.size + (if result { handful } else { 0 })
+  claim @supplied == old @supplied + (if result { handful } else { 0 })
 
   if @ground.size + handful > most_seeds { return false }
   for _ in 0..handful { @supply(Seed.thrown(at, handful_radius, @now, edit @dice)) }
@@ -157,6 +158,9 @@ pub fn Desert.tally(self) -> Tally {
     == result.supplied
   claim result.on_ground == @ground.squares.sum(square => square.size) + @meadow.seeds.size
   claim result.carried == @colonies.sum(nest => nest.outside.count(ant => ant.has_seed))
+  claim result.stored == @colonies.sum(nest => nest.stored)
+  claim result.eaten == @colonies.sum(nest => nest.eaten)
+  claim result.sprouted == @meadow.flowers.size + @meadow.withered
 
   Tally {
     on_ground: @ground.size + @meadow.seeds.size,
