@@ -21,6 +21,10 @@ fn Plot.new(seeds: Size) -> Plot {
   }
 }
 
+fn Plot.heap(edit self, at: Vec2, seeds: Size) {
+  for _ in 0..seeds { @ground.put(Seed { at, from: at, landed: 0 }) }
+}
+
 fn Plot.tick(edit self, hand: Hand? = none) {
   @colony.step(edit @ground, edit @meadow, edit @dice, hand, @now)
   @now += 1
@@ -106,6 +110,78 @@ test "a nest that's dry sends nobody, until the dew lets its scouts out" {
   expect plot.colony.trips() == 0
   plot.run(10)
   expect plot.colony.trips() == 6
+}
+
+// Stirs the five ants around place 0 with three seeds, so that each has a count of 3000.
+fn Plot.stir(edit self) {
+  var gate = Door(List.filled(population - 3, 2000))
+  for _ in 0..3 { gate.admit(2000, 0, true) }
+  @colony = Colony { ..@colony, door: gate, eaten: 3 }
+}
+
+test "a dry nest keeps its ready ants in, and their counts fade all the same, at dawn or after it" {
+  var plot = Plot(0)
+  plot.stir()
+  (plot.colony.water, plot.now) = (ration - 1, each(1, 900))
+  for count in [2979, 2958, 2937] {
+    plot.tick()
+    expect plot.colony.outside.is_empty() and plot.colony.door.waiting[0].count == count
+  }
+
+  plot.colony.water = 3 * ration - 1
+  plot.tick()
+  expect plot.colony.outside.size == 2 and plot.colony.water == ration - 1
+}
+
+test "a stalled nest ignores seeds at its door until dawn" {
+  var plot = Plot(0)
+  plot.now = clock.dawn_length
+  plot.heap(nest + vec2(15, 0), 100)
+  plot.run(70)
+  expect plot.colony.trips() == 0 and plot.ground.size == 100
+  plot.run(5)
+  expect plot.colony.door.scouts == 6 and plot.colony.door.recruits > 0
+}
+
+test "a loaded ant meets those who wait on the side that she comes home from" {
+  (way, met) = each(
+    (vec2(30, 5), [0, 1, 2, 6, 7]),
+    (vec2(5, 30), [0, 1, 2, 3, 4]),
+    (vec2(-25, -25), [3, 4, 5, 6, 7]),
+  )
+  var plot = Plot(0)
+  seed = nest + way
+  plot.heap(seed, 1)
+  ant = Forager(2000, Walk(seed, -way.normalize_or_zero(), edit plot.dice), seed)
+  gate = Door(List.filled(population - 1, 2000))
+  plot.colony = Colony { ..plot.colony, door: gate, outside: [ant], water: 100 * ration }
+  plot.now = clock.dawn_length
+  plot.run(2)
+  expect plot.colony.door.deliveries == 1
+  expect [0, 1, 2, 3, 4, 5, 6, 7].filter(k => plot.colony.door.waiting[k].count > 0) == met
+}
+
+test "most recruits head for where the latest seed was found" {
+  var plot = Plot(0)
+  heap = nest + vec2(-100, 0)
+  plot.heap(heap, 1000)
+  plot.run(10)
+  var sites = List<Vec2>()
+  for _ in 0..20 * clock.ticks_per_second {
+    plot.tick()
+    sites.append(plot.colony.outside.filter(ant => ant.water == ration - 1).map(ant => ant.site))
+  }
+
+  expect sites.size > 100
+  expect 70 < sites.count(site => (site - heap).length() <= 22) * 100 / sites.size < 90
+}
+
+test "about half of the scouts smell a heap from the nest" {
+  var plot = Plot(0)
+  heap = nest + vec2(-100, 0)
+  plot.heap(heap, 6)
+  sites = List.filled_by(200, _ => scent_near(nest, plot.ground, edit plot.dice))
+  expect 80 < sites.count(site => site == heap) < 140
 }
 
 test "each ant keeps her own threshold from trip to trip" {

@@ -1,10 +1,11 @@
 import shading { vec2 }
 import ./ground { Seed }
 
-const home = Home { at: vec2(400, 400), species: :poppy }
+const home = Home { at: vec2(400, 400), species: :lupine }
 const site = vec2(510, 410)
 const morning = 300
 const noon = 720
+const night = 1800
 
 // One ant's trip to `site`, with all that she touches on the way.
 data Trip { ant: Forager, ground: Ground, meadow: Meadow, dice: Dice, now: Tick }
@@ -33,6 +34,7 @@ test "she fetches a seed, and either brings it home or drops it on the rim" {
     expect trip.ant.is_at_door(home) and trip.ground.size == 0
     expect trip.ant.load() + trip.meadow.seeds.size == 1
     expect trip.meadow.seeds.all(seed => 33 < (seed.at - home.at).length() < 46)
+    expect trip.meadow.seeds.all(seed => seed.species == home.species)
     dropped += trip.meadow.seeds.size
   }
 
@@ -50,6 +52,27 @@ test "noon costs more water than the morning does" {
   cool.run(100)
   hot.run(100)
   expect (cool.ant.water, hot.ant.water) == (799, 699)
+}
+
+test "the night costs less water than the morning does" {
+  var trip = Trip(1, [], now: night)
+  trip.run(100)
+  expect trip.ant.water == 899
+}
+
+test "a seed that she'd see by day is too far off at night" {
+  seed = site + vec2(8, 0)
+  var trip = Trip(1, [seed])
+  ant = Forager(2000, Walk(site, vec2(0, 1), edit trip.dice), site)
+  expect ant.seed_in_sight(trip.ground, morning) == seed
+  expect ant.seed_in_sight(trip.ground, night) is none
+}
+
+test "she turns aside for a heap that she smells on her way" {
+  heap = vec2(450, 445)
+  var trip = Trip(each(1..=5), List.filled(6, heap))
+  trip.run(200)
+  expect trip.ground.size == 5 and trip.ant.site == heap
 }
 
 test "a hand lets her out, stops her on the way back, and gives way after ten seconds" {
