@@ -88,3 +88,16 @@ test "a nest's mood follows it from stalled, through scouting and feeding, to be
 
   expect moods == [:stalled, :waiting, :fed, :held]
 }
+
+test "a nest is called dry just when it can't pay for a trip" {
+  var desert = Desert(1), dry_ticks = 0
+  for _ in 0..clock.day_length {
+    desert.step()
+    for nest in desert.colonies {
+      expect (mood_of(nest) == :dry) == (nest.water < 1000)
+      if nest.water < 1000 { dry_ticks += 1 }
+    }
+  }
+
+  expect dry_ticks > 0
+}

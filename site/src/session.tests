@@ -77,3 +77,15 @@ test "the viewer is told when no ant is out to find their seeds, and only then" 
     expect (session.take_notice() == :nobody_is_out) == nearby.all(nest => nest.outside.is_empty())
   }
 }
+
+test "at dawn the scouts are on their way, so the viewer isn't offered a skip" {
+  var session = new_session()
+  session.obey(:skip_to_dawn)
+  play(edit session, 6, pace: :paused)
+  stalled = session.desert.colonies.filter(nest => nest.outside.is_empty())
+  expect stalled.size > 1
+  for nest in stalled {
+    session.scatter(nest.home.at)
+    expect session.take_notice() is none
+  }
+}

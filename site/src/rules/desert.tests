@@ -58,6 +58,48 @@ test "seeds thrown past the edge stay in the desert, until the ground is full" {
   )
 }
 
+test "nature stops adding seeds once six thousand lie on the ground" {
+  var desert = Desert(1)
+  while desert.ground.size < 5940 { _ = desert.scatter(vec2(4, 4)) }
+  for _ in 0..3 * clock.ticks_per_second {
+    desert.step()
+    expect desert.ground.size <= 6000
+  }
+
+  expect desert.ground.size == 6000
+}
+
+test "the breeze and the dust devils bring seeds, with no shrub or flower to help" {
+  var desert = Desert { ground: Ground(), meadow: Meadow(), dice: Dice(1) }
+  run(edit desert, 20)
+  seeds = desert.ground.squares.flat_map(square => square)
+  on_breeze = seeds.count(seed => (seed.at - seed.from - vec2(40, 12)).length() < 0.01)
+  expect 140 < on_breeze < 220 and seeds.size - on_breeze > 400
+}
+
+test "a withered flower leaves one seed, and still counts as sprouted" {
+  var meadow = Meadow()
+  at = vec2(100, 100)
+  meadow.sow(Plant { at, species: :poppy, dropped: -4 * clock.day_length })
+  var desert = Desert { ground: Ground(), meadow, supplied: 1, dice: Dice(1) }
+  run(edit desert, 1)
+  expect desert.meadow.flowers.is_empty() and desert.tally().sprouted == 1
+  expect seeds_thrown_from(at, desert).size == 1
+}
+
+test "a hand stops every seed at one nest, and none at the others" {
+  var desert = Desert(1)
+  run(edit desert, 27)
+  before = copy desert.colonies
+  held = before.max_by(nest => nest.carried()) else panic("no nests")
+  desert.hold(held.home.at)
+  run(edit desert, 9)
+  for k, nest in desert.colonies {
+    has_delivered = nest.door.deliveries > before[k].door.deliveries
+    if before[k].carried() >= 5 { expect has_delivered == (nest.home.at != held.home.at) }
+  }
+}
+
 test "moving the hand doesn't make it last longer, and lifting it does" {
   var desert = Desert(1)
   desert.hold(vec2(100, 100))
