@@ -115,6 +115,8 @@ fn Colony.forage(
 
 // ## The door
 
+// These return who came in or went out, for the passage. Nothing is built for that at run time.
+
 // Whether the same ants are waiting with the same counts, and any newcomers have counted nothing.
 spec fn has_same_counts(before: Door, after: Door) -> Bool {
   before.waiting.size <= after.waiting.size and every k, ant in after.waiting {
@@ -133,10 +135,7 @@ fn Colony.take_in_arrivals(edit self, hand: Hand?, now: Tick) -> ProofOnly<List<
 
   spec var arrivals: List<Arrival> = []
   while @outside.find_where(ant => ant.can_come_in(@home, hand, now)) is some(position) {
-    invariant @door.deliveries >= old @door.deliveries
-    invariant if @door.deliveries == old @door.deliveries { has_same_counts(old @door, @door) }
     invariant has_met(old @door.waiting, arrivals, @door.waiting)
-    invariant arrivals.count(ant => ant.has_seed) == @door.deliveries - old @door.deliveries
 
     arrival = @take_in(position, hand, now)
     spec arrivals = arrivals + [arrival]

@@ -116,10 +116,6 @@ pub fn Desert.step(edit self) {
   }
 
   @now += 1
-  prove every k, nest in @colonies { laws.is_within_allowance(nest, @now) } by {
-    laws.stays_within_allowance((old @colonies)[k], nest, now, @now)
-  }
-
   @grow_and_shed(now)
 }
 

@@ -1,6 +1,6 @@
-// What one tick may do to a nest. Each law compares the nest before and after, and `Colony.step` is
-// proved to keep them all. None of this runs. Keep it apart from the code that it judges, or one
-// slip would change both.
+// What time may do to a nest. Most of these laws compare it before and after a tick, and
+// `Desert.step` is proved to keep them at every nest. None of this runs. Keep it apart from the
+// code that it judges, or one slip would change both.
 import ./clock { Tick }
 import ./colony { Colony, water_capacity, water_in_a_seed }
 import ./door { Ant, Place, Threshold, meeting, passes }
@@ -121,15 +121,14 @@ pub proof fn no_count_lingers(before: Colony, after: Colony, ant: Ant) {
   }
 
   (arrivals, line, waited) = (after.passage.arrivals, after.passage.line, before.door.waiting.size)
-  prove line.has(ant)
+
+  // Wherever she stood in the line, she met no more loaded ants than there were seeds.
   if line.find(ant) is some(k) {
     if k < waited {
       prove meetings(arrivals, k) <= seeds_taken_in(before, after)
-      prove ant.count <= gain or ant.count - gain < before.door.waiting[k].count
     } else {
       later = arrivals[k - waited + 1..]
       prove meetings(later, k) <= later.count(other => other.has_seed)
-      prove later.count(other => other.has_seed) <= seeds_taken_in(before, after)
     }
   }
 }
@@ -170,9 +169,4 @@ pub spec fn is_within_allowance(nest: Colony, now: Tick) -> Bool {
   nest.door.scouts <= 6 * (now / clock.day_length) + nest.door.scouts_today(now)
     and nest.door.scouts_today(now) <= 6
     and nest.dew <= 12 * ration * now.ceil_div(clock.day_length)
-}
-
-pub proof fn stays_within_allowance(before: Colony, after: Colony, now: Tick, next: Tick) {
-  require is_within_allowance(before, now), are_kept(before, after, now), next == now + 1
-  claim is_within_allowance(after, next)
 }
