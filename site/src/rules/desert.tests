@@ -69,6 +69,14 @@ test "nature stops adding seeds once six thousand lie on the ground" {
   expect desert.ground.size == 6000
 }
 
+test "a great heap in one corner doesn't starve the other nests" {
+  set_time_limit(120s)
+  var desert = Desert(7)
+  for _ in 0..120 { expect desert.scatter(vec2(4, 4)) }
+  run(edit desert, 200)
+  expect desert.colonies.count(nest => nest.outside.size > 6) >= 15
+}
+
 test "the breeze and the dust devils bring seeds, with no shrub or flower to help" {
   var desert = Desert { ground: Ground(), meadow: Meadow(), dice: Dice(1) }
   run(edit desert, 20)
