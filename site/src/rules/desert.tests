@@ -77,6 +77,25 @@ test "a great heap in one corner doesn't starve the other nests" {
   expect desert.colonies.count(nest => nest.outside.size > 6) >= 15
 }
 
+type Handfuls = Int where 0 <= it <= 340
+
+test "nature brings the same seeds, whatever the viewer has scattered" (
+  x: i16,
+  y: i16,
+  handfuls: Handfuls,
+) {
+  // With no ants to roll the dice, the two deserts get the same weather.
+  var unfed = Desert { ..Desert(1), colonies: [] }
+  var fed = copy unfed
+  for _ in 0..handfuls { _ = fed.scatter(vec2(F32(x), F32(y))) }
+  fed.dice = unfed.dice
+  scattered = fed.supplied - unfed.supplied
+
+  run(edit fed, 5)
+  run(edit unfed, 5)
+  expect fed.supplied == unfed.supplied + scattered
+}
+
 test "the breeze and the dust devils bring seeds, with no shrub or flower to help" {
   var desert = Desert { ground: Ground(), meadow: Meadow(), dice: Dice(1) }
   run(edit desert, 20)
