@@ -15,8 +15,11 @@ import ./wind
 pub const handful = 60
 const handful_radius: F32 = 24
 
-// Nature stops adding seeds well before the viewer has to, so there's nearly always room for more.
+// Nature counts only its own seeds, or one great heap of the viewer's would starve every other
+// nest.
 const most_wild_seeds = 6000
+
+// The viewer can fill the ground this far, with seeds of either kind.
 pub const most_seeds = 20_000
 
 const nest_count = 30
@@ -94,8 +97,14 @@ pub fn Desert.scatter(edit self, at: Vec2) -> Bool {
   claim @ground.size == old @ground.size + (if result { handful } else { 0 })
   claim @supplied == old @supplied + (if result { handful } else { 0 })
 
+  // It uses up none of nature's room.
+  claim @ground.wild_seeds == old @ground.wild_seeds
+
   if @ground.size + handful > most_seeds { return false }
-  for _ in 0..handful { @supply(Seed.thrown(at, handful_radius, @now, edit @dice)) }
+  for _ in 0..handful {
+    @supply(Seed { ..Seed.thrown(at, handful_radius, @now, edit @dice), is_wild: false })
+  }
+
   true
 }
 
@@ -133,7 +142,7 @@ fn Desert.grow_and_shed(edit self, now: Tick) {
   }
 
   for seed in wild {
-    if @ground.size < most_wild_seeds { @supply(seed) }
+    if @ground.wild_seeds < most_wild_seeds { @supply(seed) }
   }
 }
 

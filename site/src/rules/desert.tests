@@ -58,9 +58,12 @@ test "seeds thrown past the edge stay in the desert, until the ground is full" {
   )
 }
 
-test "nature stops adding seeds once six thousand lie on the ground" {
+test "nature stops adding seeds once six thousand of its own lie on the ground" {
   var desert = Desert(1)
-  while desert.ground.size < 5940 { _ = desert.scatter(vec2(4, 4)) }
+  while desert.ground.size < 5940 {
+    desert.supply(Seed.thrown(vec2(4, 4), 24, 0, edit desert.dice))
+  }
+
   for _ in 0..3 * clock.ticks_per_second {
     desert.step()
     expect desert.ground.size <= 6000

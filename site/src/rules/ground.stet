@@ -15,8 +15,9 @@ const smallest_heap = 6
 
 type SquareId = Int where 0 <= it < columns * rows
 
-// `landed` is the tick at which it reaches the ground, and `from` is where it took off.
-pub data Seed { at: Vec2, from: Vec2, landed: Int }
+// `landed` is the tick at which it reaches the ground, and `from` is where it took off. It's wild
+// unless the viewer threw it.
+pub data Seed { at: Vec2, from: Vec2, landed: Int, is_wild: Bool = true }
 
 // Some start partway through their flight, so that a handful fans out at once.
 pub fn Seed.thrown(from: Vec2, reach: F32, now: Int, edit dice: Dice) -> Seed {
@@ -27,9 +28,13 @@ pub fn Seed.thrown(from: Vec2, reach: F32, now: Int, edit dice: Dice) -> Seed {
   }
 }
 
-pub type Ground { pub readonly squares: List<List<Seed>>, pub readonly size: Int = 0 }
-  where squares.size == columns * rows
+pub type Ground {
+  pub readonly squares: List<List<Seed>>,
+  pub readonly size: Int = 0,
+  pub readonly wild_seeds: Int = 0,
+} where squares.size == columns * rows
   claim @size == @squares.sum(square => square.size)
+  claim @wild_seeds == @squares.sum(square => square.count(seed => seed.is_wild))
 
 pub fn Ground.new() -> Ground {
   claim result.size == 0
@@ -48,6 +53,7 @@ pub fn Ground.put(edit self, seed: Seed) {
 
   @squares[square_at(seed.at)].push(seed)
   @size += 1
+  if seed.is_wild { @wild_seeds += 1 }
 }
 
 // Where the nearest seed is in the square around `at`, if one has landed there.
@@ -81,7 +87,8 @@ pub fn Ground.pick_up(edit self, at: Vec2) -> Bool {
 
   square = square_at(at)
   position = @squares[square].find_where(seed => seed.at == at) else return false
-  _ = @squares[square].swap_remove(position)
+  taken = @squares[square].swap_remove(position)
   @size -= 1
+  if taken.is_wild { @wild_seeds -= 1 }
   true
 }
