@@ -161,6 +161,18 @@ test "a press on a nest holds up its ants and scatters nothing, and lifting it l
   expect tab.texts(css(".mood")) == ["Seeds are on their way home."]
 }
 
+test "a press still holds up the ants after a hold by the keyboard has run out" {
+  set_time_limit(300s)
+  tab = open_paused()
+  for key in ["h", "n", "p"] { tab.press(key) }
+  wait(11s)
+  box = tab.bounding_box(css("canvas"))
+  tab.point_at(css("canvas"), box.width / 2, box.height / 2)
+  tab.pointer_down()
+  wait(7s)
+  expect tab.texts(css(".mood")) == ["Returning ants are held up, so the counts are fading."]
+}
+
 test "seeds that no ant is out to find come with an offer to wake the scouts" {
   set_time_limit(300s)
   tab = open_paused()
