@@ -69,6 +69,9 @@ pub fn Session.new(luck: Int, camera: Camera) -> Session {
 pub fn Session.ticks(self) -> F64 { F64(@desert.now) + @unspent }
 
 pub fn Session.obey(edit self, order: Order) {
+  // Whatever came before it, a press gets the whole of its time.
+  claim if order is :hold(_) { @desert.hand?.since == @desert.now }
+
   match order {
     :move(motion) => @camera.follow(motion)
     :tap(spot) => @tap(@place_at(spot))
