@@ -173,6 +173,22 @@ test "a press still holds up the ants after a hold by the keyboard has run out" 
   expect tab.texts(css(".mood")) == ["Returning ants are held up, so the counts are fading."]
 }
 
+test "a hand that's dragged onto a nest holds it for the rest of its ten seconds" {
+  set_time_limit(300s)
+  tab = open_paused()
+  for key in ["n", "p"] { tab.press(key) }
+  wait(3s)
+  box = tab.bounding_box(css("canvas"))
+  tab.point_at(css("canvas"), 20, box.height / 2)
+  tab.pointer_down()
+  wait(3s)
+  tab.point_at(css("canvas"), box.width / 2, box.height / 2)
+  wait(7s)
+  expect tab.texts(css(".mood")) == ["Returning ants are held up, so the counts are fading."]
+  wait(1s)
+  expect tab.texts(css(".mood")) == ["Seeds are on their way home."]
+}
+
 test "seeds that no ant is out to find come with an offer to wake the scouts" {
   set_time_limit(300s)
   tab = open_paused()

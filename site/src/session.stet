@@ -36,6 +36,7 @@ pub type Order =
   | move(Motion)
   | tap(Spot)
   | hold(Spot)
+  | move_hand(Spot)
   | let_go
   | scatter_in_middle
   | toggle_hold_in_middle
@@ -76,6 +77,7 @@ pub fn Session.obey(edit self, order: Order) {
     :move(motion) => @camera.follow(motion)
     :tap(spot) => @tap(@place_at(spot))
     :hold(spot) => @desert.hold(@place_at(spot))
+    :move_hand(spot) => @desert.move_hand(@place_at(spot))
     :let_go => @desert.let_go()
     :scatter_in_middle => @scatter(@camera.middle())
     :toggle_hold_in_middle => @toggle_hold(@camera.middle())

@@ -33,7 +33,7 @@ fn press(event: PointerEvent) {
 fn move(event: PointerEvent) {
   motion = @pointers.move(event) else return
   if @is_holding {
-    play.ask(:hold(spot_of(event)))
+    play.ask(:move_hand(spot_of(event)))
   } else {
     hold_soon.stop()
     play.ask(:move(motion))

@@ -108,8 +108,10 @@ pub fn Desert.scatter(edit self, at: Vec2) -> Bool {
   true
 }
 
-// Puts the hand down, or moves it if it's down already, which doesn't make it last any longer.
-pub fn Desert.hold(edit self, at: Vec2) { @hand = Hand { at, since: @hand?.since else @now } }
+pub fn Desert.hold(edit self, at: Vec2) { @hand = Hand { at, since: @now } }
+
+// Moving the hand doesn't make it last any longer.
+pub fn Desert.move_hand(edit self, at: Vec2) { @hand = @hand.map(held => Hand { ..held, at }) }
 
 pub fn Desert.let_go(edit self) { @hand = none }
 

@@ -134,9 +134,11 @@ test "moving the hand doesn't make it last longer, and lifting it does" {
   var desert = Desert(1)
   desert.hold(vec2(100, 100))
   run(edit desert, 1)
-  desert.hold(vec2(200, 100))
+  desert.move_hand(vec2(200, 100))
   expect desert.hand == Hand { at: vec2(200, 100), since: 0 }
   desert.let_go()
+  desert.move_hand(vec2(200, 100))
+  expect desert.hand is none
   desert.hold(vec2(200, 100))
   expect desert.hand == Hand { at: vec2(200, 100), since: 30 }
 }
