@@ -180,6 +180,28 @@ test "a press shades the ground for as long as it's held, and scatters nothing" 
   expect is_sand(viewer.color_at(at + vec2(0, 50))) and is_sand(viewer.color_at(at))
 }
 
+// How many of twenty places on the rim of a hand in the middle are paler than the sand beside them.
+fn pale_places_on_rim(viewer: Viewer) -> Int {
+  ways = List.filled_by(20, k => direction(F32(k - 10) * 0.02))
+  ways.count(way => {
+    (on, beside) = (vec2(800, 500) + way * 65, vec2(800, 500) + way * 66.5)
+    viewer.color_at(on).b > viewer.color_at(beside).b + 30
+  })
+}
+
+test "the hand's ring goes away when its time is up" {
+  set_time_limit(300s)
+  var viewer = Viewer()
+  viewer.tab.press("h")
+  viewer.zoom_in_on(vec2(865, 500))
+  expect pale_places_on_rim(viewer) > 15
+
+  viewer.tab.press("f")
+  wait(3s)
+  viewer.draw()
+  expect pale_places_on_rim(viewer) < 5
+}
+
 test "well-worn trails are pale" {
   set_time_limit(300s)
   viewer = Viewer()
