@@ -47,6 +47,8 @@ pub type Desert {
   claim every pub method except [step] { identical(@colonies, old @colonies) and @now == old @now }
   // However long it runs, a nest gets at most six scouts and twelve rations of dew for each day.
   claim every nest in @colonies { laws.is_within_allowance(nest, @now) }
+  // A hand is gone within ten seconds of being put down.
+  claim if @hand is some(held) { 0 <= @now - held.since < 10 * clock.ticks_per_second }
 
 pub fn Desert.new(luck: Int) -> Desert {
   var desert = Desert { ground: Ground(), meadow: Meadow(), dice: Dice(luck) }
