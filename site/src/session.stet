@@ -115,9 +115,7 @@ fn Session.is_deserted(self, at: Vec2) -> Bool {
 }
 
 fn Session.toggle_hold(edit self, at: Vec2) {
-  was_holding = @desert.hand is some(hand) and not hand.is_tired(@desert.now)
-  @desert.let_go()
-  if not was_holding { @desert.hold(at) }
+  if @desert.hand is none { @desert.hold(at) } else { @desert.let_go() }
 }
 
 pub fn Session.take_notice(edit self) -> Notice? { @notice.take() }

@@ -123,12 +123,18 @@ pub fn Desert.step(edit self) {
   claim @now == old @now + 1 and @colonies.size == old @colonies.size
   claim every k, before in old @colonies { laws.are_kept(before, @colonies[k], old @now) }
 
+  // The hand stays down until its time is up.
+  claim if old @hand is some(held) and @now - held.since < 10 * clock.ticks_per_second {
+    identical(@hand, old @hand)
+  }
+
   now = @now
   for edit nest in @colonies {
     nest.step(edit @ground, edit @meadow, edit @dice, @hand, now)
   }
 
   @now += 1
+  if @hand is some(held) and held.is_tired(@now) { @hand = none }
   @grow_and_shed(now)
 }
 
