@@ -234,6 +234,16 @@ test "the plus key zooms in" {
   expect doors.count(door => is_dark(viewer.color_at(door))) < 10
 }
 
+test "the plus key still zooms in after a button has been pressed" {
+  set_time_limit(300s)
+  viewer = Viewer()
+  viewer.tab.click("Pause")
+  viewer.tab.press("+")
+  viewer.draw()
+  doors = viewer.twin.desert.colonies.map(nest => nest.home.at)
+  expect doors.count(door => is_dark(viewer.color_at(door))) < 10
+}
+
 test "a visited nest comes to the middle, in a dashed ring, with beads for its water" {
   set_time_limit(300s)
   var viewer = Viewer()
