@@ -109,6 +109,35 @@ test "the keys scatter seeds, visit a nest and change the pace" {
   expect tab.attribute("Pause", "aria-pressed") == "true"
 }
 
+test "the keys work whichever button has the focus" {
+  set_time_limit(300s)
+  tab = open_paused()
+  tab.resize(800, 500)
+  tab.press("n")
+  wait(250ms)
+  toolbar = ["Pause", "Play", "Fast", "Skip to dawn", "How it works"]
+  inspector = ["Previous nest", "Next nest", "Close"]
+  expect tab.count(css("button")) == toolbar.size + inspector.size
+
+  // These end at a pixel for each unit, with `corner` at the top left. A click shows that they did.
+  moves = ["0", "+", "+", "-", "right", "right", "left", "down", "down", "up"]
+  corner = Vec2 { x: 480, y: 300 }
+  pixels = twin().colonies.map(nest => nest.home.at - corner)
+  nest = pixels.find_where(at => 0 < at.x < 300 and 0 < at.y < 500) else panic("no nest shows")
+
+  for button in toolbar[..] + inspector {
+    supplied = ledger(tab)[5]
+    tab.focus(button)
+    for key in ["s", "n"] + moves[..] { tab.press(key) }
+    tab.point_at(css("canvas"), F64(pixels[nest].x), F64(pixels[nest].y))
+    tab.pointer_down()
+    tab.pointer_up()
+    wait(250ms)
+    expect ledger(tab)[5] == supplied + 60
+    expect tab.texts(css(".inspector h2"))[0].ends_with(" nest {nest + 1}")
+  }
+}
+
 test "the guide opens and closes" {
   tab = open_paused()
   tab.click("How it works")
