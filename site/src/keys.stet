@@ -20,12 +20,17 @@ pub const commands: List<Command<Key>> = [
 var listener = shortcuts.Listener()
 
 pub fn press(event: KeyEvent) {
-  (width, height) = play.window_size()
   if @listener.press(event, commands) is some(key) {
     obey(key)
-  } else if gestures.key(event, width, height) is some(motion) {
+  } else if motion_for(event) is some(motion) {
     play.ask(:move(motion))
   }
+}
+
+// gestures.key leaves a key alone if a control has the focus, but none of ours has a use for these.
+fn motion_for(event: KeyEvent) -> gestures.Motion? {
+  (width, height) = play.window_size()
+  gestures.key(KeyEvent { ..event, target_is_self: true }, width, height)
 }
 
 fn obey(key: Key) {
