@@ -202,6 +202,22 @@ test "a press still holds up the ants after a hold by the keyboard has run out" 
   expect tab.texts(css(".mood")) == ["Returning ants are held up, so the counts are fading."]
 }
 
+test "keeping H down keeps the hand down" {
+  set_time_limit(300s)
+  tab = open_paused()
+  tab.press("n")
+  wait(3s)
+  tab.press("p")
+  tab.key_down("h")
+  for _ in 0..15 {
+    wait(450ms)
+    tab.key_repeat("h")
+  }
+
+  wait(250ms)
+  expect tab.texts(css(".mood")) == ["Returning ants are held up, so the counts are fading."]
+}
+
 test "a hand that's dragged onto a nest holds it for the rest of its ten seconds" {
   set_time_limit(300s)
   tab = open_paused()
