@@ -1,6 +1,7 @@
 // What the panels say. None of these needs a GPU.
 import shading { Vec2 }
 import test_tabs { BrowserTab, css, open_blank_tab, wait }
+import ./keys
 import ./rules/desert { Desert }
 
 with test_tabs
@@ -135,6 +136,19 @@ test "the keys work whichever button has the focus" {
     wait(250ms)
     expect ledger(tab)[5] == supplied + 60
     expect tab.texts(css(".inspector h2"))[0].ends_with(" nest {nest + 1}")
+  }
+}
+
+test "keeping any shortcut's key down does just what tapping it does" {
+  set_time_limit(300s)
+  (tapped, kept_down) = (open_paused(), open_paused())
+  for command in keys.commands {
+    tapped.press(command.keys)
+    kept_down.key_down(command.keys)
+    for _ in 0..3 { kept_down.key_repeat(command.keys) }
+    kept_down.key_up(command.keys)
+    wait(1s)
+    expect kept_down.screen() == tapped.screen()
   }
 }
 
