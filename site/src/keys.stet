@@ -21,7 +21,8 @@ var listener = shortcuts.Listener()
 
 pub fn press(event: KeyEvent) {
   if @listener.press(event, commands) is some(key) {
-    obey(key)
+    // A key that's kept down would otherwise turn the hand or the pace on and off.
+    if not event.repeat { obey(key) }
   } else if motion_for(event) is some(motion) {
     play.ask(:move(motion))
   }
