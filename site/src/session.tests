@@ -78,6 +78,18 @@ test "the viewer is told when no ant is out to find their seeds, and only then" 
   }
 }
 
+test "seeds that land on an ant who's far from any nest aren't said to be waiting for scouts" {
+  var session = new_session()
+  play(edit session, 30)
+  nests = copy session.desert.colonies
+  rover = nests
+      .flat_map(nest => nest.outside)
+      .first_where(ant => nests.all(nest => ant.walk.distance_to(nest.home.at) > 170))
+    else panic("no ant is far from home")
+  session.scatter(rover.walk.at)
+  expect session.take_notice() is none
+}
+
 test "at dawn the scouts are on their way, so the viewer isn't offered a skip" {
   var session = new_session()
   session.obey(:skip_to_dawn)
