@@ -90,6 +90,21 @@ test "seeds that land on an ant who's far from any nest aren't said to be waitin
   expect session.take_notice() is none
 }
 
+test "all day long, no place is called deserted while an ant is within a few seconds' walk" {
+  var session = new_session(), deserted = 0
+  places = List.filled_by(17 * 11, k => Vec2 { x: F32(k % 17), y: F32(k / 17) } * 100)
+  for _ in 0..16 {
+    play(edit session, 5)
+    ants = session.desert.colonies.flat_map(nest => nest.outside)
+    for at in places.filter(place => session.is_deserted(place)) {
+      expect ants.count(ant => ant.walk.distance_to(at) <= 120) == 0
+      deserted += 1
+    }
+  }
+
+  expect deserted > 50
+}
+
 test "at dawn the scouts are on their way, so the viewer isn't offered a skip" {
   var session = new_session()
   session.obey(:skip_to_dawn)
