@@ -49,7 +49,7 @@ action explain(notice: Notice) {
       await sleep(5s)
     }
     :nobody_is_out => {
-      text = "No ants are out near here, so these seeds will wait for the scouts."
+      text = "No ants are out near here, so these seeds may have to wait for the scouts."
       if await toasts.show_with_button(text, "Wake the scouts") { ask(:skip_to_dawn) }
     }
   }

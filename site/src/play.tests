@@ -248,19 +248,28 @@ test "a hand that's dragged onto a nest holds it for the rest of its ten seconds
   expect tab.texts(css(".mood")) == ["Seeds are on their way home."]
 }
 
-test "seeds that no ant is out to find come with an offer to wake the scouts" {
-  set_time_limit(300s)
+// Opens the page, and scatters seeds far from any nest or ant.
+fn open_with_lonely_seeds() -> BrowserTab {
   tab = open_paused()
   tab.resize(800, 500)
   wait(250ms)
-  nests = twin().colonies.map(nest => nest.home.at)
+  nests = twin().colonies
+  ants = nests.flat_map(nest => nest.outside)
   edge = List.filled_by(200, k => Vec2 { x: if k < 100 { 4 } else { 1596 }, y: F32(k % 100) * 10 })
-  lonely = edge.last_where(at => nests.all(nest => (nest - at).length() > 175))
-    else panic("no place is lonely")
+  lonely = edge.last_where(
+    at => nests.all(nest => (nest.home.at - at).length() > 175)
+      and ants.all(ant => ant.walk.distance_to(at) > 125)
+  ) else panic("no place is lonely")
   tab.point_at(css("canvas"), F64(lonely.x) / 2, F64(lonely.y) / 2)
   tab.pointer_down()
   tab.pointer_up()
   wait(250ms)
+  tab
+}
+
+test "seeds that no ant is out to find come with an offer to wake the scouts" {
+  set_time_limit(300s)
+  tab = open_with_lonely_seeds()
   tab.click("Wake the scouts")
   wait(5s)
   expect tab.is_visible("Day 2, dawn")

@@ -3,6 +3,7 @@ import shading { Vec2 }
 import extra/gestures { Motion }
 import ./camera { Camera }
 import ./rules/clock { Tick }
+import ./rules/colony { Colony }
 import ./rules/desert { Desert }
 import ./rules/land
 import ./traffic { Traffic }
@@ -17,7 +18,10 @@ const longest_frame = 0.1
 const skipping_speed = 16.0
 
 const mound_reach: F32 = 31
+
+// Seeds are likely to be found if they're this near to a busy nest, or to any ant that's out.
 const foraging_range: F32 = 170
+const straying_range: F32 = 120
 
 // A visit shows this many units across the window, which has room for the nest's trails.
 const visiting_span = 230.0
@@ -108,10 +112,12 @@ fn Session.scatter(edit self, at: Vec2) {
 }
 
 fn Session.is_deserted(self, at: Vec2) -> Bool {
-  clock.period(@desert.now) != :dawn
-    and @desert.colonies.all(
-      nest => nest.outside.is_empty() or (nest.home.at - at).length() > foraging_range
-    )
+  clock.period(@desert.now) != :dawn and not @desert.colonies.any(nest => may_find(nest, at))
+}
+
+fn may_find(nest: Colony, at: Vec2) -> Bool {
+  is_near_home = (nest.home.at - at).length() <= foraging_range
+  nest.outside.any(ant => is_near_home or ant.walk.distance_to(at) <= straying_range)
 }
 
 fn Session.toggle_hold(edit self, at: Vec2) {

@@ -70,12 +70,19 @@ test "the hold key takes hold, lets go, and takes hold afresh once the ants have
 test "the viewer is told when no ant is out to find their seeds, and only then" {
   var session = new_session()
   play(edit session, 30)
-  for across in 0..16 {
-    at = Vec2 { x: F32(across) * 100, y: 0 }
+  ants = session.desert.colonies.flat_map(nest => nest.outside)
+  var told = 0
+  for k in 0..17 * 11 {
+    at = Vec2 { x: F32(k % 17), y: F32(k / 17) } * 100
     nearby = session.desert.colonies.filter(nest => (nest.home.at - at).length() <= 170)
+    is_lonely = nearby.all(nest => nest.outside.is_empty())
+      and ants.all(ant => ant.walk.distance_to(at) > 120)
     session.scatter(at)
-    expect (session.take_notice() == :nobody_is_out) == nearby.all(nest => nest.outside.is_empty())
+    expect (session.take_notice() == :nobody_is_out) == is_lonely
+    if is_lonely { told += 1 }
   }
+
+  expect told > 0
 }
 
 test "seeds that land on an ant who's far from any nest aren't said to be waiting for scouts" {
