@@ -275,6 +275,16 @@ test "seeds that no ant is out to find come with an offer to wake the scouts" {
   expect tab.is_visible("Day 2, dawn")
 }
 
+test "waking the scouts after they've woken doesn't cost a day" {
+  set_time_limit(300s)
+  tab = open_with_lonely_seeds()
+  tab.click("Skip to dawn")
+  wait(4s)
+  if tab.is_visible("Wake the scouts") { tab.click("Wake the scouts") }
+  wait(6s)
+  expect tab.texts(css(".toolbar strong")) == ["Day 2, dawn"]
+}
+
 test "one finger's tap scatters seeds, and a pinch doesn't" {
   tab = open_paused()
   supplied = ledger(tab)[5]
