@@ -248,12 +248,18 @@ test "a hand that's dragged onto a nest holds it for the rest of its ten seconds
   expect tab.texts(css(".mood")) == ["Seeds are on their way home."]
 }
 
-// Opens the page, and scatters seeds far from any nest or ant.
-fn open_with_lonely_seeds() -> BrowserTab {
+// Opens the page, hurries on for a while, and scatters seeds far from any busy nest or ant.
+fn open_with_lonely_seeds(fast_seconds: Int = 0) -> BrowserTab {
   tab = open_paused()
   tab.resize(800, 500)
+  tab.press("f")
+  wait(1s * fast_seconds)
+  tab.press("p")
   wait(250ms)
-  nests = twin().colonies
+  var desert = twin()
+  for _ in 0..fast_seconds * 120 { desert.step() }
+
+  nests = desert.colonies.filter(nest => not nest.outside.is_empty())
   ants = nests.flat_map(nest => nest.outside)
   edge = List.filled_by(200, k => Vec2 { x: if k < 100 { 4 } else { 1596 }, y: F32(k % 100) * 10 })
   lonely = edge.last_where(
@@ -283,6 +289,20 @@ test "waking the scouts after they've woken doesn't cost a day" {
   if tab.is_visible("Wake the scouts") { tab.click("Wake the scouts") }
   wait(6s)
   expect tab.texts(css(".toolbar strong")) == ["Day 2, dawn"]
+}
+
+test "however dawn comes, the offer to wake the scouts stands until then and no longer" {
+  set_time_limit(300s)
+  key = each("p", "f", "d")
+  tab = open_with_lonely_seeds(fast_seconds: 12)
+  expect tab.is_visible("Wake the scouts")
+  tab.press(key)
+  for _ in 0..8 {
+    wait(750ms)
+    expect tab.is_visible("Wake the scouts") == tab.is_visible("Day 1, night")
+  }
+
+  expect not tab.is_visible("Day 1, night")
 }
 
 test "one finger's tap scatters seeds, and a pinch doesn't" {
