@@ -6,6 +6,7 @@ import widgets/toasts
 import ./art/scene
 import ./camera { Camera }
 import ./report { Report }
+import ./rules/clock
 import ./session { Notice, Order, Pace, Session }
 
 // Every visit starts from the same desert.
@@ -39,20 +40,26 @@ pub fn window_size() -> (F64, F64) {
 
 pub view Screen(...canvas) {<canvas on.mount={@screen = element} ...></canvas>}
 
-// However fast the viewer clicks, there's one notice at a time.
-action explain(notice: Notice) {
+fn explain(notice: Notice) {
+  match notice {
+    :ground_is_full => say_ground_is_full()
+    :nobody_is_out => offer_scouts()
+  }
+}
+
+// However fast the viewer clicks, each of these shows one toast at a time.
+action say_ground_is_full() {
   skip if running
 
-  match notice {
-    :ground_is_full => {
-      toasts.show("The ground is covered in seeds. Let the ants catch up.")
-      await sleep(5s)
-    }
-    :nobody_is_out => {
-      text = "No ants are out near here, so these seeds may have to wait for the scouts."
-      if await toasts.show_with_button(text, "Wake the scouts") { ask(:skip_to_dawn) }
-    }
-  }
+  toasts.show("The ground is covered in seeds. Let the ants catch up.")
+  await sleep(5s)
+}
+
+action offer_scouts() {
+  skip if running
+
+  text = "No ants are out near here, so these seeds may have to wait for the scouts."
+  if await toasts.show_with_button(text, "Wake the scouts") { ask(:skip_to_dawn) }
 }
 
 // A browser may take its GPU away, as after a long sleep, and then have none for a while.
@@ -83,6 +90,9 @@ task play {
     if session.take_notice() is some(notice) { explain(notice) }
     session.advance((now - last_frame) / 1000, @pace)
     last_frame = now
+
+    // The scouts are awake, and taking the offer now would skip their whole day.
+    if clock.period(session.desert.now) == :dawn { offer_scouts.stop() }
 
     if now >= next_report {
       @report = Report.of(session)
