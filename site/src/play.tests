@@ -180,6 +180,14 @@ test "every panel fits on a phone" {
   }
 }
 
+test "a nest's figures can be read on a phone that's held sideways" {
+  tab = open_paused()
+  tab.resize(844, 390)
+  tab.press("n")
+  wait(250ms)
+  expect not tab.bounding_box(css(".inspector dl")).overlaps(tab.bounding_box(css(".ledger")))
+}
+
 test "a press on a nest holds up its ants and scatters nothing, and lifting it lets them in" {
   set_time_limit(300s)
   tab = open_paused()
