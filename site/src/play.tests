@@ -188,6 +188,28 @@ test "a nest's figures can be read on a phone that's held sideways" {
   expect not tab.bounding_box(css(".inspector dl")).overlaps(tab.bounding_box(css(".ledger")))
 }
 
+test "in a window of any shape, each panel is inside it and clear of the others" {
+  set_time_limit(300s)
+  tab = open_paused()
+  for key in ["n", "escape"] {
+    tab.press(key)
+    wait(250ms)
+    for width in [320, 380, 381, 568, 760, 761, 844, 1280] {
+      for height in [320, 390, 481, 499, 500, 740] {
+        tab.resize(width, height)
+        panels = [".title", ".toolbar", ".ledger", ".inspector"].map(name => css(name))
+        boxes = panels.filter(panel => tab.is_visible(panel)).map(panel => tab.bounding_box(panel))
+        expect boxes.size >= 3
+        for box in boxes {
+          expect box.x >= 0 and box.x + box.width <= F64(width)
+          expect box.y >= 0 and box.y + box.height <= F64(height)
+          expect boxes.count(other => other.overlaps(box)) == 1
+        }
+      }
+    }
+  }
+}
+
 test "a press on a nest holds up its ants and scatters nothing, and lifting it lets them in" {
   set_time_limit(300s)
   tab = open_paused()
