@@ -27,7 +27,7 @@ canvas.holding { cursor: grabbing; }
 /* Panels with nothing to press let the pointer through to the desert. */
 .title, .ledger, .no-gpu { pointer-events: none; }
 
-.title { top: var(--edge); left: var(--edge); max-width: 17.5rem; }
+.title { top: var(--edge); left: var(--edge); max-width: min(17.5rem, 100% - 33.5rem); }
 .title h1 { margin: 0 0 0.15rem; font-size: 1.4rem; font-weight: 600; }
 .title ul { margin: 0.4rem 0 0; padding: 0; list-style: none; color: #d9bfa3; }
 .title li { margin: 0; }
@@ -68,8 +68,21 @@ canvas.holding { cursor: grabbing; }
 
 .no-gpu { top: 50%; left: 50%; translate: -50% -50%; font-size: 1.1rem; }
 
-@media (max-width: 760px) {
+/* A small window gets smaller panels. */
+@media (max-width: 760px), (max-height: 499px) {
   :root { --edge: 8px; }
+  .inspector { max-height: calc(100% - 5.1rem); overflow-y: auto; grid-template-columns: 1fr 1fr; gap: 0.3rem 0.7rem; }
+  .inspector > :not(figure) { grid-column: 1 / -1; }
+  .inspector .mood { min-height: 0; font-size: 0.75rem; }
+  .doorway, .chart { height: 3rem; gap: 3px; }
+  .ledger { left: var(--edge); translate: none; gap: 0.7rem; padding: 0.5rem 0.6rem; }
+  .ledger dt { font-size: 0.62rem; }
+  .ledger dd { font-size: 0.8rem; }
+  .ledger div + div::before { top: 0; left: -0.7rem; }
+}
+
+/* In a narrow one, they go right across it. */
+@media (max-width: 760px) {
   .title { right: var(--edge); max-width: none; }
   .title h1 { font-size: 1.1rem; }
   .title p { display: none; }
@@ -78,13 +91,14 @@ canvas.holding { cursor: grabbing; }
   .toolbar p { flex: 1; min-width: 0; }
   .toolbar .sky { display: none; }
   main:has(.inspector) .title { display: none; }
-  .inspector { top: var(--edge); left: var(--edge); width: auto; grid-template-columns: 1fr 1fr; gap: 0.3rem 0.7rem; }
-  .inspector > :not(figure) { grid-column: 1 / -1; }
-  .inspector .mood { min-height: 0; font-size: 0.75rem; }
-  .doorway, .chart { height: 3rem; gap: 3px; }
-  .ledger { left: var(--edge); right: var(--edge); translate: none; justify-content: space-between; gap: 0.7rem; padding: 0.5rem 0.6rem; }
+  .inspector { top: var(--edge); left: var(--edge); width: auto; max-height: calc(100% - 8.6rem); }
+  .ledger { right: var(--edge); justify-content: space-between; }
   .ledger div { min-width: 0; }
-  .ledger dt { font-size: 0.62rem; }
-  .ledger dd { font-size: 0.8rem; }
-  .ledger div + div::before { top: 0; left: -0.7rem; }
+}
+
+/* Buttons that suit a finger leave no room for words beside them. */
+@media (max-width: 380px) {
+  .toolbar { flex-wrap: wrap; justify-content: center; }
+  .toolbar p { flex-basis: 100%; display: flex; justify-content: space-between; align-items: baseline; }
+  .inspector { max-height: calc(100% - 11rem); }
 }
