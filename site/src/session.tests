@@ -44,6 +44,15 @@ test "a tap on a mound flies there, and one beside it scatters seeds" {
   expect session.visited is none and session.camera.view().size.y > 999
 }
 
+test "a visit reaches its nest even if the window changes size on the way" {
+  var session = new_session()
+  session.obey(:visit_next(1))
+  session.advance(0.05, :paused)
+  session.camera.resize(800, 520)
+  play(edit session, 3, pace: :paused)
+  expect (session.camera.middle() - session.desert.colonies[0].home.at).length() < 1
+}
+
 test "visits go round all the nests, either way" {
   var session = new_session(), seen = List<Size?>()
   for step in [1, -1, -1, 1, 1] {
