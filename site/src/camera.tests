@@ -1,16 +1,19 @@
 type Step = drag(i16, i16) | zoom(u8) | resize(u16, u16) | fly(i16, i16, u8) | glide(u8)
 
+fn apply(edit camera: Camera, step: Step) {
+  match step {
+    :drag(dx, dy) => camera.follow(Motion { x: 10, y: 10, dx: F64(dx), dy: F64(dy) })
+    :zoom(tenths) => camera.follow(Motion { x: 300, y: 20, scale: F64(tenths) / 10 })
+    :resize(width, height) => camera.resize(F64(width), F64(height))
+    :fly(x, y, span) => camera.fly_to(vec2(F32(x), F32(y)), F64(span) + 1)
+    :glide(hundredths) => camera.glide(F64(hundredths) / 100)
+  }
+}
+
 test "whatever the viewer does, the window never strays far from the desert" (steps: List<Step>) {
   var camera = Camera(800, 600)
   for step in steps {
-    match step {
-      :drag(dx, dy) => camera.follow(Motion { x: 10, y: 10, dx: F64(dx), dy: F64(dy) })
-      :zoom(tenths) => camera.follow(Motion { x: 300, y: 20, scale: F64(tenths) / 10 })
-      :resize(width, height) => camera.resize(F64(width), F64(height))
-      :fly(x, y, span) => camera.fly_to(vec2(F32(x), F32(y)), F64(span) + 1)
-      :glide(hundredths) => camera.glide(F64(hundredths) / 100)
-    }
-
+    apply(edit camera, step)
     view = camera.view()
     far = view.top_left + view.size
     zoomed_out = max(view.size.x / land.width, view.size.y / land.height)
@@ -32,4 +35,19 @@ test "a flight ends with the place in the middle" {
   camera.glide(5)
   expect (camera.middle() - vec2(500, 300)).length() < 0.01
   expect (camera.view().size.y - 250).abs() < 0.01
+}
+
+test "a flight ends as it would have in a window that never changed" (steps: List<Step>) {
+  var camera = Camera(800, 600)
+  camera.fly_to(vec2(500, 300), 250)
+  for step in steps {
+    if step is :resize(_, _) | :glide(_) { apply(edit camera, step) }
+  }
+
+  var steady = Camera(camera.width, camera.height)
+  steady.fly_to(vec2(500, 300), 250)
+  camera.glide(10)
+  steady.glide(10)
+  expect (camera.middle() - steady.middle()).length() < 0.01
+  expect (camera.view().size - steady.view().size).length() < 0.01
 }
