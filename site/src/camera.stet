@@ -8,10 +8,13 @@ const greatest_scale = 14.0
 
 const overhang = 150.0
 
+// A view of `center` that's `span` units across the window's shorter side, whatever its size.
+data Goal { center: Vec2, span: F64 }
+
 // `width` and `height` are the window's, in pixels. While there's a `goal`, it glides there.
 pub type Camera {
   placement: Placement,
-  goal: Placement? = none,
+  goal: Goal? = none,
   pub readonly width: F64,
   pub readonly height: F64,
 }
@@ -41,7 +44,7 @@ pub fn Camera.resize(edit self, width: F64, height: F64) {
   if max(width, 1) == @width and max(height, 1) == @height { return }
 
   (middle, zoom) = (@middle(), @placement.scale / @least_scale())
-  (@width, @height, @goal) = (max(width, 1), max(height, 1), none)
+  (@width, @height) = (max(width, 1), max(height, 1))
   @placement = @centered_on(middle, zoom * @least_scale())
 }
 
@@ -55,18 +58,16 @@ pub fn Camera.follow(edit self, motion: Motion) {
   @placement = @within_desert(@placement)
 }
 
-// Sets off toward a view of `center` that's `span` units across the window's shorter side.
-pub fn Camera.fly_to(edit self, center: Vec2, span: F64) {
-  @goal = @centered_on(center, min(@width, @height) / span)
-}
+pub fn Camera.fly_to(edit self, center: Vec2, span: F64) { @goal = Goal { center, span } }
 
 pub fn Camera.glide(edit self, seconds: F64) {
   goal = @goal else return
+  end = @centered_on(goal.center, min(@width, @height) / goal.span)
   share = 1 - (seconds * -4.5).exp()
   @placement = Placement {
-    x: @placement.x + (goal.x - @placement.x) * share,
-    y: @placement.y + (goal.y - @placement.y) * share,
-    scale: @placement.scale + (goal.scale - @placement.scale) * share,
+    x: @placement.x + (end.x - @placement.x) * share,
+    y: @placement.y + (end.y - @placement.y) * share,
+    scale: @placement.scale + (end.scale - @placement.scale) * share,
   }
 }
 
