@@ -153,6 +153,9 @@ fn Colony.take_in(edit self, position: Size, hand: Hand?, now: Tick) -> ProofOnl
   claim thresholds_are_kept(old self, self)
   claim @seeds() == old @seeds()
 
+  // Her trip costs only the water that she lost on it, unless the nest is too full for the rest.
+  claim @water == min(old (@water + @outside[position].water), water_capacity)
+
   // An empty-handed ant leaves every count as it was.
   claim if not old @outside[position].has_seed {
     @door.waiting[..old @door.waiting.size] == old @door.waiting

@@ -192,3 +192,8 @@ test "each ant keeps her own threshold from trip to trip" {
     + plot.colony.outside.map(ant => ant.threshold)
   expect plot.colony.trips() > 2 * population and after.sorted() == before
 }
+
+test "the ants of a nest have thresholds of their own, from 1.1 meetings to 2.1" {
+  thresholds = Plot(0).colony.door.waiting.map(ant => ant.threshold)
+  expect thresholds.all(threshold => 1100 <= threshold < 2100) and Set.of(thresholds).size > 100
+}

@@ -120,6 +120,7 @@ pub fn Desert.let_go(edit self) { @hand = none }
 // ## Time
 
 pub fn Desert.step(edit self) {
+  claim terminates
   claim @now == old @now + 1 and @colonies.size == old @colonies.size
   claim every k, before in old @colonies { laws.are_kept(before, @colonies[k], old @now) }
 

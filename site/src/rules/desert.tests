@@ -142,3 +142,12 @@ test "moving the hand doesn't make it last longer, and lifting it does" {
   desert.hold(vec2(200, 100))
   expect desert.hand == Hand { at: vec2(200, 100), since: 30 }
 }
+
+test "every nest sends all six of its scouts at each dawn" {
+  var desert = Desert(7)
+  for day in 1..=3 {
+    run(edit desert, 10)
+    expect desert.colonies.all(nest => nest.door.scouts == 6 * day)
+    run(edit desert, 70)
+  }
+}

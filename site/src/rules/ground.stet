@@ -84,6 +84,12 @@ pub fn Ground.heap_near(self, at: Vec2) -> Vec2? {
 // Takes the seed that lies just there. Returns false if another ant has got to it first.
 pub fn Ground.pick_up(edit self, at: Vec2) -> Bool {
   claim @size == old @size - (if result { 1 } else { 0 })
+  claim result == old @squares[square_at(at)].any(seed => seed.at == at)
+
+  // No seed goes from anywhere else.
+  claim every k, square in @squares {
+    square.count(seed => seed.at != at) == (old @squares)[k].count(seed => seed.at != at)
+  }
 
   square = square_at(at)
   position = @squares[square].find_where(seed => seed.at == at) else return false

@@ -44,6 +44,7 @@ pub fn Meadow.sow(edit self, seed: Plant) {
 // Sprouts the seeds that are due, and returns the flowers that have just withered.
 pub fn Meadow.grow(edit self, now: Tick) -> List<Plant> {
   claim @total() == old @total()
+  claim identical(@seeds, old @seeds.filter(seed => now < seed.dropped + sprouting_time))
 
   @flowers.append(@seeds.filter(seed => seed.age(now) >= 0))
   @seeds.retain(seed => seed.age(now) < 0)
