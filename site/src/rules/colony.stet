@@ -77,6 +77,7 @@ pub fn Colony.step(
   claim @eaten >= old @eaten
 
   claim laws.are_kept(old self, self, now)
+  claim laws.a_hand_stops_seeds(old self, self, hand, now)
 
   // Once dawn is over, only a seed at the door can stir a nest in which no ant was ready to leave.
   // Without one, nobody leaves and every count fades, however many come home empty-handed.
@@ -130,6 +131,7 @@ fn Colony.take_in_arrivals(edit self, hand: Hand?, now: Tick) -> ProofOnly<List<
   claim @seeds() == old @seeds() and @trips() == old @trips()
   claim if @door.deliveries == old @door.deliveries { has_same_counts(old @door, @door) }
   claim thresholds_are_kept(old self, self)
+  claim laws.a_hand_stops_seeds(old self, self, hand, now)
   claim every ant in @outside { not ant.can_come_in(@home, hand, now) }
   claim departures(self) <= departures(old self) and water_spent(self) >= water_spent(old self)
 

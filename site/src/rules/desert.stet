@@ -123,6 +123,9 @@ pub fn Desert.step(edit self) {
   claim terminates
   claim @now == old @now + 1 and @colonies.size == old @colonies.size
   claim every k, before in old @colonies { laws.are_kept(before, @colonies[k], old @now) }
+  claim every k, before in old @colonies {
+    laws.a_hand_stops_seeds(before, @colonies[k], old @hand, old @now)
+  }
 
   // The hand stays down until its time is up.
   claim if old @hand is some(held) and @now - held.since < 10 * clock.ticks_per_second {

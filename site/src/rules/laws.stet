@@ -1,10 +1,12 @@
 // What time may do to a nest. Most of these laws compare it before and after a tick, and
 // `Desert.step` is proved to keep them at every nest. None of this runs. Keep it apart from the
 // code that it judges, or one slip would change both.
+import shading { Vec2 }
 import ./clock { Tick }
 import ./colony { Colony, water_capacity, water_in_a_seed }
 import ./door { Ant, Place, Threshold, meeting, passes }
-import ./forager { ration }
+import ./forager { doorway_radius, ration }
+import ./hand { Hand }
 
 pub spec fn are_kept(before: Colony, after: Colony, now: Tick) -> Bool {
   counts_fade_and_gain(before, after)
@@ -106,6 +108,16 @@ pub spec fn thresholds_are_kept(before: Colony, after: Colony) -> Bool {
 spec fn ants_with(threshold: Threshold, nest: Colony) -> Int {
   nest.door.waiting.count(ant => ant.threshold == threshold)
     + nest.outside.count(ant => ant.threshold == threshold)
+}
+
+// A nest whose whole doorway is under the viewer's hand takes in no seed.
+pub spec fn a_hand_stops_seeds(before: Colony, after: Colony, hand: Hand?, now: Tick) -> Bool {
+  over = hand else return true
+  is_covered = every place: Vec2 {
+    if (before.home.at - place).length() < doorway_radius { over.holds(place, now) }
+  }
+
+  not is_covered or seeds_taken_in(before, after) == 0
 }
 
 // A check on the laws themselves, which mentions neither the passage nor the rate of fading. Apart
