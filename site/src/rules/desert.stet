@@ -112,8 +112,12 @@ pub fn Desert.scatter(edit self, at: Vec2) -> Bool {
 
 pub fn Desert.hold(edit self, at: Vec2) { @hand = Hand { at, since: @now } }
 
-// Moving the hand doesn't make it last any longer.
-pub fn Desert.move_hand(edit self, at: Vec2) { @hand = @hand.map(held => Hand { ..held, at }) }
+pub fn Desert.move_hand(edit self, at: Vec2) {
+  // Moving it doesn't make it last any longer.
+  claim @hand?.since == (old @hand)?.since
+
+  @hand = @hand.map(held => Hand { ..held, at })
+}
 
 pub fn Desert.let_go(edit self) { @hand = none }
 
@@ -127,9 +131,11 @@ pub fn Desert.step(edit self) {
     laws.a_hand_stops_seeds(before, @colonies[k], old @hand, old @now)
   }
 
-  // The hand stays down until its time is up.
+  // The hand stays down until its time is up, and time never puts one down.
   claim if old @hand is some(held) and @now - held.since < 10 * clock.ticks_per_second {
     identical(@hand, old @hand)
+  } else {
+    @hand is none
   }
 
   now = @now
