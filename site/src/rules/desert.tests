@@ -151,3 +151,37 @@ test "every nest sends all six of its scouts at each dawn" {
     run(edit desert, 70)
   }
 }
+
+// A number that changes if any ant's place, water or count does.
+fn fingerprint(desert: Desert) -> Int {
+  var figures = List<Int>()
+  for nest in desert.colonies {
+    figures.extend([nest.water, nest.stored, nest.eaten])
+    for ant in nest.door.waiting { figures.extend([ant.threshold, ant.count]) }
+    for ant in nest.outside {
+      at = ant.walk.at * 100
+      figures.extend([ant.threshold, ant.water, at.x.to_int_clamped(), at.y.to_int_clamped()])
+    }
+  }
+
+  var mixed = 0
+  for figure in figures { mixed = (mixed * 31 + figure) % 1_000_000_007 }
+  mixed
+}
+
+// The answer was recorded before ants had numbers or paint.
+test "the same seeds and holds give the same desert as they always have" {
+  var desert = Desert(7)
+  for k in 0..10 {
+    door = desert.colonies[k * 3].home.at
+    expect desert.scatter(door + vec2(60, 20))
+    run(edit desert, 4)
+    desert.hold(door)
+    run(edit desert, 3)
+    desert.move_hand(door + vec2(30, 0))
+    run(edit desert, 3)
+    desert.let_go()
+  }
+
+  expect fingerprint(desert) == 40_413_989
+}
