@@ -3,7 +3,7 @@ import math { tau }
 import shading { Vec2, direction }
 import ./clock { Tick }
 import ./dice { Dice }
-import ./door { Ant, Door, Place, Threshold }
+import ./door { Ant, Door, Number, Place, Threshold }
 import ./forager { Forager, Home, ration }
 import ./ground { Ground }
 import ./hand { Hand }
@@ -35,6 +35,11 @@ pub type Colony {
 }
   // No ant is ever lost or made, so the only way to be outside is to have been let out of the door.
   claim @door.waiting.size + @outside.size == population
+  // An ant is always herself: each number is in exactly one place, inside or outside.
+  claim every number: Number {
+    @door.waiting.count(ant => ant.number == number) + @outside.count(ant => ant.number == number)
+      == 1
+  }
   // The door has counted just those ants that really brought a seed in.
   claim @door.deliveries == @stored + @eaten
   // Every trip costs water, and only eaten seeds and dew bring any back.
@@ -165,10 +170,12 @@ fn Colony.take_in(edit self, position: Size, hand: Hand?, now: Tick) -> ProofOnl
 
   ant = @outside.swap_remove(position)
   entrance = place_facing(ant.walk.at - @home.at)
-  @door.admit(ant.threshold, entrance, ant.has_seed)
+  @door.admit(ant.number, ant.threshold, entrance, ant.has_seed)
   @water = min(@water + ant.water, water_capacity)
   if ant.has_seed { (@stored, @lead) = (@stored + 1, ant.site) }
-  proof_only(Arrival { threshold: ant.threshold, entrance, has_seed: ant.has_seed })
+  proof_only(
+    Arrival { number: ant.number, threshold: ant.threshold, entrance, has_seed: ant.has_seed }
+  )
 }
 
 // Which way a place in the doorway faces.
@@ -265,7 +272,7 @@ fn somewhere_near(nest: Vec2, edit dice: Dice) -> Vec2 {
 
 fn set_out(ant: Ant, from: Vec2, site: Vec2, edit dice: Dice) -> Forager {
   walk = Walk(from, (site - from).normalize_or_zero(), edit dice)
-  Forager(ant.threshold, walk, land.keep_inside(site, margin: 15))
+  Forager(ant.number, ant.threshold, walk, land.keep_inside(site, margin: 15))
 }
 
 // ## Seeds and water

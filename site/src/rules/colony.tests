@@ -115,7 +115,7 @@ test "a nest that's dry sends nobody, until the dew lets its scouts out" {
 // Stirs the five ants around place 0 with three seeds, so that each has a count of 3000.
 fn Plot.stir(edit self) {
   var gate = Door(List.filled(population - 3, 2000))
-  for _ in 0..3 { gate.admit(2000, 0, true) }
+  for k in 0..3 { gate.admit(population - k, 2000, 0, true) }
   @colony = Colony { ..@colony, door: gate, eaten: 3 }
 }
 
@@ -152,7 +152,7 @@ test "a loaded ant meets those who wait on the side that she comes home from" {
   var plot = Plot(0)
   seed = nest + way
   plot.heap(seed, 1)
-  ant = Forager(2000, Walk(seed, -way.normalize_or_zero(), edit plot.dice), seed)
+  ant = Forager(population, 2000, Walk(seed, -way.normalize_or_zero(), edit plot.dice), seed)
   gate = Door(List.filled(population - 1, 2000))
   plot.colony = Colony { ..plot.colony, door: gate, outside: [ant], water: 100 * ration }
   plot.now = clock.dawn_length
@@ -184,13 +184,22 @@ test "about half of the scouts smell a heap from the nest" {
   expect 80 < sites.count(site => site == heap) < 140
 }
 
-test "each ant keeps her own threshold from trip to trip" {
+// Each ant's number and threshold, in order of number.
+fn roll_call(colony: Colony) -> List<(Int, Int)> {
+  inside = colony.door.waiting.map(ant => (Int(ant.number), Int(ant.threshold)))
+  (inside + colony.outside.map(ant => (Int(ant.number), Int(ant.threshold)))).sorted()
+}
+
+test "each ant keeps her own number and threshold from trip to trip" {
   var plot = Plot(2000)
-  before = plot.colony.door.waiting.map(ant => ant.threshold).sorted()
-  plot.run(60)
-  after = plot.colony.door.waiting.map(ant => ant.threshold)
-    + plot.colony.outside.map(ant => ant.threshold)
-  expect plot.colony.trips() > 2 * population and after.sorted() == before
+  before = roll_call(plot.colony)
+  expect before.map(ant => ant.0) == List.filled_by(128, k => k + 1)
+  for _ in 0..60 {
+    plot.run(1)
+    expect roll_call(plot.colony) == before
+  }
+
+  expect plot.colony.trips() > 2 * population
 }
 
 test "the ants of a nest have thresholds of their own, from 1.1 meetings to 2.1" {

@@ -1,6 +1,7 @@
 // The rule of the door: who may leave a nest, and when. Other modules can only change a Door
 // through these methods, so the rule holds whatever they do.
 import ./clock { Tick }
+import ./colony { population }
 import ./laws
 
 // What one meeting adds to a count. Counts are in thousandths, so that they can fade smoothly.
@@ -18,7 +19,10 @@ pub type Threshold = Int where meeting < it <= 3 * meeting
 // The places form a circle, so the last is next to the first.
 pub type Place = Int where 0 <= it < doorway_size
 
-pub data Ant { threshold: Threshold, count: Size = 0 }
+// Each of a nest's ants has one of these, for good.
+pub type Number = Int where 1 <= it <= population
+
+pub data Ant { number: Number, threshold: Threshold, count: Size = 0 }
 
 // The first ants in `waiting` stand in the doorway, and the rest are below ground. `deliveries`
 // counts the ants that have ever come in with a seed, `recruits` those that meetings sent out,
@@ -45,9 +49,13 @@ pub type Door {
   }
 
 pub fn Door.new(thresholds: [Threshold]) -> Door {
+  require thresholds.size <= population
   claim result.waiting.size == thresholds.size and result.deliveries == 0
+  claim every k, ant in result.waiting { ant.number == k + 1 }
 
-  Door { waiting: thresholds.map(threshold => Ant { threshold }) }
+  Door {
+    waiting: List.filled_by(thresholds.size, k => Ant { number: k + 1, threshold: thresholds[k] }),
+  }
 }
 
 pub fn Door.doorway(self) -> [Ant] { @waiting[..min(@waiting.size, doorway_size)] }
@@ -57,7 +65,8 @@ pub fn Door.fade(edit self) {
   claim identical(self, Door { ..old self, waiting: @waiting })
   claim @waiting.size == old @waiting.size
   claim every k, before in old @waiting {
-    @waiting[k].threshold == before.threshold
+    @waiting[k].number == before.number
+      and @waiting[k].threshold == before.threshold
       and (@waiting[k].count < before.count or @waiting[k].count == 0)
   }
 
@@ -77,17 +86,24 @@ pub fn passes(entrance: Place, position: Size) -> Bool {
 }
 
 // A returning ant comes in, and joins the back of the line with no count of her own.
-pub fn Door.admit(edit self, threshold: Threshold, entrance: Place, has_seed: Bool) {
-  claim @waiting.size == old @waiting.size + 1 and @waiting.last() == Ant { threshold }
+pub fn Door.admit(
+  edit self,
+  number: Number,
+  threshold: Threshold,
+  entrance: Place,
+  has_seed: Bool,
+) {
+  claim @waiting.size == old @waiting.size + 1 and @waiting.last() == Ant { number, threshold }
   claim @deliveries == old @deliveries + (if has_seed { 1 } else { 0 })
   claim identical(self, Door { ..old self, waiting: @waiting, deliveries: @deliveries })
 
   // An empty-handed ant adds to nobody's count.
-  claim if not has_seed { @waiting == old @waiting + [Ant { threshold }] }
+  claim if not has_seed { @waiting == old @waiting + [Ant { number, threshold }] }
 
   // A loaded one adds one meeting for each ant that she passes, and nothing for the others.
   claim every k, before in old @waiting {
-    @waiting[k].threshold == before.threshold
+    @waiting[k].number == before.number
+      and @waiting[k].threshold == before.threshold
       and @waiting[k].count
         == before.count + (if has_seed and passes(entrance, k) { meeting } else { 0 })
   }
@@ -99,7 +115,7 @@ pub fn Door.admit(edit self, threshold: Threshold, entrance: Place, has_seed: Bo
     }
   }
 
-  @waiting.push(Ant { threshold })
+  @waiting.push(Ant { number, threshold })
 }
 
 // The ant at this place leaves if her count has reached her threshold, and the last in line takes

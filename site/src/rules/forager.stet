@@ -3,7 +3,7 @@
 import shading { Vec2 }
 import ./clock { Period, Tick }
 import ./dice { Dice }
-import ./door { Threshold }
+import ./door { Number, Threshold }
 import ./ground { Ground }
 import ./hand { Hand }
 import ./meadow { Meadow, Plant, Species }
@@ -34,6 +34,7 @@ pub data Home { at: Vec2, species: Species }
 
 // `site` is where she means to search, and then where she found her seed.
 pub type Forager {
+  pub readonly number: Number,
   pub readonly threshold: Threshold,
   pub readonly walk: Walk,
   pub readonly site: Vec2,
@@ -42,10 +43,11 @@ pub type Forager {
   pub readonly water: Water = ration - 1,
 }
 
-pub fn Forager.new(threshold: Threshold, walk: Walk, site: Vec2) -> Forager {
-  claim result.has_just_left() and result.threshold == threshold and not result.has_seed
+pub fn Forager.new(number: Number, threshold: Threshold, walk: Walk, site: Vec2) -> Forager {
+  claim result.number == number and result.threshold == threshold
+  claim result.has_just_left() and not result.has_seed
 
-  Forager { threshold, walk, site }
+  Forager { number, threshold, walk, site }
 }
 
 // The drops that she loses in a tick.
@@ -89,7 +91,7 @@ pub fn Forager.step(
 ) {
   claim @load() + ground.size + meadow.total() == old (@load() + ground.size + meadow.total())
   claim @water < old @water or @water == 0
-  claim @threshold == old @threshold
+  claim @number == old @number and @threshold == old @threshold
 
   @water = max(@water - thirst(clock.period(now)), 0)
   match @errand {

@@ -13,7 +13,7 @@ data Trip { ant: Forager, ground: Ground, meadow: Meadow, dice: Dice, now: Tick 
 fn Trip.new(luck: Int, seeds: [Vec2], now: Tick = morning) -> Trip {
   var dice = Dice(luck), ground = Ground()
   for at in seeds { ground.put(Seed { at, from: at, landed: 0 }) }
-  ant = Forager(2000, Walk(home.at, vec2(0, 1), edit dice), site)
+  ant = Forager(1, 2000, Walk(home.at, vec2(0, 1), edit dice), site)
   Trip { ant, ground, meadow: Meadow(), dice, now }
 }
 
@@ -63,7 +63,7 @@ test "the night costs less water than the morning does" {
 test "a seed that she'd see by day is too far off at night" {
   seed = site + vec2(8, 0)
   var trip = Trip(1, [seed])
-  ant = Forager(2000, Walk(site, vec2(0, 1), edit trip.dice), site)
+  ant = Forager(1, 2000, Walk(site, vec2(0, 1), edit trip.dice), site)
   expect ant.seed_in_sight(trip.ground, morning) == seed
   expect ant.seed_in_sight(trip.ground, night) is none
 }

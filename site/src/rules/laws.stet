@@ -4,7 +4,7 @@
 import shading { Vec2 }
 import ./clock { Tick }
 import ./colony { Colony, water_capacity, water_in_a_seed }
-import ./door { Ant, Place, Threshold, meeting, passes }
+import ./door { Ant, Number, Place, Threshold, meeting, passes }
 import ./forager { doorway_radius, ration }
 import ./hand { Hand }
 
@@ -23,7 +23,7 @@ pub spec fn departures(nest: Colony) -> Int { nest.outside.count(ant => ant.has_
 
 // ## The door
 
-pub data Arrival { threshold: Threshold, entrance: Place, has_seed: Bool }
+pub data Arrival { number: Number, threshold: Threshold, entrance: Place, has_seed: Bool }
 
 // What went on at a door in one tick. `line` is the waiting ants once all the arrivals were in, and
 // before anyone left. The laws tie each part to the real nest, so a false account can't satisfy
@@ -40,10 +40,12 @@ pub spec data Passage {
 pub spec fn has_met(waiting: [Ant], arrivals: [Arrival], line: [Ant]) -> Bool {
   line.size == waiting.size + arrivals.size and every k, ant in line {
     if k < waiting.size {
-      ant.threshold == waiting[k].threshold
+      ant.number == waiting[k].number
+        and ant.threshold == waiting[k].threshold
         and ant.count == waiting[k].count + meeting * meetings(arrivals, k)
     } else {
-      ant.threshold == arrivals[k - waiting.size].threshold
+      ant.number == arrivals[k - waiting.size].number
+        and ant.threshold == arrivals[k - waiting.size].threshold
         and ant.count == meeting * meetings(arrivals[k - waiting.size + 1..], k)
     }
   }
@@ -100,14 +102,18 @@ pub spec fn the_ready_do_leave(before: Colony, after: Colony) -> Bool {
     or after.water - water_from_seeds(before, after) - (after.dew - before.dew) < ration
 }
 
-// Ants have no names, so this says that as many have each threshold as before, inside and out.
+// Each number has the threshold that it had, whether she's inside or out.
 pub spec fn thresholds_are_kept(before: Colony, after: Colony) -> Bool {
-  every threshold: Threshold { ants_with(threshold, after) == ants_with(threshold, before) }
+  every number: Number {
+    every threshold: Threshold {
+      ants_with(number, threshold, after) == ants_with(number, threshold, before)
+    }
+  }
 }
 
-spec fn ants_with(threshold: Threshold, nest: Colony) -> Int {
-  nest.door.waiting.count(ant => ant.threshold == threshold)
-    + nest.outside.count(ant => ant.threshold == threshold)
+spec fn ants_with(number: Number, threshold: Threshold, nest: Colony) -> Int {
+  nest.door.waiting.count(ant => ant.number == number and ant.threshold == threshold)
+    + nest.outside.count(ant => ant.number == number and ant.threshold == threshold)
 }
 
 // A nest whose whole doorway is under the viewer's hand takes in no seed.
@@ -129,7 +135,9 @@ pub proof fn no_count_lingers(before: Colony, after: Colony, ant: Ant) {
 
   spec gain = meeting * seeds_taken_in(before, after)
   claim ant.count <= gain or any earlier in before.door.waiting {
-    earlier.threshold == ant.threshold and ant.count - gain < earlier.count
+    earlier.number == ant.number
+      and earlier.threshold == ant.threshold
+      and ant.count - gain < earlier.count
   }
 
   (arrivals, line, waited) = (after.passage.arrivals, after.passage.line, before.door.waiting.size)
