@@ -8,8 +8,9 @@ import ./forager { Forager, Home, ration }
 import ./ground { Ground }
 import ./hand { Hand }
 import ./land
-import ./laws { Arrival, Passage, departures, has_met, is_calm, thresholds_are_kept, water_spent }
+import ./laws { departures, has_met, is_calm, thresholds_are_kept, water_spent }
 import ./meadow { Meadow }
+import ./passage { Arrival, Passage }
 import ./walk { Walk }
 
 pub const population = 128
@@ -21,7 +22,8 @@ pub const water_in_a_seed = 1300
 pub const dew_level = 12 * ration
 
 // `lead` is where the latest seed came from, and `dew` is all that it has ever collected.
-// `passage` is the latest tick's, and is only there for the laws to read.
+// `passage` is the latest tick's. `line` is who was waiting in that tick, once all the arrivals
+// were in and before anyone left, and is only there for the laws to read.
 pub type Colony {
   pub readonly home: Home,
   pub readonly door: Door,
@@ -30,7 +32,8 @@ pub type Colony {
   pub readonly eaten: Size = 0,
   pub readonly water: Size = water_capacity,
   pub readonly dew: Size = 0,
-  pub readonly passage: ProofOnly<Passage> = proof_only(Passage {}),
+  pub readonly passage: Passage = Passage {},
+  pub readonly line: ProofOnly<List<Ant>> = proof_only([]),
   lead: Vec2,
 }
   // No ant is ever lost or made, so the only way to be outside is to have been let out of the door.
@@ -95,10 +98,10 @@ pub fn Colony.step(
   @door.fade()
   @forage(edit ground, edit meadow, edit dice, hand, now)
   arrivals = @take_in_arrivals(hand, now)
-  spec line = @door.waiting
+  @line = proof_only(@door.waiting)
   recruits = @send_recruits(edit dice)
   scouts = @send_scout(ground, now, edit dice)
-  @passage = proof_only(Passage { arrivals, line, recruits, scouts })
+  @passage = Passage { arrivals, recruits, scouts }
   @replenish(now, edit dice)
 }
 
@@ -121,7 +124,7 @@ fn Colony.forage(
 
 // ## The door
 
-// These return who came in or went out, for the passage. Nothing is built for that at run time.
+// These return who came in or went out, for the passage.
 
 // Whether the same ants are waiting with the same counts, and any newcomers have counted nothing.
 spec fn has_same_counts(before: Door, after: Door) -> Bool {
@@ -130,7 +133,7 @@ spec fn has_same_counts(before: Door, after: Door) -> Bool {
   }
 }
 
-fn Colony.take_in_arrivals(edit self, hand: Hand?, now: Tick) -> ProofOnly<List<Arrival>> {
+fn Colony.take_in_arrivals(edit self, hand: Hand?, now: Tick) -> List<Arrival> {
   claim has_met(old @door.waiting, result, @door.waiting)
   claim result.count(ant => ant.has_seed) == @door.deliveries - old @door.deliveries
   claim @seeds() == old @seeds() and @trips() == old @trips()
@@ -140,18 +143,17 @@ fn Colony.take_in_arrivals(edit self, hand: Hand?, now: Tick) -> ProofOnly<List<
   claim every ant in @outside { not ant.can_come_in(@home, hand, now) }
   claim departures(self) <= departures(old self) and water_spent(self) >= water_spent(old self)
 
-  spec var arrivals: List<Arrival> = []
+  var arrivals = List<Arrival>()
   while @outside.find_where(ant => ant.can_come_in(@home, hand, now)) is some(position) {
     invariant has_met(old @door.waiting, arrivals, @door.waiting)
 
-    arrival = @take_in(position, hand, now)
-    spec arrivals = arrivals + [arrival]
+    arrivals.push(@take_in(position, hand, now))
   }
 
-  proof_only(arrivals)
+  arrivals
 }
 
-fn Colony.take_in(edit self, position: Size, hand: Hand?, now: Tick) -> ProofOnly<Arrival> {
+fn Colony.take_in(edit self, position: Size, hand: Hand?, now: Tick) -> Arrival {
   require position < @outside.size
 
   // Nobody comes in from afar, or from under the viewer's hand.
@@ -170,12 +172,18 @@ fn Colony.take_in(edit self, position: Size, hand: Hand?, now: Tick) -> ProofOnl
 
   ant = @outside.swap_remove(position)
   entrance = place_facing(ant.walk.at - @home.at)
+  passed = @door.passed_from(entrance)
   @door.admit(ant.number, ant.threshold, entrance, ant.has_seed)
   @water = min(@water + ant.water, water_capacity)
   if ant.has_seed { (@stored, @lead) = (@stored + 1, ant.site) }
-  proof_only(
-    Arrival { number: ant.number, threshold: ant.threshold, entrance, has_seed: ant.has_seed }
-  )
+  Arrival {
+    number: ant.number,
+    threshold: ant.threshold,
+    entrance,
+    has_seed: ant.has_seed,
+    water: ant.water,
+    passed,
+  }
 }
 
 // Which way a place in the doorway faces.
@@ -186,7 +194,7 @@ fn place_facing(way: Vec2) -> Place {
   (turns * door.doorway_size + 0.5).to_int_clamped(0, 2 * door.doorway_size) % door.doorway_size
 }
 
-fn Colony.send_recruits(edit self, edit dice: Dice) -> ProofOnly<List<Ant>> {
+fn Colony.send_recruits(edit self, edit dice: Dice) -> List<Ant> {
   claim is_permutation(@door.waiting + result, old @door.waiting)
   claim every ant in result { ant.count >= ant.threshold }
   claim thresholds_are_kept(old self, self)
@@ -197,7 +205,7 @@ fn Colony.send_recruits(edit self, edit dice: Dice) -> ProofOnly<List<Ant>> {
   claim water_spent(self) - water_spent(old self) == @trips() - old @trips()
   claim if is_calm(old @door.waiting) { identical(self, old self) }
 
-  spec var recruits: List<Ant> = []
+  var recruits = List<Ant>()
 
   // The last in line fills each gap, so going backward means that she has had her turn already.
   for place in reverse 0..door.doorway_size {
@@ -205,27 +213,26 @@ fn Colony.send_recruits(edit self, edit dice: Dice) -> ProofOnly<List<Ant>> {
     invariant @water < ration
       or every k, ant in @door.waiting { k < place or ant.count < ant.threshold }
 
-    recruit = @send_recruit(place, edit dice)
-    spec recruits = recruit + recruits
+    recruits.append(@send_recruit(place, edit dice))
   }
 
-  proof_only(recruits)
+  recruits
 }
 
 // Most recruits go where the latest seed came from, which is how trails form.
-fn Colony.send_recruit(edit self, place: Place, edit dice: Dice) -> ProofOnly<List<Ant>> {
+fn Colony.send_recruit(edit self, place: Place, edit dice: Dice) -> List<Ant> {
   spec is_ready = old @door.waiting.get(place) is some(waiter) and waiter.count >= waiter.threshold
 
   claim @seeds() == old @seeds()
   claim thresholds_are_kept(old self, self)
   claim @outside.size == old @outside.size + (if is_ready and old @water >= ration { 1 } else { 0 })
 
-  if @water < ration { return proof_only([]) }
-  ant = @door.release(place) else return proof_only([])
+  if @water < ration { return [] }
+  ant = @door.release(place) else return []
   site = if dice.chance(0.8) { dice.near(@lead, 22) } else { somewhere_near(@home.at, edit dice) }
   @outside.push(set_out(ant, @home.at + facing(place) * 8, site, edit dice))
   @water -= ration
-  proof_only([ant])
+  [ant]
 }
 
 // The sun reaches the eastern nests first. Scouts leave close together, since they'll have to come
@@ -235,12 +242,7 @@ fn Colony.is_scouting_time(self, now: Tick) -> Bool {
   clock.time_of_day(now) > sunrise and now % 4 == 0
 }
 
-fn Colony.send_scout(
-  edit self,
-  ground: Ground,
-  now: Tick,
-  edit dice: Dice,
-) -> ProofOnly<List<Ant>> {
+fn Colony.send_scout(edit self, ground: Ground, now: Tick, edit dice: Dice) -> List<Ant> {
   claim is_permutation(@door.waiting + result, old @door.waiting)
   claim @door.scouts == old @door.scouts + result.size and @door.recruits == old @door.recruits
   claim @seeds() == old @seeds()
@@ -249,12 +251,12 @@ fn Colony.send_scout(
   claim thresholds_are_kept(old self, self)
   claim clock.period(now) == :dawn or @outside.size == old @outside.size
 
-  if not @is_scouting_time(now) or @water < ration { return proof_only([]) }
-  ant = @door.send_scout(now) else return proof_only([])
+  if not @is_scouting_time(now) or @water < ration { return [] }
+  ant = @door.send_scout(now) else return []
   site = scent_near(@home.at, ground, edit dice)
   @outside.push(set_out(ant, @home.at + (site - @home.at).normalize_or_zero() * 8, site, edit dice))
   @water -= ration
-  proof_only([ant])
+  [ant]
 }
 
 // The still air of dawn carries the smell of a heap, so a scout often knows where to try.

@@ -206,3 +206,26 @@ test "the ants of a nest have thresholds of their own, from 1.1 meetings to 2.1"
   thresholds = Plot(0).colony.door.waiting.map(ant => ant.threshold)
   expect thresholds.all(threshold => 1100 <= threshold < 2100) and Set.of(thresholds).size > 100
 }
+
+test "the passage names who came in and who went out, and whose counts were raised" {
+  var plot = Plot(6000), turned_round = 0
+  for _ in 0..60 * clock.ticks_per_second {
+    before = copy plot.colony
+    plot.tick()
+    passage = plot.colony.passage
+    leavers = passage.recruits + passage.scouts
+    (came, went) = (passage.arrivals.map(ant => ant.number), leavers.map(ant => ant.number))
+    expect (before.outside.map(ant => ant.number) + went).sorted()
+      == (plot.colony.outside.map(ant => ant.number) + came).sorted()
+
+    for ant in plot.colony.door.waiting + leavers {
+      earlier = before.door.waiting.first_where(other => other.number == ant.number)?.count else 0
+      meetings = passage.arrivals.count(other => other.has_seed and other.passed.has(ant.number))
+      expect ant.count == earlier * 993 / 1000 + meetings * 1000
+    }
+
+    turned_round += came.count(number => went.has(number))
+  }
+
+  expect turned_round > 0
+}

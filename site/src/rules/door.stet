@@ -85,6 +85,16 @@ pub fn passes(entrance: Place, position: Size) -> Bool {
     and (position + doorway_size + reach / 2 - entrance) % doorway_size < reach
 }
 
+// The waiting ants that a sister would pass if she came in at `entrance`.
+pub fn Door.passed_from(self, entrance: Place) -> List<Number> {
+  var passed = List<Number>()
+  for k, ant in @doorway() {
+    if passes(entrance, k) { passed.push(ant.number) }
+  }
+
+  passed
+}
+
 // A returning ant comes in, and joins the back of the line with no count of her own.
 pub fn Door.admit(
   edit self,

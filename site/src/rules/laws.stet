@@ -4,9 +4,10 @@
 import shading { Vec2 }
 import ./clock { Tick }
 import ./colony { Colony, water_capacity, water_in_a_seed }
-import ./door { Ant, Number, Place, Threshold, meeting, passes }
+import ./door { Ant, Number, Threshold, meeting, passes }
 import ./forager { doorway_radius, ration }
 import ./hand { Hand }
+import ./passage { Arrival }
 
 pub spec fn are_kept(before: Colony, after: Colony, now: Tick) -> Bool {
   counts_fade_and_gain(before, after)
@@ -23,17 +24,8 @@ pub spec fn departures(nest: Colony) -> Int { nest.outside.count(ant => ant.has_
 
 // ## The door
 
-pub data Arrival { number: Number, threshold: Threshold, entrance: Place, has_seed: Bool }
-
-// What went on at a door in one tick. `line` is the waiting ants once all the arrivals were in, and
-// before anyone left. The laws tie each part to the real nest, so a false account can't satisfy
+// These laws tie each part of a nest's passage to the real nest, so a false account can't satisfy
 // them.
-pub spec data Passage {
-  arrivals: List<Arrival> = [],
-  line: List<Ant> = [],
-  recruits: List<Ant> = [],
-  scouts: List<Ant> = [],
-}
 
 // Whether `line` is what `arrivals` make of `waiting`. Each joins the back with no count, and each
 // that has a seed adds one meeting for the ants ahead of her that she passes.
@@ -62,7 +54,7 @@ pub spec fn faded(waiting: [Ant]) -> [Ant] {
 // On every tick, each count fades once, and then gains only what loaded sisters add to it. The
 // loaded ones are just those whose seeds the nest took in.
 pub spec fn counts_fade_and_gain(before: Colony, after: Colony) -> Bool {
-  has_met(faded(before.door.waiting), after.passage.arrivals, after.passage.line)
+  has_met(faded(before.door.waiting), after.passage.arrivals, after.line)
     and after.passage.arrivals.count(ant => ant.has_seed) == seeds_taken_in(before, after)
 }
 
@@ -74,7 +66,7 @@ spec fn seeds_taken_in(before: Colony, after: Colony) -> Int {
 // Each recruit had reached her own threshold.
 pub spec fn only_the_ready_leave(before: Colony, after: Colony) -> Bool {
   (recruits, scouts) = (after.passage.recruits, after.passage.scouts)
-  is_permutation(after.door.waiting + scouts + recruits, after.passage.line)
+  is_permutation(after.door.waiting + scouts + recruits, after.line)
     and (every ant in recruits { ant.count >= ant.threshold })
     and recruits.size + scouts.size == departures(after)
     and recruits.size == after.door.recruits - before.door.recruits
@@ -140,7 +132,7 @@ pub proof fn no_count_lingers(before: Colony, after: Colony, ant: Ant) {
       and ant.count - gain < earlier.count
   }
 
-  (arrivals, line, waited) = (after.passage.arrivals, after.passage.line, before.door.waiting.size)
+  (arrivals, line, waited) = (after.passage.arrivals, after.line, before.door.waiting.size)
 
   // Wherever she stood in the line, she met no more loaded ants than there were seeds.
   if line.find(ant) is some(k) {
