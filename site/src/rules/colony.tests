@@ -4,9 +4,9 @@ import ./ground { Seed }
 const nest = vec2(1400, 500)
 
 // A colony that has the desert to itself.
-data Plot { colony: Colony, ground: Ground, meadow: Meadow, dice: Dice, now: Tick = 0 }
+pub data Plot { colony: Colony, ground: Ground, meadow: Meadow, dice: Dice, now: Tick = 0 }
 
-fn Plot.new(seeds: Size) -> Plot {
+pub fn Plot.new(seeds: Size) -> Plot {
   var dice = Dice(5), ground = Ground()
   for _ in 0..seeds {
     at = nest + dice.direction() * dice.between(60, 150)
@@ -21,17 +21,27 @@ fn Plot.new(seeds: Size) -> Plot {
   }
 }
 
-fn Plot.heap(edit self, at: Vec2, seeds: Size) {
+pub fn Plot.heap(edit self, at: Vec2, seeds: Size) {
   for _ in 0..seeds { @ground.put(Seed { at, from: at, landed: 0 }) }
 }
 
-fn Plot.tick(edit self, hand: Hand? = none) {
+pub fn Plot.tick(edit self, hand: Hand? = none) {
   @colony.step(edit @ground, edit @meadow, edit @dice, hand, @now)
   @now += 1
 }
 
 fn Plot.run(edit self, seconds: Int, hand: Hand? = none) {
   for _ in 0..seconds * clock.ticks_per_second { @tick(hand: hand) }
+}
+
+// Replaces the nest's ants, for a test that needs certain ones in certain places.
+pub fn Plot.set_ants(edit self, waiting: List<Ant>, outside: List<Forager> = []) {
+  @colony = Colony { ..@colony, door: door.door_with(waiting), outside }
+}
+
+// Puts a sister where she'll come in on the next tick, and pass the first three in the doorway.
+pub fn Plot.send_home(edit self, number: Number, has_seed: Bool) {
+  @colony.outside.push(forager.returner(number, nest, has_seed))
 }
 
 test place_facing {

@@ -1,5 +1,7 @@
 fn door_of(threshold: Threshold, ants: Size = 12) -> Door { Door(List.filled(ants, threshold)) }
 
+pub fn door_with(waiting: List<Ant>) -> Door { Door { waiting } }
+
 fn counts(door: Door) -> List<Size> { door.waiting.map(ant => ant.count) }
 
 // How many ants leave when twenty come home, with `gap` ticks between each and the next.

@@ -7,6 +7,13 @@ const morning = 300
 const noon = 720
 const night = 1800
 
+// An ant who's a step from the east side of her door.
+pub fn returner(number: Number, door: Vec2, has_seed: Bool) -> Forager {
+  at = door + vec2(10, 0)
+  walk = Walk { at, before: at, heading: vec2(-1, 0), pace: 1.2 }
+  Forager { number, threshold: 3000, walk, site: at, errand: :returning, has_seed, water: 500 }
+}
+
 // One ant's trip to `site`, with all that she touches on the way.
 data Trip { ant: Forager, ground: Ground, meadow: Meadow, dice: Dice, now: Tick }
 

@@ -1,0 +1,179 @@
+import shading { Vec2, vec2 }
+import ../rules/colony { Plot }
+import ../rules/dice { Dice }
+import ../rules/door { Ant }
+import ../rules/forager { Forager }
+import ../rules/walk { Walk }
+import ./diary { Entry, Event }
+
+const morning = 300
+const noon = 900
+
+// A nest on bare ground, and a watch on its ant number 1.
+data Study { plot: Plot, watch: Watch }
+
+fn Study.of(plot: Plot) -> Study { Study { plot, watch: Watch(plot.colony, 1, plot.now) } }
+
+fn Study.run(edit self, ticks: Int, hand: Hand? = none) {
+  for _ in 0..ticks {
+    @plot.tick(hand: hand)
+    @watch.follow(@plot.colony, hand, @plot.now - 1)
+  }
+}
+
+fn Study.events(self) -> List<Event> { @watch.diary.entries.map(entry => entry.event) }
+
+fn Study.totals(self) -> (Int, Int, Int, Int) {
+  diary = @watch.diary
+  (diary.trips, diary.seeds, diary.spent, diary.earned())
+}
+
+fn Study.is_out(self) -> Bool { not @plot.colony.outside.is_empty() }
+
+fn waiting_at(now: Tick) -> Study {
+  var plot = Plot(0)
+  plot.set_ants([Ant { number: 1, threshold: 1500 }])
+  plot.now = now
+  Study.of(plot)
+}
+
+// She has just left, for a seed that lies `way` from the door.
+fn setting_out(way: Vec2, luck: Int = 1) -> Study {
+  var plot = Plot(0)
+  (plot.now, plot.dice) = (morning, Dice(luck))
+  door = plot.colony.home.at
+  plot.heap(door + way, 1)
+  walk = Walk(door, way.normalize_or_zero(), edit plot.dice)
+  plot.set_ants([], outside: [Forager(1, 1500, walk, door + way)])
+  Study.of(plot)
+}
+
+test "two loaded sisters 30 ticks apart send her out, at 1.799 of 1.5" {
+  var study = waiting_at(noon)
+  study.plot.send_home(2, true)
+  study.run(30)
+  study.plot.send_home(3, true)
+  study.run(1)
+  expect study.watch.diary.entries == [Entry { tick: noon + 30, event: :left(1799, 1500) }]
+  expect study.watch.readings.last() == Reading { count: 1799, loaded: 1 }
+}
+
+test "150 ticks apart they leave her at 1.302, and an empty-handed one between them adds nothing" {
+  var study = waiting_at(noon)
+  for k, has_seed in [true, false, true] {
+    study.plot.send_home(2 + k, has_seed)
+    study.run(75)
+  }
+
+  readings = study.watch.readings
+  expect readings.map(reading => reading.count).max() == 1302 and study.events().is_empty()
+  expect readings[76] == Reading { count: readings[75].count * 993 / 1000, empty_handed: 1 }
+  expect (readings.sum(reading => reading.loaded), readings.sum(reading => reading.empty_handed))
+    == (2, 1)
+
+  study.run(526)
+  expect study.watch.readings.size == 600
+  expect study.watch.readings.all(reading => reading.loaded == 0)
+}
+
+// The first trip of just 300 ticks that ends with a seed, or without one, as it is at its start.
+fn trip_of_300_ticks(keeps_seed: Bool) -> Study {
+  for luck in 0..5000 {
+    start = setting_out(vec2(-210, 10), luck: luck)
+    var study = copy start
+    study.run(300)
+    arrivals = study.plot.colony.passage.arrivals
+    if arrivals.any(ant => ant.has_seed == keeps_seed) and study.plot.ground.size == 0 {
+      return start
+    }
+  }
+
+  panic("no trip takes 300 ticks")
+}
+
+test "a trip counts whole, even if she was painted halfway through it" {
+  var study = trip_of_300_ticks(true)
+  unseen = each(0, 100, 150, 200)
+  study.run(unseen)
+  is_still_to_find = study.plot.ground.size == 1
+  study = Study.of(study.plot)
+  study.run(299 - unseen)
+  expect study.totals() == (0, 0, 0, 0)
+  study.run(1)
+  expect study.totals() == (1, 1, 601, 1300)
+  expect study.events().has(:found_seed) == is_still_to_find
+}
+
+test "a seed that's dropped on the rim earns nothing" {
+  var study = trip_of_300_ticks(false)
+  study.run(300)
+  expect study.events() == [:found_seed, :dropped_seed, :came_home(false, 601)]
+  expect study.totals() == (1, 0, 601, 0)
+}
+
+test "a scout is said to have left as a scout, whatever her count" {
+  var study = waiting_at(0)
+  study.run(30)
+  expect study.is_out() and study.events() == [:left_as_scout]
+}
+
+test "a seed that's found on the doorstep is found, and then brought home, on one tick" {
+  var study = setting_out(vec2(5, 3))
+  study.run(10)
+  entries = study.watch.diary.entries
+  expect study.events() == [:found_seed, :came_home(true, 5)] and entries[0].tick == entries[1].tick
+}
+
+test "an ant who's stopped on the doorstep for a single tick was held" {
+  var study = setting_out(vec2(5, 3))
+  study.run(2, hand: Hand { at: study.plot.colony.home.at, since: morning })
+  study.run(1)
+  expect study.events() == [:found_seed, :was_held, :came_home(true, 7)]
+}
+
+test "an ant who comes home and is sent straight out again has both in her diary" {
+  var plot = Plot(0)
+  plot.set_ants([])
+  plot.now = noon
+  for number in [1, 5, 4, 3] { plot.send_home(number, number != 1) }
+  var study = Study.of(plot)
+  study.run(1)
+  expect study.events() == [:came_home(false, 503), :left(3000, 3000)]
+}
+
+fn carrying() -> Study {
+  var study = setting_out(vec2(-210, 10))
+  while study.events().is_empty() { study.run(1) }
+  study
+}
+
+fn Study.hand_on_her(self) -> Hand {
+  Hand { at: @plot.colony.outside[0].walk.at, since: @plot.now }
+}
+
+test "a hold is one line, however the hand trembles, and another hold is another" {
+  var study = carrying()
+  hand = study.hand_on_her()
+  for _ in 0..10 {
+    study.run(3, hand: hand)
+    study.run(1, hand: Hand { ..hand, at: hand.at + 100 })
+  }
+
+  expect study.events() == [:found_seed, :was_held]
+
+  // A fresh press catches her, is dragged away for a while, and catches her again.
+  again = study.hand_on_her()
+  study.run(3, hand: again)
+  study.run(31, hand: Hand { ..again, at: again.at + 100 })
+  study.run(3, hand: Hand { ..again, at: study.hand_on_her().at })
+  expect study.events() == [:found_seed, :was_held, :was_held, :was_held]
+}
+
+test "an ant who's painted with a seed, under the hand, isn't said to find it or be caught again" {
+  var study = carrying()
+  hand = study.hand_on_her()
+  study.run(5, hand: hand)
+  study = Study.of(study.plot)
+  study.run(30, hand: hand)
+  expect study.events().is_empty()
+}
