@@ -27,7 +27,7 @@ canvas.holding { cursor: grabbing; }
 /* Panels with nothing to press let the pointer through to the desert. */
 .title, .ledger, .no-gpu { pointer-events: none; }
 
-.title { top: var(--edge); left: var(--edge); max-width: min(17.5rem, 100% - 33.5rem); }
+.title { top: var(--edge); left: var(--edge); max-width: min(17.5rem, 100% - 36.25rem); }
 .title h1 { margin: 0 0 0.15rem; font-size: 1.4rem; font-weight: 600; }
 .title ul { margin: 0.4rem 0 0; padding: 0; list-style: none; color: #d9bfa3; }
 .title li { margin: 0; }
@@ -97,7 +97,7 @@ canvas.holding { cursor: grabbing; }
 }
 
 /* Buttons that suit a finger leave no room for words beside them. */
-@media (max-width: 380px) {
+@media (max-width: 440px) {
   .toolbar { flex-wrap: wrap; justify-content: center; }
   .toolbar p { flex-basis: 100%; display: flex; justify-content: space-between; align-items: baseline; }
   .inspector { max-height: calc(100% - 11rem); }

@@ -4,7 +4,7 @@ import widgets/shortcuts { Command }
 import ./panels/guide
 import ./play
 
-pub type Key = scatter | hold | next_nest | leave_nest | pause | fast | skip_to_dawn | guide
+pub type Key = scatter | hold | next_nest | leave_nest | pause | slow | fast | skip_to_dawn | guide
 
 pub const commands: List<Command<Key>> = [
   Command { id: :scatter, label: "Scatter seeds in the middle", keys: "s" },
@@ -12,6 +12,7 @@ pub const commands: List<Command<Key>> = [
   Command { id: :next_nest, label: "Visit the next nest", keys: "n" },
   Command { id: :leave_nest, label: "Show the whole desert", keys: "escape" },
   Command { id: :pause, label: "Pause or play", keys: "p" },
+  Command { id: :slow, label: "Go at quarter speed, or speed up", keys: "l" },
   Command { id: :fast, label: "Go fast, or slow down", keys: "f" },
   Command { id: :skip_to_dawn, label: "Skip to dawn", keys: "d" },
   Command { id: :guide, label: "How it works", keys: "?" },
@@ -41,6 +42,7 @@ fn obey(key: Key) {
     :next_nest => play.ask(:visit_next(1))
     :leave_nest => play.ask(:leave_nest)
     :pause => play.set_pace(if play.pace == :paused { :normal } else { :paused })
+    :slow => play.set_pace(if play.pace == :slow { :normal } else { :slow })
     :fast => play.set_pace(if play.pace == :fast { :normal } else { :fast })
     :skip_to_dawn => play.ask(:skip_to_dawn)
     :guide => guide.open()

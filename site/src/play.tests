@@ -108,6 +108,10 @@ test "the keys scatter seeds, visit a nest and change the pace" {
   expect not tab.is_visible(css(".inspector")) and tab.attribute("Fast", "aria-pressed") == "true"
   tab.press("p")
   expect tab.attribute("Pause", "aria-pressed") == "true"
+  tab.press("l")
+  expect tab.attribute("Quarter speed", "aria-pressed") == "true"
+  tab.press("l")
+  expect tab.attribute("Play", "aria-pressed") == "true"
 }
 
 test "the keys work whichever button has the focus" {
@@ -116,7 +120,7 @@ test "the keys work whichever button has the focus" {
   tab.resize(800, 500)
   tab.press("n")
   wait(250ms)
-  toolbar = ["Pause", "Play", "Fast", "Skip to dawn", "How it works"]
+  toolbar = ["Pause", "Quarter speed", "Play", "Fast", "Skip to dawn", "How it works"]
   inspector = ["Previous nest", "Next nest", "Close"]
   expect tab.count(css("button")) == toolbar.size + inspector.size
 
@@ -194,7 +198,7 @@ test "in a window of any shape, each panel is inside it and clear of the others"
   for key in ["n", "escape"] {
     tab.press(key)
     wait(250ms)
-    for width in [320, 380, 381, 568, 760, 761, 844, 1280] {
+    for width in [320, 380, 381, 440, 441, 568, 760, 761, 844, 1280] {
       for height in [320, 390, 481, 499, 500, 740] {
         tab.resize(width, height)
         panels = [".title", ".toolbar", ".ledger", ".inspector"].map(name => css(name))

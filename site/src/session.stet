@@ -28,6 +28,7 @@ const visiting_span = 230.0
 
 pub table Pace | speed: F64 {
   paused       | 0
+  slow         | 0.25
   normal       | 1
   fast         | 4
 }

@@ -4,10 +4,10 @@ fn play(edit session: Session, seconds: Int, pace: Pace = :normal) {
   for _ in 0..seconds * 16 { session.advance(1.0 / 16, pace) }
 }
 
-test "the pace sets how many ticks a second has" {
-  (pace, ticks) = each((Pace.paused, 0), (Pace.normal, 30), (Pace.fast, 120))
+test "the pace sets how many ticks two seconds have" {
+  (pace, ticks) = each((Pace.paused, 0), (Pace.slow, 15), (Pace.normal, 60), (Pace.fast, 240))
   var session = new_session()
-  play(edit session, 1, pace: pace)
+  play(edit session, 2, pace: pace)
   expect session.desert.now == head_start + ticks
 }
 

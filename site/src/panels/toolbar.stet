@@ -24,6 +24,7 @@ pub view Toolbar(report: Report) {
     </p>
     <div class="segmented" role="group" aria-label="Pace">
       <PaceButton pace={:paused} label="Pause" icon={icons.pause}/>
+      <PaceButton pace={:slow} label="Quarter speed" icon={icons.snail}/>
       <PaceButton pace={:normal} label="Play" icon={icons.play}/>
       <PaceButton pace={:fast} label="Fast" icon={icons.fast_forward}/>
     </div>
