@@ -44,6 +44,7 @@ fn explain(notice: Notice) {
   match notice {
     :ground_is_full => say_ground_is_full()
     :nobody_is_out => offer_scouts()
+    :no_paint_left => say_no_paint_is_left()
   }
 }
 
@@ -52,6 +53,13 @@ action say_ground_is_full() {
   skip if running
 
   toasts.show("The ground is covered in seeds. Let the ants catch up.")
+  await sleep(5s)
+}
+
+action say_no_paint_is_left() {
+  skip if running
+
+  toasts.show("Three ants are painted already. Wash one off to paint another.")
   await sleep(5s)
 }
 

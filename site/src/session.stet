@@ -8,6 +8,7 @@ import ./rules/desert { Desert }
 import ./rules/land
 import ./traffic { Traffic }
 import ./trails { Trails }
+import ./watching/paints { Name, Paints }
 
 // The desert runs for a while before it's shown, so that the first picture has traffic in it.
 const head_start = 27 * clock.ticks_per_second
@@ -48,25 +49,38 @@ pub type Order =
   | skip_to_dawn
   | visit_next(step: Int)
   | leave_nest
+  | follow(Name)
+  | follow_an_ant
+  | wash_off(Name)
 
-// Why the viewer's seeds won't do what they hoped.
-pub type Notice = ground_is_full | nobody_is_out
+// Why an order won't do what the viewer hoped.
+pub type Notice = ground_is_full | nobody_is_out | no_paint_left
 
-// `visited` is the nest whose doorway the viewer is looking into. `unspent` is the part of a tick
-// that has passed since the last whole one.
+// `visited` is the nest whose doorway the viewer is looking into, and `followed` is the ant whose
+// card is open. `unspent` is the part of a tick that has passed since the last whole one.
 pub type Session {
   pub readonly desert: Desert,
   pub readonly trails: Trails,
   pub readonly traffic: Traffic,
+  pub readonly paints: Paints,
   pub camera: Camera,
   pub readonly visited: Size? = none,
+  pub readonly followed: Name? = none,
   pub readonly unspent: F64 = 0,
   skipping_to: Tick = 0,
   notice: Notice? = none,
 }
+  claim if @followed is some(name) { @paints.has(name) and @visited == name.nest }
 
 pub fn Session.new(luck: Int, camera: Camera) -> Session {
-  var session = Session { desert: Desert(luck), trails: Trails(), traffic: Traffic(), camera }
+  var session = Session {
+    desert: Desert(luck),
+    trails: Trails(),
+    traffic: Traffic(),
+    paints: Paints(),
+    camera,
+  }
+
   for _ in 0..head_start { session.tick() }
   session
 }
@@ -89,8 +103,17 @@ pub fn Session.obey(edit self, order: Order) {
     :skip_to_dawn => @skipping_to = (clock.day(@desert.now) + 1) * clock.day_length
     :visit_next(step) => @visit(((@visited else -1) + step).floor_mod(@desert.colonies.size))
     :leave_nest => {
-      @visited = none
+      (@visited, @followed) = (none, none)
       @camera.fly_to(@camera.middle(), land.width)
+    }
+    :follow(name) => @follow(name)
+    :follow_an_ant => {
+      nest = @visited else @nest_nearest(@camera.middle())
+      @follow(@paints.next_to_paint(nest, @desert.colonies[nest].door.doorway()))
+    }
+    :wash_off(name) => {
+      if @followed == name { @followed = none }
+      @paints.wash_off(name)
     }
   }
 }
@@ -128,8 +151,22 @@ fn Session.toggle_hold(edit self, at: Vec2) {
 pub fn Session.take_notice(edit self) -> Notice? { @notice.take() }
 
 fn Session.visit(edit self, nest: Size) {
-  @visited = nest
+  if @followed?.nest == nest { return }
+  (@visited, @followed) = (nest, none)
   @camera.fly_to(@desert.colonies[nest].home.at, visiting_span)
+}
+
+fn Session.nest_nearest(self, at: Vec2) -> Size {
+  distances = @desert.colonies.map(nest => (nest.home.at - at).length())
+  distances.find_where(distance => distances.all(other => distance <= other)) else panic("no nests")
+}
+
+fn Session.follow(edit self, name: Name) {
+  if @paints.paint(name, @desert) {
+    (@visited, @followed) = (name.nest, name)
+  } else {
+    @notice = :no_paint_left
+  }
 }
 
 fn Session.place_at(self, spot: Spot) -> Vec2 { @camera.place_under(spot.x, spot.y) }
@@ -154,7 +191,9 @@ pub fn Session.advance(edit self, frame_seconds: F64, pace: Pace) {
 }
 
 fn Session.tick(edit self) {
+  hand = @desert.hand
   @desert.step()
+  @paints.follow(@desert, hand)
   @trails.follow(@desert)
   @traffic.follow(@desert)
 }

@@ -1,3 +1,5 @@
+import ./watching/diary { Entry }
+
 fn new_session() -> Session { Session(1, Camera(800, 500)) }
 
 fn play(edit session: Session, seconds: Int, pace: Pace = :normal) {
@@ -131,4 +133,89 @@ test "at dawn the scouts are on their way, so the viewer isn't offered a skip" {
     session.scatter(nest.home.at)
     expect session.take_notice() is none
   }
+}
+
+// ## Painted ants
+
+fn paint_three(edit session: Session) {
+  for _ in 0..3 {
+    session.obey(:visit_next(7))
+    session.obey(:follow_an_ant)
+  }
+}
+
+test "following an ant with no nest visited goes to the one nearest the middle" {
+  var session = new_session()
+  session.obey(:move(Motion { x: 0, y: 0, scale: 3 }))
+  session.obey(:follow_an_ant)
+  distances = session.desert.colonies.map(nest => (nest.home.at - land.size / 6).length())
+  expect session.visited == distances.find(distances.min() else 0)
+  expect session.followed?.nest == session.visited
+}
+
+test "a fourth ant is refused with a notice, and nothing else changes" {
+  var session = new_session()
+  paint_three(edit session)
+  if each(true, false) { session.obey(:leave_nest) }
+  before = copy session
+  session.obey(each(Order.follow_an_ant, Order.follow(Name { nest: 1, number: 1 })))
+  expect session.take_notice() == :no_paint_left
+  expect (session.visited, session.followed, session.camera)
+    == (before.visited, before.followed, before.camera)
+  expect session.paints.ants.map(ant => ant.name()) == before.paints.ants.map(ant => ant.name())
+}
+
+test "an ant who's washed off and painted again has an empty diary" {
+  var session = new_session()
+  session.obey(:follow_an_ant)
+  her = session.followed else panic("nobody is followed")
+  play(edit session, 20)
+  expect session.paints.ants[0].watch.diary.trips > 0
+
+  session.obey(:wash_off(her))
+  expect session.followed is none and session.paints.ants.is_empty()
+  session.obey(:follow(her))
+  diary = session.paints.ants[0].watch.diary
+  expect diary.entries.is_empty() and (diary.trips, diary.seeds, diary.spent) == (0, 0, 0)
+}
+
+fn diaries(session: Session) -> List<(List<Entry>, Int, Int, Int)> {
+  session.paints.ants
+    .map(ant => ant.watch.diary)
+    .map(it => (it.entries, Int(it.trips), Int(it.seeds), Int(it.spent)))
+}
+
+test "the diaries at the dawn of day 4 are the same at quarter speed as after skipping" {
+  set_time_limit(300s)
+  var slow = new_session()
+  paint_three(edit slow)
+  var skipping = copy slow
+  skipping.obey(:leave_nest)
+  while slow.desert.now < 3 * clock.day_length { slow.advance(1.0 / 60, :slow) }
+  for _ in 0..3 {
+    skipping.obey(:skip_to_dawn)
+    play(edit skipping, 6, pace: :paused)
+  }
+
+  expect slow.desert.now == skipping.desert.now and diaries(slow) == diaries(skipping)
+  expect diaries(slow).all(it => it.1 > 0)
+}
+
+test "the same seeds and holds give the same desert, whoever is painted or followed" {
+  set_time_limit(300s)
+  var plain = new_session(), watched = new_session()
+  for k in 0..8 {
+    watched.obey(:visit_next(3))
+    watched.obey(:follow_an_ant)
+    if k % 3 == 2 { watched.obey(:wash_off(watched.paints.ants[0].name())) }
+    door = watched.desert.colonies[watched.visited else 0].home.at
+    plain.scatter(door + 50)
+    watched.scatter(door + 50)
+    plain.toggle_hold(door)
+    watched.toggle_hold(door)
+    play(edit plain, 4)
+    play(edit watched, 4)
+  }
+
+  expect desert.fingerprint(watched.desert) == desert.fingerprint(plain.desert)
 }

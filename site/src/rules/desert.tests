@@ -153,7 +153,7 @@ test "every nest sends all six of its scouts at each dawn" {
 }
 
 // A number that changes if any ant's place, water or count does.
-fn fingerprint(desert: Desert) -> Int {
+pub fn fingerprint(desert: Desert) -> Int {
   var figures = List<Int>()
   for nest in desert.colonies {
     figures.extend([nest.water, nest.stored, nest.eaten])

@@ -1,5 +1,6 @@
 import shading { Vec2, vec2 }
 import ../rules/colony { Plot }
+import ../rules/desert { Desert }
 import ../rules/dice { Dice }
 import ../rules/door { Ant }
 import ../rules/forager { Forager }
@@ -176,4 +177,95 @@ test "an ant who's painted with a seed, under the hand, isn't said to find it or
   study = Study.of(study.plot)
   study.run(30, hand: hand)
   expect study.events().is_empty()
+}
+
+// ## A plain model
+
+fn outside(nest: Colony, number: Number) -> Forager? {
+  nest.outside.first_where(ant => ant.number == number)
+}
+
+// What a tick did to an ant's trip, worked out from her nest before and after it, with no passage.
+fn trip_events(
+  before: Colony,
+  after: Colony,
+  number: Number,
+  hand: Hand?,
+  now: Tick,
+) -> List<Event> {
+  was = outside(before, number) else return []
+  if outside(after, number) is some(ant) and ant.water != 999 {
+    var events = List<Event>()
+    if ant.has_seed and not was.has_seed { events.push(:found_seed) }
+    if hand is some(over) and over.holds(ant.walk.at, now) and ant.is_held(after.home) {
+      events.push(:was_held)
+    }
+
+    if was.has_seed and not ant.has_seed { events.push(:dropped_seed) }
+    return events
+  }
+
+  thirst = match clock.period(now) {
+    :noon => 3
+    :night => 1
+    else => 2
+  }
+
+  spent = min(1000 - was.water + thirst, 1000)
+  if was.errand is :fetching(_) {
+    [:found_seed, :came_home(true, spent)]
+  } else {
+    [:came_home(was.has_seed, spent)]
+  }
+}
+
+test "every diary in a nest matches a plain model, through days of seeds and holds" {
+  set_time_limit(300s)
+  (position, aim) = each((0, vec2(0, 0)), (12, vec2(50, 0)))
+  var desert = Desert(7)
+  var watches = List.filled_by(128, k => Watch(desert.colonies[position], k + 1, 0))
+  var models = List.filled(128, List<Entry>()), scouts = 0
+  door = desert.colonies[position].home.at
+  for now in 0..3 * clock.day_length {
+    if now % 400 == 0 { _ = desert.scatter(door + aim) }
+    if now % 700 == 500 { desert.hold(door + aim) }
+    (before, hand) = (copy desert.colonies[position], desert.hand)
+    desert.step()
+    after = desert.colonies[position]
+    for k, edit watch in watches {
+      watch.follow(after, hand, now)
+      for event in trip_events(before, after, k + 1, hand, now) {
+        // The hand is still, so each press holds her once.
+        is_told = event == :was_held
+          and models[k].any(
+            old_entry => old_entry.event == event and old_entry.tick >= (hand?.since else 0)
+          )
+        if not is_told { models[k].push(Entry { tick: now, event }) }
+      }
+
+      if outside(after, k + 1) is some(ant) and ant.water == 999 {
+        entry = watch.diary.entries.last() else panic("her leaving was missed")
+        expect entry.tick == now
+        if entry.event == :left_as_scout {
+          scouts += 1
+        } else {
+          expect entry.event is :left(count, threshold) and count >= threshold == ant.threshold
+        }
+
+        models[k].push(entry)
+      }
+    }
+  }
+
+  expect scouts == 18 and models.any(model => model.size > 50)
+  for k, model in models {
+    diary = watches[k].diary
+    expect diary.entries == model[max(model.size - 50, 0)..]
+    expect diary.trips == model.count(entry => entry.event is :came_home(_, _))
+    expect diary.spent
+      == model.sum(entry => if entry.event is :came_home(_, spent) { spent } else { 0 })
+  }
+
+  expect watches.sum(watch => watch.diary.seeds) == desert.colonies[position].door.deliveries
+  expect models.any(model => model.any(entry => entry.event == :was_held))
 }
