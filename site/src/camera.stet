@@ -1,4 +1,5 @@
 // Which part of the desert the window shows. Zoomed out, the desert just fills the window.
+import page { Rect }
 import shading { Camera2d, Vec2, vec2 }
 import extra/gestures { Motion, Placement }
 import ./rules/land
@@ -11,10 +12,17 @@ const overhang = 150.0
 // A view of `center` that's `span` units across the window's shorter side, whatever its size.
 data Goal { center: Vec2, span: F64 }
 
+// A chase glides to a view that's `span` units across. `gap` is how many pixels she still lay
+// outside the heart of the clearing on the last frame, and is none if it has yet to set off.
+data Chase { span: F64, gap: F64? = none }
+
 // `width` and `height` are the window's, in pixels. While there's a `goal`, it glides there.
+// `clearing` is the part of the window that the panels leave free, if they've been measured.
 pub type Camera {
   placement: Placement,
   goal: Goal? = none,
+  chase: Chase? = none,
+  pub clearing: Rect? = none,
   pub readonly width: F64,
   pub readonly height: F64,
 }
@@ -37,6 +45,10 @@ pub fn Camera.place_under(self, x: F64, y: F64) -> Vec2 {
   vec2(F32(across), F32(down))
 }
 
+pub fn Camera.pixel_of(self, at: Vec2) -> (F64, F64) {
+  (@placement.x + F64(at.x) * @placement.scale, @placement.y + F64(at.y) * @placement.scale)
+}
+
 pub fn Camera.middle(self) -> Vec2 { @place_under(@width / 2, @height / 2) }
 
 // Keeps the same place in the middle, as much enlarged as it was.
@@ -49,21 +61,45 @@ pub fn Camera.resize(edit self, width: F64, height: F64) {
 }
 
 pub fn Camera.follow(edit self, motion: Motion) {
+  // A chase may have left it far past an edge. It glides back from there, and doesn't jump.
+  start = @within_desert(@placement)
+  (past_x, past_y) = (@placement.x - start.x, @placement.y - start.y)
+  @shift(-past_x, -past_y)
+  @move(Motion { ..motion, x: motion.x - past_x, y: motion.y - past_y })
+  @placement = @within_desert(@placement)
+  @shift(past_x, past_y)
+}
+
+fn Camera.move(edit self, motion: Motion) {
   @goal = none
   @placement.follow(
     motion,
     min_scale: @least_scale(),
     max_scale: max(greatest_scale, @least_scale()),
   )
-  @placement = @within_desert(@placement)
+}
+
+fn Camera.shift(edit self, dx: F64, dy: F64) {
+  @placement = Placement { ..@placement, x: @placement.x + dx, y: @placement.y + dy }
 }
 
 pub fn Camera.fly_to(edit self, center: Vec2, span: F64) { @goal = Goal { center, span } }
 
 pub fn Camera.glide(edit self, seconds: F64) {
-  goal = @goal else return
-  end = @centered_on(goal.center, min(@width, @height) / goal.span)
-  share = 1 - (seconds * -4.5).exp()
+  end = if @goal is some(goal) {
+    @centered_on(goal.center, min(@width, @height) / goal.span)
+  } else {
+    @within_desert(@placement)
+  }
+
+  @ease_toward(end, seconds)
+}
+
+// The share of the way that's still to go after gliding for this long.
+fn left_after(seconds: F64) -> F64 { (seconds * -4.5).exp() }
+
+fn Camera.ease_toward(edit self, end: Placement, seconds: F64) {
+  share = 1 - left_after(seconds)
   @placement = Placement {
     x: @placement.x + (end.x - @placement.x) * share,
     y: @placement.y + (end.y - @placement.y) * share,
@@ -71,16 +107,55 @@ pub fn Camera.glide(edit self, seconds: F64) {
   }
 }
 
+// ## Chasing an ant
+
+fn Camera.span(self) -> F64 { min(@width, @height) / @placement.scale }
+
+// It will zoom in to `widest_span`, unless it's closer already.
+pub fn Camera.start_chase(edit self, widest_span: F64) {
+  (@goal, @chase) = (none, Chase { span: min(@span(), widest_span) })
+}
+
+// Zooms, and leaves `her` just where she is in the window.
+pub fn Camera.zoom_on(edit self, her: Vec2, scale: F64) {
+  (x, y) = @pixel_of(her)
+  @move(Motion { x, y, scale })
+  @chase = @chase.map(chase => Chase { ..chase, span: @span() })
+}
+
+// The next frame of the chase will glide from wherever she has got to.
+pub fn Camera.stand_still(edit self) { @chase = @chase.map(chase => Chase { ..chase, gap: none }) }
+
+// Glides after her. The gap only ever shrinks, so once she's in the heart of the clearing she stays
+// there, however fast she goes and however far past the desert's edge the camera has to look.
+pub fn Camera.keep_in_view(edit self, her: Vec2, seconds: F64) {
+  chase = @chase else return
+  room = @clearing else Rect { x: 0, y: 0, width: @width, height: @height }
+  (middle_x, middle_y) = (room.x + room.width / 2, room.y + room.height / 2)
+  @ease_toward(@showing(her, middle_x, middle_y, min(@width, @height) / chase.span), seconds)
+
+  (x, y) = @pixel_of(her)
+  dx = x.clamp(middle_x - room.width / 4, middle_x + room.width / 4) - x
+  dy = y.clamp(middle_y - room.height / 4, middle_y + room.height / 4) - y
+  distance = (dx * dx + dy * dy).sqrt()
+  gap = min(distance, (chase.gap else distance) * left_after(seconds))
+  if gap < distance { @shift(dx * (1 - gap / distance), dy * (1 - gap / distance)) }
+  @chase = Chase { ..chase, gap }
+}
+
+// ## Limits
+
 // The scale at which the desert just covers the window.
 fn Camera.least_scale(self) -> F64 { max(@width / land.width, @height / land.height) }
 
 fn Camera.centered_on(self, center: Vec2, wanted_scale: F64) -> Placement {
+  @showing(center, @width / 2, @height / 2, wanted_scale)
+}
+
+// Puts a place as near to a pixel as the desert's edges allow.
+fn Camera.showing(self, place: Vec2, x: F64, y: F64, wanted_scale: F64) -> Placement {
   scale = max(min(wanted_scale, greatest_scale), @least_scale())
-  @within_desert(Placement {
-    x: @width / 2 - center.x * scale,
-    y: @height / 2 - center.y * scale,
-    scale,
-  })
+  @within_desert(Placement { x: x - place.x * scale, y: y - place.y * scale, scale })
 }
 
 // Zoomed in, it may look a little past the edges, or a nest there could hide under a panel.

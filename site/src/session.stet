@@ -93,13 +93,13 @@ pub fn Session.obey(edit self, order: Order) {
   claim if order is :hold(_) { @desert.hand?.since == @desert.now }
 
   match order {
-    :move(motion) => @camera.follow(motion)
+    :move(motion) => @move(motion)
     :tap(spot) => @tap(@place_at(spot))
     :hold(spot) => @desert.hold(@place_at(spot))
     :move_hand(spot) => @desert.move_hand(@place_at(spot))
     :let_go => @desert.let_go()
     :scatter_in_middle => @scatter(@camera.middle())
-    :toggle_hold_in_middle => @toggle_hold(@camera.middle())
+    :toggle_hold_in_middle => @toggle_hold(@followed_place() else @camera.middle())
     :skip_to_dawn => @skipping_to = (clock.day(@desert.now) + 1) * clock.day_length
     :visit_next(step) => @visit(((@visited else -1) + step).floor_mod(@desert.colonies.size))
     :leave_nest => {
@@ -115,6 +115,17 @@ pub fn Session.obey(edit self, order: Order) {
       if @followed == name { @followed = none }
       @paints.wash_off(name)
     }
+  }
+}
+
+// Panning stops following, and zooming doesn't. A pinch is a zoom, though its middle always drifts.
+fn Session.move(edit self, motion: Motion) {
+  is_pan = motion.pointer_count < 2 and (motion.dx != 0 or motion.dy != 0)
+  if is_pan { @followed = none }
+  if @followed_place() is some(her) {
+    @camera.zoom_on(her, motion.scale)
+  } else {
+    @camera.follow(motion)
   }
 }
 
@@ -164,8 +175,20 @@ fn Session.nest_nearest(self, at: Vec2) -> Size {
 fn Session.follow(edit self, name: Name) {
   if @paints.paint(name, @desert) {
     (@visited, @followed) = (name.nest, name)
+    @camera.start_chase(visiting_span)
   } else {
     @notice = :no_paint_left
+  }
+}
+
+// Where the followed ant is drawn, or her door while she's inside.
+pub fn Session.followed_place(self) -> Vec2? {
+  name = try @followed
+  nest = @desert.colonies[name.nest]
+  if nest.forager(name.number) is some(ant) {
+    ant.walk.part_way(F32(@unspent))
+  } else {
+    nest.home.at
   }
 }
 
@@ -175,8 +198,6 @@ fn Session.is_skipping(self) -> Bool { @desert.now < @skipping_to }
 
 pub fn Session.advance(edit self, frame_seconds: F64, pace: Pace) {
   seconds = frame_seconds.clamp(0, longest_frame)
-  @camera.glide(seconds)
-
   if @is_skipping() {
     skipped = seconds * skipping_speed * clock.ticks_per_second
     @unspent = min(@unspent + skipped, F64(@skipping_to - @desert.now))
@@ -187,6 +208,17 @@ pub fn Session.advance(edit self, frame_seconds: F64, pace: Pace) {
   while @unspent >= 1 {
     @tick()
     @unspent -= 1
+  }
+
+  @aim_camera(seconds)
+}
+
+// The camera stands still under the hand, or the hand would slide away from her.
+fn Session.aim_camera(edit self, seconds: F64) {
+  match @followed_place() {
+    none => @camera.glide(seconds)
+    some(_) if @desert.hand is not none => @camera.stand_still()
+    some(her) => @camera.keep_in_view(her, seconds)
   }
 }
 

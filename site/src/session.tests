@@ -1,3 +1,4 @@
+import page { Rect }
 import ./watching/diary { Entry }
 
 fn new_session() -> Session { Session(1, Camera(800, 500)) }
@@ -218,4 +219,89 @@ test "the same seeds and holds give the same desert, whoever is painted or follo
   }
 
   expect desert.fingerprint(watched.desert) == desert.fingerprint(plain.desert)
+}
+
+// ## Following
+
+const clearing = Rect { x: 8, y: 280, width: 374, height: 290 }
+
+// A session on a phone, whose camera has reached an ant of the nest that's nearest to a corner.
+fn following_in_corner() -> Session {
+  var session = Session(7, Camera(390, 800))
+  session.camera.clearing = clearing
+  session.visit(5)
+  session.obey(:follow_an_ant)
+  play(edit session, 2)
+  session
+}
+
+fn is_clear(session: Session) -> Bool {
+  (x, y) = session.camera.pixel_of(session.followed_place() else return false)
+  clearing.x + 70 < x < clearing.x + clearing.width - 70
+    and clearing.y + 70 < y < clearing.y + clearing.height - 70
+}
+
+test "she stays in the clearing at any zoom and pace, and through a skip" {
+  set_time_limit(120s)
+  var session = following_in_corner()
+  session.obey(:move(Motion { x: 5, y: 5, scale: each(0.0, 1.0, 100.0) }))
+  size = session.camera.view().size
+  for frame in 0..300 {
+    if frame == 200 { session.obey(:skip_to_dawn) }
+    session.advance(0.1, if frame < 100 { :normal } else { :fast })
+    expect is_clear(session) and (session.camera.view().size - size).length() < 0.01
+  }
+
+  expect session.paints.ants[0].watch.diary.trips > 0
+}
+
+test "a pan, Escape or another nest stops following, and a zoom, a pinch or her own nest doesn't" {
+  (order, goes_on) = each(
+    (Order.move(Motion { x: 9, y: 9, dx: 3, pointer_count: 1 }), false),
+    (Order.move(Motion { x: 9, y: 9, dy: 80 }), false),
+    (Order.leave_nest, false),
+    (Order.visit_next(1), false),
+    (Order.move(Motion { x: 9, y: 9, scale: 2 }), true),
+    (Order.move(Motion { x: 9, y: 9, dx: 30, scale: 0.9, pointer_count: 2 }), true),
+    (Order.visit_next(0), true),
+  )
+  var session = following_in_corner()
+  her = session.paints.ants[0].name()
+  session.obey(order)
+  play(edit session, 2)
+  expect (session.followed == her) == goes_on and is_clear(session) == goes_on
+
+  session.obey(:follow(her))
+  play(edit session, 2)
+  expect is_clear(session) and session.visited == 5 and session.paints.ants.size == 1
+}
+
+test "a pan from past the desert's edge doesn't jump, and the camera then glides back" {
+  var session = following_in_corner()
+  session.obey(:move(Motion { x: 5, y: 5, scale: 0 }))
+  play(edit session, 2, pace: :paused)
+  top = session.camera.view().top_left.y
+  session.obey(:move(Motion { x: 9, y: 9, dx: 3, pointer_count: 1 }))
+  expect top < -100 and session.camera.view().top_left.y == top
+  play(edit session, 3, pace: :paused)
+  expect session.camera.view().top_left.y.abs() < 0.01
+}
+
+test "the camera and the hand stand still through a hold, which is one line in her diary" {
+  var session = following_in_corner()
+  her = session.paints.ants[0].name()
+  while session.desert.colonies[5].forager(her.number)?.has_seed != true {
+    session.advance(0.1, :normal)
+  }
+
+  (x, y) = session.camera.pixel_of(session.followed_place() else panic("nobody is followed"))
+  session.obey(each(Order.hold(Spot { x, y }), Order.toggle_hold_in_middle))
+  (view, hand) = (session.camera.view(), session.desert.hand)
+  play(edit session, 5)
+  expect session.camera.view() == view and session.desert.hand == hand
+  expect session.paints.ants[0].watch.diary.entries.count(entry => entry.event == :was_held) == 1
+
+  session.obey(:let_go)
+  play(edit session, 2)
+  expect session.camera.view() != view and is_clear(session)
 }

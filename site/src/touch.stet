@@ -8,6 +8,7 @@ const time_to_hold = 250ms
 
 var pointers = gestures.Pointers.new()
 var is_holding = false
+var has_pinched = false
 
 fn spot_of(event: PointerEvent) -> Spot { Spot { x: event.x, y: event.y } }
 
@@ -27,6 +28,7 @@ fn let_go() {
 fn press(event: PointerEvent) {
   if event.button != 0 { return }
   @pointers.press(event)
+  @has_pinched = @pointers.count() > 1
   if @pointers.count() == 1 { hold_soon(spot_of(event)) } else { let_go() }
 }
 
@@ -36,7 +38,9 @@ fn move(event: PointerEvent) {
     play.ask(:move_hand(spot_of(event)))
   } else {
     hold_soon.stop()
-    play.ask(:move(motion))
+
+    // Two fingers never lift at once, and the last one's slip shouldn't stop following an ant.
+    play.ask(:move(if @has_pinched { gestures.Motion { ..motion, pointer_count: 2 } } else { motion }))
   }
 }
 

@@ -25,7 +25,7 @@ pub data Figure {
 pub fn Figure.of(ant: Forager, progress: F32) -> Figure {
   step = ant.walk.at - ant.walk.before
   Figure {
-    at: ant.walk.before + step * progress,
+    at: ant.walk.part_way(progress),
     heading: ant.walk.heading,
     stride: (ant.walk.distance + step.length() * (progress - 1)) * 1.1,
     water: F32(ant.water) / ration,

@@ -61,6 +61,10 @@ pub fn Colony.new(home: Home, edit dice: Dice) -> Colony {
 // How many times an ant has left.
 pub fn Colony.trips(self) -> Int { @door.recruits + @door.scouts }
 
+pub fn Colony.forager(self, number: Number) -> read Forager? {
+  @outside.first_where(ant => ant.number == number)
+}
+
 pub fn Colony.carried(self) -> Int { @outside.count(ant => ant.has_seed) }
 
 // All the seeds that it has ever taken from the ground and not dropped.

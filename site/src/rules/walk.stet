@@ -23,6 +23,9 @@ pub fn Walk.new(at: Vec2, heading: Vec2, edit dice: Dice) -> Walk {
 
 pub fn Walk.distance_to(self, place: Vec2) -> F32 { (place - @at).length() }
 
+// Where she is when the picture is `progress` of the way through her latest step.
+pub fn Walk.part_way(self, progress: F32) -> Vec2 { @before + (@at - @before) * progress }
+
 // Takes a step toward `goal`. She turns harder as she nears it, or she would circle it forever.
 pub fn Walk.approach(edit self, goal: Vec2, edit dice: Dice) {
   urgency = min(0.1 + 2.5 / (@distance_to(goal) + 1), 1)
