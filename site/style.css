@@ -8,8 +8,23 @@ html, body { margin: 0; height: 100%; overflow: hidden; background: #b9794a; }
 canvas { position: fixed; inset: 0; width: 100%; height: 100%; touch-action: none; user-select: none; cursor: crosshair; }
 canvas.holding { cursor: grabbing; }
 
-.panel {
+/* The panels lie in a grid, so they can't overlap, and none of them enters the clearing. */
+main {
   position: fixed;
+  inset: 0;
+  padding: var(--edge);
+  display: grid;
+  grid-template:
+    "title  toolbar  toolbar" auto
+    "title  clearing nest" auto
+    ".      clearing nest" minmax(0, 1fr)
+    "footer footer   footer" auto
+    / auto minmax(0, 1fr) auto;
+}
+
+.panel {
+  position: relative;
+  box-sizing: border-box;
   margin: 0;
   padding: 0.6rem 0.9rem;
   border-radius: 12px;
@@ -27,24 +42,29 @@ canvas.holding { cursor: grabbing; }
 /* Panels with nothing to press let the pointer through to the desert. */
 .title, .ledger, .no-gpu { pointer-events: none; }
 
-.title { top: var(--edge); left: var(--edge); max-width: min(17.5rem, 100% - 36.25rem); }
+.title { grid-area: title; place-self: start; max-width: min(17.5rem, 100vw - 36.25rem); }
+.title button { float: right; margin: -0.2rem -0.5rem 0 0; background: none; pointer-events: auto; }
+.title.folded { padding: 0.3rem; }
+.title.folded button { margin: 0; }
 .title h1 { margin: 0 0 0.15rem; font-size: 1.4rem; font-weight: 600; }
 .title ul { margin: 0.4rem 0 0; padding: 0; list-style: none; color: #d9bfa3; }
 .title li { margin: 0; }
 .title b { color: #ffd166; font-weight: 600; }
 
-.toolbar { top: var(--edge); right: var(--edge); display: flex; align-items: center; gap: 0.5rem; }
+.toolbar { grid-area: toolbar; place-self: start end; display: flex; align-items: center; gap: 0.5rem; }
 .toolbar p { display: grid; min-width: 12rem; }
 .toolbar .sky { width: 1.4rem; height: 1.4rem; color: #ffd166; }
 
-.ledger { bottom: var(--edge); left: 50%; translate: -50%; display: flex; gap: 1.5rem; white-space: nowrap; }
-.ledger div { position: relative; display: flex; flex-direction: column-reverse; align-items: center; min-width: 3.2rem; }
-.ledger dd { font-size: 1rem; font-weight: 600; }
-.ledger div + div::before { content: "+"; position: absolute; top: 0.1rem; left: -1.05rem; color: #d9bfa3; }
+/* Each sign has a column of its own, and a sum that's too long for the window wraps. */
+.ledger { grid-area: footer; place-self: end center; display: flex; flex-wrap: wrap; gap: 0 var(--beside-sign); white-space: nowrap; --beside-sign: 0.5rem; }
+.ledger div { display: grid; grid-template: "sign figure" ". label" / auto 1fr; justify-items: center; align-content: start; }
+.ledger dt { grid-area: label; }
+.ledger dd { grid-area: figure; min-width: 3.2rem; text-align: center; font-size: 1rem; font-weight: 600; }
+.ledger div + div::before { content: "+"; grid-area: sign; align-self: center; margin-right: var(--beside-sign); color: #d9bfa3; }
 .ledger div:last-child::before { content: "="; }
 .ledger div:last-child dd { color: #ffd166; }
 
-.inspector { top: calc(var(--edge) + 4.1rem); right: var(--edge); width: 19.5rem; display: grid; gap: 0.55rem; }
+.inspector { grid-area: nest; align-self: start; width: 19.5rem; max-height: calc(100% - 2 * var(--edge)); margin: var(--edge) 0; overflow-y: auto; display: grid; gap: 0.55rem; }
 .inspector header { display: flex; align-items: center; }
 .inspector h2 { flex: 1; margin: 0; font-family: var(--font-heading); font-size: 1.1rem; }
 .inspector .mood { min-height: 2.7em; }
@@ -66,39 +86,53 @@ canvas.holding { cursor: grabbing; }
 .guide p { color: inherit; }
 .toasts { --toasts-inset: auto var(--edge) 7.5rem auto; }
 
-.no-gpu { top: 50%; left: 50%; translate: -50% -50%; font-size: 1.1rem; }
+.no-gpu { position: fixed; top: 50%; left: 50%; translate: -50% -50%; font-size: 1.1rem; }
 
 /* A small window gets smaller panels. */
 @media (max-width: 760px), (max-height: 499px) {
   :root { --edge: 8px; }
-  .inspector { max-height: calc(100% - 5.1rem); overflow-y: auto; grid-template-columns: 1fr 1fr; gap: 0.3rem 0.7rem; }
+  .title h1 { font-size: 1.1rem; }
+  .inspector { grid-template-columns: 1fr 1fr; gap: 0.3rem 0.7rem; }
   .inspector > :not(figure) { grid-column: 1 / -1; }
   .inspector .mood { min-height: 0; font-size: 0.75rem; }
   .doorway, .chart { height: 3rem; gap: 3px; }
-  .ledger { left: var(--edge); translate: none; gap: 0.7rem; padding: 0.5rem 0.6rem; }
+  .ledger { padding: 0.5rem 0.6rem; --beside-sign: 0.2rem; }
   .ledger dt { font-size: 0.62rem; }
-  .ledger dd { font-size: 0.8rem; }
-  .ledger div + div::before { top: 0; left: -0.7rem; }
+  .ledger dd { min-width: 0; font-size: 0.8rem; }
+}
+
+/* In a low one, the nest's panel goes down beside the ledger. */
+@media (min-width: 761px) and (max-height: 499px) {
+  main { grid-template-areas: "title toolbar toolbar" "title clearing nest" ". clearing nest" "footer footer nest"; }
+  .inspector { max-height: calc(100% - var(--edge)); margin-bottom: 0; }
+  .ledger { justify-self: start; }
 }
 
 /* In a narrow one, they go right across it. */
 @media (max-width: 760px) {
-  .title { right: var(--edge); max-width: none; }
-  .title h1 { font-size: 1.1rem; }
+  main { grid-template: "top" minmax(0, max-content) "clearing" minmax(0, 1fr) "toolbar" auto "footer" auto / minmax(0, 1fr); }
+  .title { grid-area: top; max-width: none; }
+  .title:not(.folded) { justify-self: stretch; }
   .title p { display: none; }
   .title ul { display: flex; flex-wrap: wrap; gap: 0 0.8rem; margin: 0; font-size: 0.75rem; }
-  .toolbar { top: auto; bottom: calc(var(--edge) + 3.4rem); left: var(--edge); gap: 0.2rem; padding: 0.3rem 0.6rem; }
+  .toolbar { justify-self: stretch; gap: 0.2rem; margin: 0.35rem 0; padding: 0.3rem 0.6rem; }
   .toolbar p { flex: 1; min-width: 0; }
   .toolbar .sky { display: none; }
   main:has(.inspector) .title { display: none; }
-  .inspector { top: var(--edge); left: var(--edge); width: auto; max-height: calc(100% - 8.6rem); }
-  .ledger { right: var(--edge); justify-content: space-between; }
-  .ledger div { min-width: 0; }
+  .inspector { grid-area: top; width: auto; max-height: 100%; margin: 0; }
+  .ledger { justify-self: stretch; }
+  .ledger div { flex: auto; }
 }
 
 /* Buttons that suit a finger leave no room for words beside them. */
 @media (max-width: 440px) {
   .toolbar { flex-wrap: wrap; justify-content: center; }
   .toolbar p { flex-basis: 100%; display: flex; justify-content: space-between; align-items: baseline; }
-  .inspector { max-height: calc(100% - 11rem); }
+}
+
+@media (max-width: 380px) {
+  .ledger { padding-inline: 0.4rem; }
+  .ledger dt { width: min-content; white-space: normal; text-align: center; line-height: 1.1; font-size: 0.58rem; }
+  .ledger div:first-child dt { width: 3.4em; }
+  .ledger dd, .ledger div::before { font-size: 0.7rem; }
 }

@@ -5,6 +5,7 @@ import ./keys
 import ./panels/guide { Guide }
 import ./panels/inspector { Inspector }
 import ./panels/ledger { Ledger }
+import ./panels/title { Title }
 import ./panels/toolbar { Toolbar }
 import ./play
 import ./touch
@@ -12,15 +13,7 @@ import ./touch
 view Page() {
   <main class="dark" on.keydown={keys.press(event)}>
     <touch.Desert/>
-    <header class="panel title">
-      <h1>"The Seed Door"</h1>
-      <p>"An ant goes out only when sisters with seeds bump into her often enough."</p>
-      <ul>
-        <li><b>"Click"</b>" to scatter seeds"</li>
-        <li><b>"Press and hold"</b>" to stop returning ants"</li>
-        <li><b>"Click a nest"</b>" to look into its doorway"</li>
-      </ul>
-    </header>
+    <Title/>
     if play.report is some(report) {
       <Toolbar report={report}/>
       if report.visit is some(visit) { <Inspector visit={visit}/> }

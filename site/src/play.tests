@@ -1,6 +1,6 @@
 // What the panels say. None of these needs a GPU.
 import shading { Vec2 }
-import test_tabs { BrowserTab, css, open_blank_tab, wait }
+import test_tabs { BoundingBox, BrowserTab, css, open_blank_tab, wait }
 import ./keys
 import ./rules/desert { Desert }
 
@@ -122,7 +122,8 @@ test "the keys work whichever button has the focus" {
   wait(250ms)
   toolbar = ["Pause", "Quarter speed", "Play", "Fast", "Skip to dawn", "How it works"]
   inspector = ["Previous nest", "Next nest", "Close"]
-  expect tab.count(css("button")) == toolbar.size + inspector.size
+  title = ["Fold the title away"]
+  expect tab.count(css("button")) == toolbar.size + inspector.size + title.size
 
   // These end at a pixel for each unit, with `corner` at the top left. A click shows that they did.
   moves = ["0", "+", "+", "-", "right", "right", "left", "down", "down", "up"]
@@ -130,7 +131,7 @@ test "the keys work whichever button has the focus" {
   pixels = twin().colonies.map(nest => nest.home.at - corner)
   nest = pixels.find_where(at => 0 < at.x < 300 and 0 < at.y < 500) else panic("no nest shows")
 
-  for button in toolbar[..] + inspector {
+  for button in toolbar[..] + inspector + title {
     supplied = ledger(tab)[5]
     tab.focus(button)
     for key in ["s", "n"] + moves[..] { tab.press(key) }
@@ -181,6 +182,30 @@ test "every panel fits on a phone" {
   for panel in [".toolbar", ".ledger", ".inspector"] {
     box = tab.bounding_box(css(panel))
     expect box.x >= 0 and box.x + box.width <= 360 and not tab.overflows_horizontally(css(panel))
+  }
+}
+
+test "the title folds away from the nest that it hides, and comes back" {
+  (tab, nest) = (open_paused(), twin().colonies[15].home.at * 0.8)
+  tab.resize(1280, 800)
+  mound = BoundingBox { x: F64(nest.x) - 35, y: F64(nest.y) - 35, width: 70, height: 70 }
+  expect tab.bounding_box(css(".title")).overlaps(mound)
+  tab.click("Fold the title away")
+  expect not tab.bounding_box(css(".title")).overlaps(mound) and tab.count(css(".title li")) == 0
+  tab.press("enter")
+  expect tab.count(css(".title li")) == 3
+}
+
+test "at 320 pixels, the ledger's figures leave room for their signs" {
+  tab = open_paused()
+  tab.resize(320, 568)
+  (entries, figures) =
+    (tab.bounding_boxes(css(".ledger div")), tab.bounding_boxes(css(".ledger dd")))
+  expect entries.size == 6 and entries.all(entry => entry.y == entries[0].y)
+
+  // A sign is about 7 pixels wide, and stands at the start of its entry.
+  for k in 1..6 {
+    expect figures[k - 1].x + figures[k - 1].width + 3 <= entries[k].x <= figures[k].x - 9
   }
 }
 
