@@ -18,9 +18,11 @@ main {
     "title  toolbar  toolbar" auto
     "title  clearing nest" auto
     ".      clearing nest" minmax(0, 1fr)
+    "paints paints   nest" auto
     "footer footer   footer" auto
     / auto minmax(0, 1fr) auto;
 }
+#clearing { grid-area: clearing; }
 
 .panel {
   position: relative;
@@ -64,6 +66,16 @@ main {
 .ledger div:last-child::before { content: "="; }
 .ledger div:last-child dd { color: #ffd166; }
 
+/* art/paint.stet has the same three colors. */
+.paint-pink { --paint: #ff4fc3; }
+.paint-green { --paint: #7dff3a; }
+.paint-blue { --paint: #35d7ff; }
+.dab { flex: none; width: 0.7rem; height: 0.7rem; border-radius: 50%; background: var(--paint); }
+
+.paintbox { grid-area: paints; place-self: end start; display: flex; gap: 0.1rem; margin-bottom: 0.35rem; padding: 0.2rem; white-space: nowrap; }
+.paintbox button { gap: 0.3rem; padding-inline: 0.45rem; color: inherit; }
+.paintbox [aria-pressed="true"] { box-shadow: inset 0 0 0 2px var(--paint); }
+
 .inspector { grid-area: nest; align-self: start; width: 19.5rem; max-height: calc(100% - 2 * var(--edge)); margin: var(--edge) 0; overflow-y: auto; display: grid; gap: 0.55rem; }
 .inspector header { display: flex; align-items: center; }
 .inspector h2 { flex: 1; margin: 0; font-family: var(--font-heading); font-size: 1.1rem; }
@@ -73,8 +85,12 @@ main {
 .inspector dl { display: flex; justify-content: space-between; margin: 0; }
 .inspector dd { font-weight: 600; }
 
-.doorway { display: grid; grid-template-columns: repeat(8, 1fr); gap: 5px; height: 5.5rem; margin: 0; padding: 0; list-style: none; }
+.doorway { display: grid; grid-template-columns: repeat(8, 1fr); gap: 5px; height: 5.5rem; margin: 0 0 1.25rem; padding: 0; list-style: none; }
 .doorway li { position: relative; margin: 0; border-radius: 4px; background: rgb(255 255 255 / 0.07); }
+.doorway button { position: absolute; inset: 0; width: 100%; min-height: 0; padding: 0; border-radius: 4px; }
+.doorway button:hover { background: rgb(255 255 255 / 0.12); }
+.doorway .tag { position: absolute; inset: 100% 0 auto; margin-top: 2px; border-radius: 4px; color: #d9bfa3; font-size: 0.7rem; line-height: 1rem; text-align: center; }
+.doorway li:not(.paint-none) .tag { background: var(--paint); color: #1c0e0e; font-weight: 700; }
 .doorway p { grid-column: 1 / -1; place-self: center; color: #d9bfa3; }
 .doorway .bar { position: absolute; inset: auto 0 0; border-radius: 4px; background: linear-gradient(#ffe27a, #ff8a2a); transition: height 0.1s linear; }
 .doorway .line { position: absolute; left: -1px; right: -1px; border-top: 2px solid #fff; }
@@ -88,14 +104,18 @@ main {
 
 .no-gpu { position: fixed; top: 50%; left: 50%; translate: -50% -50%; font-size: 1.1rem; }
 
+@media (min-width: 1260px) {
+  .paintbox { grid-area: footer; margin: 0; }
+}
+
 /* A small window gets smaller panels. */
 @media (max-width: 760px), (max-height: 499px) {
   :root { --edge: 8px; }
   .title h1 { font-size: 1.1rem; }
-  .inspector { grid-template-columns: 1fr 1fr; gap: 0.3rem 0.7rem; }
-  .inspector > :not(figure) { grid-column: 1 / -1; }
+  .title p { display: none; }
+  .inspector { gap: 0.2rem; padding-block: 0.3rem 0.5rem; }
   .inspector .mood { min-height: 0; font-size: 0.75rem; }
-  .doorway, .chart { height: 3rem; gap: 3px; }
+  .doorway, .chart { height: 2.5rem; gap: 3px; }
   .ledger { padding: 0.5rem 0.6rem; --beside-sign: 0.2rem; }
   .ledger dt { font-size: 0.62rem; }
   .ledger dd { min-width: 0; font-size: 0.8rem; }
@@ -103,18 +123,20 @@ main {
 
 /* In a low one, the nest's panel goes down beside the ledger. */
 @media (min-width: 761px) and (max-height: 499px) {
-  main { grid-template-areas: "title toolbar toolbar" "title clearing nest" ". clearing nest" "footer footer nest"; }
+  main { grid-template-areas: "title toolbar toolbar" "title clearing nest" ". clearing nest" "paints paints nest" "footer footer nest"; }
+  .paintbox { grid-area: paints; margin-bottom: 0.35rem; }
   .inspector { max-height: calc(100% - var(--edge)); margin-bottom: 0; }
   .ledger { justify-self: start; }
 }
 
 /* In a narrow one, they go right across it. */
 @media (max-width: 760px) {
-  main { grid-template: "top" minmax(0, max-content) "clearing" minmax(0, 1fr) "toolbar" auto "footer" auto / minmax(0, 1fr); }
+  main { grid-template: "top" minmax(0, max-content) "clearing" minmax(0, 1fr) "paints" auto "toolbar" auto "footer" auto / minmax(0, 1fr); }
   .title { grid-area: top; max-width: none; }
   .title:not(.folded) { justify-self: stretch; }
-  .title p { display: none; }
   .title ul { display: flex; flex-wrap: wrap; gap: 0 0.8rem; margin: 0; font-size: 0.75rem; }
+  .paintbox { margin: 0.35rem 0 0; }
+  .toasts { --toasts-inset: auto var(--edge) 13rem auto; }
   .toolbar { justify-self: stretch; gap: 0.2rem; margin: 0.35rem 0; padding: 0.3rem 0.6rem; }
   .toolbar p { flex: 1; min-width: 0; }
   .toolbar .sky { display: none; }
@@ -122,6 +144,13 @@ main {
   .inspector { grid-area: top; width: auto; max-height: 100%; margin: 0; }
   .ledger { justify-self: stretch; }
   .ledger div { flex: auto; }
+}
+
+/* On a small phone that's held sideways, there's only room beside the nest's panel. */
+@media (min-width: 520px) and (max-width: 760px) and (max-height: 499px) {
+  main { grid-template: "top top" auto "clearing nest" minmax(0, 1fr) "paints nest" auto "toolbar toolbar" auto "footer footer" auto / minmax(0, 1fr) auto; }
+  .inspector { grid-area: nest; width: 18.5rem; }
+  .paintbox span { position: absolute; opacity: 0; pointer-events: none; }
 }
 
 /* Buttons that suit a finger leave no room for words beside them. */

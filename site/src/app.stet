@@ -5,6 +5,7 @@ import ./keys
 import ./panels/guide { Guide }
 import ./panels/inspector { Inspector }
 import ./panels/ledger { Ledger }
+import ./panels/paintbox { Paintbox }
 import ./panels/title { Title }
 import ./panels/toolbar { Toolbar }
 import ./play
@@ -13,10 +14,12 @@ import ./touch
 view Page() {
   <main class="dark" on.keydown={keys.press(event)}>
     <touch.Desert/>
+    <div id="clearing"></div>
     <Title/>
     if play.report is some(report) {
       <Toolbar report={report}/>
-      if report.visit is some(visit) { <Inspector visit={visit}/> }
+      <Paintbox report={report}/>
+      if report.visit is some(visit) { <Inspector visit={visit} painted={report.painted}/> }
       <Ledger tally={report.tally}/>
     }
     if play.has_gpu == false {

@@ -4,13 +4,14 @@ import widgets/shortcuts { Command }
 import ./panels/guide
 import ./play
 
-pub type Key = scatter | hold | next_nest | leave_nest | pause | slow | fast | skip_to_dawn | guide
+pub type Key = scatter | hold | next_nest | follow | leave_nest | pause | slow | fast | skip_to_dawn | guide
 
 pub const commands: List<Command<Key>> = [
   Command { id: :scatter, label: "Scatter seeds in the middle", keys: "s" },
   Command { id: :hold, label: "Hold up the ants in the middle, or let go", keys: "h" },
   Command { id: :next_nest, label: "Visit the next nest", keys: "n" },
-  Command { id: :leave_nest, label: "Show the whole desert", keys: "escape" },
+  Command { id: :follow, label: "Follow an ant", keys: "a" },
+  Command { id: :leave_nest, label: "Stop following, and show the whole desert", keys: "escape" },
   Command { id: :pause, label: "Pause or play", keys: "p" },
   Command { id: :slow, label: "Go at quarter speed, or speed up", keys: "l" },
   Command { id: :fast, label: "Go fast, or slow down", keys: "f" },
@@ -40,6 +41,7 @@ fn obey(key: Key) {
     :scatter => play.ask(:scatter_in_middle)
     :hold => play.ask(:toggle_hold_in_middle)
     :next_nest => play.ask(:visit_next(1))
+    :follow => play.ask(:follow_an_ant)
     :leave_nest => play.ask(:leave_nest)
     :pause => play.set_pace(if play.pace == :paused { :normal } else { :paused })
     :slow => play.set_pace(if play.pace == :slow { :normal } else { :slow })

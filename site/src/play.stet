@@ -2,6 +2,7 @@
 import browser
 import gpu
 import graphics
+import page
 import widgets/toasts
 import ./art/scene
 import ./camera { Camera }
@@ -96,6 +97,7 @@ task play {
     session.camera.resize(size.0, size.1)
     for order in replace(edit @orders, []) { session.obey(order) }
     if session.take_notice() is some(notice) { explain(notice) }
+    if session.followed is not none { session.camera.clearing = page.rect("#clearing") }
     session.advance((now - last_frame) / 1000, @pace)
     last_frame = now
 

@@ -81,7 +81,7 @@ test "a click on a nest shows its doorway, and its seeds and water" {
 
   expect tab.texts(css(".inspector h2")) == ["Primrose nest 5"]
   expect tab.texts(css(".doorway li")) == nest.door.waiting[..min(nest.door.waiting.size, 8)].map(
-    ant => "{(F64(ant.count) / 1000).to_fixed(1)} of {(F64(ant.threshold) / 1000).to_fixed(1)}"
+    ant => "Follow ant {ant.number} at {(F64(ant.count) / 1000).to_fixed(1)} of {(F64(ant.threshold) / 1000).to_fixed(1)}"
   )
   expect tab.texts(css(".inspector dd"))
     == ["{nest.outside.size} of 128", "{nest.stored}", "{nest.water / 1000} trips"]
@@ -122,8 +122,10 @@ test "the keys work whichever button has the focus" {
   wait(250ms)
   toolbar = ["Pause", "Quarter speed", "Play", "Fast", "Skip to dawn", "How it works"]
   inspector = ["Previous nest", "Next nest", "Close"]
-  title = ["Fold the title away"]
-  expect tab.count(css("button")) == toolbar.size + inspector.size + title.size
+  others = ["Fold the title away", "Follow an ant", css(".doorway li:first-child button")]
+
+  // The first of the doorway's eight bars stands for them all.
+  expect tab.count(css("button")) == toolbar.size + inspector.size + others.size + 7
 
   // These end at a pixel for each unit, with `corner` at the top left. A click shows that they did.
   moves = ["0", "+", "+", "-", "right", "right", "left", "down", "down", "up"]
@@ -131,7 +133,7 @@ test "the keys work whichever button has the focus" {
   pixels = twin().colonies.map(nest => nest.home.at - corner)
   nest = pixels.find_where(at => 0 < at.x < 300 and 0 < at.y < 500) else panic("no nest shows")
 
-  for button in toolbar[..] + inspector + title {
+  for button in toolbar[..] + inspector + others {
     supplied = ledger(tab)[5]
     tab.focus(button)
     for key in ["s", "n"] + moves[..] { tab.press(key) }
@@ -226,9 +228,9 @@ test "in a window of any shape, each panel is inside it and clear of the others"
     for width in [320, 380, 381, 440, 441, 568, 760, 761, 844, 1280] {
       for height in [320, 390, 481, 499, 500, 740] {
         tab.resize(width, height)
-        panels = [".title", ".toolbar", ".ledger", ".inspector"].map(name => css(name))
+        panels = [".title", ".toolbar", ".ledger", ".inspector", ".paintbox"].map(name => css(name))
         boxes = panels.filter(panel => tab.is_visible(panel)).map(panel => tab.bounding_box(panel))
-        expect boxes.size >= 3
+        expect boxes.size >= 4
         for box in boxes {
           expect box.x >= 0 and box.x + box.width <= F64(width)
           expect box.y >= 0 and box.y + box.height <= F64(height)
@@ -379,4 +381,85 @@ test "one finger's tap scatters seeds, and a pinch doesn't" {
   tab.finger_up()
   wait(250ms)
   expect ledger(tab)[5] == supplied + 60
+}
+
+// ## Painted ants
+
+fn paint_buttons(tab: BrowserTab) -> List<Text> { tab.texts(css(".paintbox [aria-pressed]")) }
+
+fn followed(tab: BrowserTab) -> List<Text> { tab.texts(css(".paintbox [aria-pressed=true]")) }
+
+fn press_and_wait(tab: BrowserTab, key: Str) {
+  tab.press(key)
+  wait(250ms)
+}
+
+test "A paints the three readiest ants, a fourth is refused, and a bar follows one again" {
+  set_time_limit(300s)
+  (tab, doorway) = (open_paused(), twin().colonies[0].door.waiting[..8])
+  ranked =
+    doorway.sorted_by(ant => (ant.threshold - ant.count, ant.number)).map(ant => "{ant.number}")
+  for key in ["n", "a", "a", "a"] { press_and_wait(tab, key) }
+  expect paint_buttons(tab) == ranked[..3] and followed(tab) == [ranked[2]]
+  for k, color in ["pink", "green", "blue"] {
+    expect tab.texts(css(".doorway .paint-{color} .tag")) == [ranked[k]]
+  }
+
+  message = "Three ants are painted already. Wash one off to paint another."
+  expect not tab.is_visible(message)
+  press_and_wait(tab, "a")
+  expect tab.is_visible(message)
+    and paint_buttons(tab) == ranked[..3]
+    and followed(tab) == [ranked[2]]
+
+  tab.click(css(".doorway .paint-pink button"))
+  wait(250ms)
+  expect followed(tab) == [ranked[0]]
+}
+
+test "a bar paints its ant by the keyboard, and her button resumes following after a pan or Escape" {
+  set_time_limit(300s)
+  (tab, her) = (open_paused(), twin().colonies[0].door.waiting[2].number)
+  press_and_wait(tab, "n")
+  tab.focus(css(".doorway li:nth-child(3) button"))
+  for key in ["enter", "+", "-"] { press_and_wait(tab, key) }
+  expect followed(tab) == ["{her}"]
+
+  for key in ["left", "escape", "n"] {
+    press_and_wait(tab, key)
+    expect followed(tab).is_empty()
+    tab.focus("Follow pink ant {her} of nest 1")
+    press_and_wait(tab, "enter")
+    expect followed(tab) == ["{her}"]
+  }
+}
+
+test "a pinch keeps following, even if the last finger slips, and a drag stops it" {
+  tab = open_paused()
+  tab.resize(390, 800)
+  press_and_wait(tab, "a")
+  tab.finger_down(css("canvas"), 100, 420)
+  tab.finger_down(css("canvas"), 200, 420, finger: 2)
+  tab.finger_move(css("canvas"), 300, 420, finger: 2)
+  tab.finger_up(finger: 2)
+  tab.finger_move(css("canvas"), 80, 430)
+  tab.finger_up()
+  wait(250ms)
+  expect followed(tab).size == 1
+
+  tab.finger_down(css("canvas"), 100, 420)
+  tab.finger_move(css("canvas"), 160, 420)
+  tab.finger_up()
+  wait(250ms)
+  expect followed(tab).is_empty() and paint_buttons(tab).size == 1
+}
+
+test "skipping to dawn gives the same figures, with three ants painted or with none" {
+  set_time_limit(300s)
+  (tab, ants) = (open_paused(), each(0, 3))
+  for _ in 0..ants { press_and_wait(tab, "a") }
+  tab.press("d")
+  wait(4s)
+  expect paint_buttons(tab).size == ants and tab.has_text(css(".toolbar small"), "2,052 ants out")
+  expect ledger(tab) == [1752, 282, 3945, 4328, 2662, 12_969]
 }

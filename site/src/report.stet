@@ -6,6 +6,7 @@ import ./rules/door { Ant }
 import ./rules/forager { ration }
 import ./rules/meadow { Species }
 import ./session { Session }
+import ./watching/paints { Color, Name }
 
 // `day` counts from 1, and a nest is busy while any of its ants is outside.
 pub data Report {
@@ -16,7 +17,11 @@ pub data Report {
   nests: Int,
   tally: Tally,
   visit: Visit?,
+  painted: List<Dab>,
+  followed: Name?,
 }
+
+pub data Dab { name: Name, color: Color }
 
 // `number` counts from 1, `rations` is how many ants the water would send out, and `traffic` is how
 // many were outside at each second.
@@ -51,6 +56,8 @@ pub fn Report.of(session: Session) -> Report {
     nests: desert.colonies.size,
     tally: desert.tally(),
     visit: session.visited.map(position => Visit.of(session, position)),
+    painted: session.paints.ants.map(ant => Dab { name: ant.name(), color: ant.color }),
+    followed: session.followed,
   }
 }
 

@@ -1,15 +1,16 @@
 // A look into one nest: each waiting ant's count against her threshold, and the traffic it makes.
 import icons { Icon }
 import ../play
-import ../report { Visit }
+import ../report { Dab, Visit }
 import ../rules/colony { population }
 import ../rules/door { Ant, meeting }
 import ../traffic { seconds_kept }
+import ../watching/paints { Name }
 
 // The bars are tall enough for the highest threshold that a colony hands out.
 const tallest_count = 2200
 
-pub view Inspector(visit: Visit) {
+pub view Inspector(visit: Visit, painted: [Dab]) {
   <section class="panel inspector" aria-label="The nest that you're visiting">
     <header>
       <h2>"{visit.species.label} nest {visit.number}"</h2>
@@ -30,10 +31,10 @@ pub view Inspector(visit: Visit) {
     <p class="mood">{visit.mood.sentence}</p>
     <figure>
       <ol class="doorway">
-        for place, ant in visit.doorway key place { <Count ant={ant}/> }
+        for place, ant in visit.doorway key place { <Count nest={visit.number - 1} ant={ant} painted={painted}/> }
         if visit.doorway.is_empty() { <p>"Everyone is outside."</p> }
       </ol>
-      <figcaption>"Each waiting ant's meetings. She leaves at her line."</figcaption>
+      <figcaption>"Each waiting ant's meetings. She leaves at her line. Choose one to follow her."</figcaption>
     </figure>
     <figure>
       <svg
@@ -55,11 +56,17 @@ pub view Inspector(visit: Visit) {
   </section>
 }
 
-view Count(ant: Ant) {
-  <li>
-    <span class="bar" style.height="{percent(ant.count)}%"></span>
-    <span class="line" style.bottom="{percent(ant.threshold)}%"></span>
-    <span class="sr-only">"{in_meetings(ant.count)} of {in_meetings(ant.threshold)}"</span>
+view Count(nest: Size, ant: Ant, painted: [Dab]) {
+  name = Name { nest, number: ant.number }
+  color = painted.first_where(dab => dab.name == name)?.color
+  <li class="paint-{color?.name else "none"}">
+    <button class="plain" on.click={play.ask(:follow(name))}>
+      <span class="bar" style.height="{percent(ant.count)}%"></span>
+      <span class="line" style.bottom="{percent(ant.threshold)}%"></span>
+      <span class="sr-only">"Follow ant "</span>
+      <span class="tag">"{ant.number}"</span>
+      <span class="sr-only">" at {in_meetings(ant.count)} of {in_meetings(ant.threshold)}"</span>
+    </button>
   </li>
 }
 
