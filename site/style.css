@@ -17,7 +17,7 @@ main {
   grid-template:
     "title  toolbar  toolbar" auto
     "title  clearing nest" auto
-    ".      clearing nest" minmax(0, 1fr)
+    "ant    clearing nest" minmax(0, 1fr)
     "paints paints   nest" auto
     "footer footer   footer" auto
     / auto minmax(0, 1fr) auto;
@@ -76,14 +76,15 @@ main {
 .paintbox button { gap: 0.3rem; padding-inline: 0.45rem; color: inherit; }
 .paintbox [aria-pressed="true"] { box-shadow: inset 0 0 0 2px var(--paint); }
 
-.inspector { grid-area: nest; align-self: start; width: 19.5rem; max-height: calc(100% - 2 * var(--edge)); margin: var(--edge) 0; overflow-y: auto; display: grid; gap: 0.55rem; }
-.inspector header { display: flex; align-items: center; }
-.inspector h2 { flex: 1; margin: 0; font-family: var(--font-heading); font-size: 1.1rem; }
-.inspector .mood { min-height: 2.7em; }
-.inspector figure { margin: 0; }
-.inspector figcaption { margin-top: 0.2rem; color: #d9bfa3; font-size: 0.75rem; }
-.inspector dl { display: flex; justify-content: space-between; margin: 0; }
-.inspector dd { font-weight: 600; }
+.inspector, .ant { grid-area: nest; align-self: start; width: 19.5rem; max-height: calc(100% - 2 * var(--edge)); margin: var(--edge) 0; overflow-y: auto; display: grid; gap: 0.55rem; }
+.inspector header, .ant header { display: flex; align-items: center; }
+.inspector h2, .ant h2 { flex: 1; margin: 0; font-family: var(--font-heading); font-size: 1.1rem; }
+.nest { display: grid; gap: inherit; }
+.nest .mood { min-height: 2.7em; }
+.panel figure { margin: 0; }
+.panel figcaption { margin-top: 0.2rem; color: #d9bfa3; font-size: 0.75rem; }
+.nest dl, .totals { display: flex; justify-content: space-between; margin: 0; }
+.nest dd, .totals dd { font-weight: 600; }
 
 .doorway { display: grid; grid-template-columns: repeat(8, 1fr); gap: 5px; height: 5.5rem; margin: 0 0 1.25rem; padding: 0; list-style: none; }
 .doorway li { position: relative; margin: 0; border-radius: 4px; background: rgb(255 255 255 / 0.07); }
@@ -96,6 +97,38 @@ main {
 .doorway .line { position: absolute; left: -1px; right: -1px; border-top: 2px solid #fff; }
 
 .chart { display: block; width: 100%; height: 3rem; border-radius: 4px; background: rgb(255 255 255 / 0.07); fill: #e9a65a; }
+
+/* Her card keeps its size whatever she's doing, so that the clearing doesn't jump about. */
+.ant { display: flex; flex-direction: column; overflow: hidden; }
+.ant:not(.compact) { grid-area: ant; width: 17.5rem; height: 30rem; }
+.ant header { gap: 0.4rem; }
+.ant h2 { line-height: 1.1; }
+.ant h2 small { display: block; font-family: var(--font-sans); font-weight: 400; }
+.ant .now { flex: none; display: grid; align-content: start; gap: 0.3rem; min-height: 9.6rem; }
+.ant .leaf { flex: 1 1 0; min-height: 0; margin: 0 -0.4rem; padding: 0 0.4rem; overflow-y: auto; gap: 0.2rem; }
+.ant.compact { height: 17.5rem; gap: 0.2rem; padding-block: 0.3rem 0.5rem; }
+.ant.compact .now { min-height: 0; }
+.ant [role="tablist"] { flex: none; margin: 0; }
+.ant [role="tab"] { flex: 1; justify-content: center; min-height: 2rem; padding-block: 0; }
+main:has(.compact) .title { display: none; }
+
+.counts { display: block; width: 100%; border-radius: 4px; background: rgb(255 255 255 / 0.07); fill: none; stroke-width: 4; }
+.counts polyline { stroke: var(--paint); stroke-linejoin: round; }
+.counts .latest { fill: var(--paint); }
+.counts .threshold { stroke: #fff; }
+.counts .loaded { fill: #ffd166; }
+.counts .empty-handed { stroke: #b9c4d6; stroke-width: 3; }
+.key { white-space: nowrap; }
+.key::before { content: ""; display: inline-block; box-sizing: border-box; width: 0.6rem; height: 0.6rem; margin: 0 0.25rem 0 0.2rem; }
+.key.loaded::before { border-radius: 50%; background: #ffd166; }
+.key.empty-handed::before { border: 1.5px solid #b9c4d6; border-radius: 50%; }
+
+.water { height: 0.9rem; border-radius: 4px; overflow: hidden; background: rgb(255 255 255 / 0.07); }
+.water span { display: block; height: 100%; background: #3fcdee; transition: width 0.1s linear; }
+
+.ant .blank { margin-top: 0.5rem; color: #d9bfa3; }
+.diary { margin: 0.4rem 0 0; padding: 0; list-style: none; font-size: 0.8rem; }
+.diary li { display: grid; grid-template-columns: 4.9rem 1fr; align-items: baseline; margin: 0; padding: 0.15rem 0; border-top: 1px solid rgb(255 255 255 / 0.08); }
 
 .guide { width: min(38rem, 100% - 2rem); font-size: 0.9rem; }
 .guide h2 { outline: none; }
@@ -114,7 +147,7 @@ main {
   .title h1 { font-size: 1.1rem; }
   .title p { display: none; }
   .inspector { gap: 0.2rem; padding-block: 0.3rem 0.5rem; }
-  .inspector .mood { min-height: 0; font-size: 0.75rem; }
+  .nest .mood { min-height: 0; font-size: 0.75rem; }
   .doorway, .chart { height: 2.5rem; gap: 3px; }
   .ledger { padding: 0.5rem 0.6rem; --beside-sign: 0.2rem; }
   .ledger dt { font-size: 0.62rem; }
@@ -123,15 +156,15 @@ main {
 
 /* In a low one, the nest's panel goes down beside the ledger. */
 @media (min-width: 761px) and (max-height: 499px) {
-  main { grid-template-areas: "title toolbar toolbar" "title clearing nest" ". clearing nest" "paints paints nest" "footer footer nest"; }
+  main { grid-template-areas: "title toolbar toolbar" "title clearing nest" "ant clearing nest" "paints paints nest" "footer footer nest"; }
   .paintbox { grid-area: paints; margin-bottom: 0.35rem; }
-  .inspector { max-height: calc(100% - var(--edge)); margin-bottom: 0; }
+  .inspector, .ant { max-height: calc(100% - var(--edge)); margin-bottom: 0; }
   .ledger { justify-self: start; }
 }
 
 /* In a narrow one, they go right across it. */
 @media (max-width: 760px) {
-  main { grid-template: "top" minmax(0, max-content) "clearing" minmax(0, 1fr) "paints" auto "toolbar" auto "footer" auto / minmax(0, 1fr); }
+  main { grid-template: "top" minmax(0, max-content) "clearing" minmax(var(--least-clearing, 0px), 1fr) "paints" auto "toolbar" auto "footer" auto / minmax(0, 1fr); }
   .title { grid-area: top; max-width: none; }
   .title:not(.folded) { justify-self: stretch; }
   .title ul { display: flex; flex-wrap: wrap; gap: 0 0.8rem; margin: 0; font-size: 0.75rem; }
@@ -141,7 +174,8 @@ main {
   .toolbar p { flex: 1; min-width: 0; }
   .toolbar .sky { display: none; }
   main:has(.inspector) .title { display: none; }
-  .inspector { grid-area: top; width: auto; max-height: 100%; margin: 0; }
+  .inspector, .ant { grid-area: top; width: auto; max-height: 100%; margin: 0; }
+  main:has(.ant) { --least-clearing: 22vh; }
   .ledger { justify-self: stretch; }
   .ledger div { flex: auto; }
 }
@@ -149,7 +183,7 @@ main {
 /* On a small phone that's held sideways, there's only room beside the nest's panel. */
 @media (min-width: 520px) and (max-width: 760px) and (max-height: 499px) {
   main { grid-template: "top top" auto "clearing nest" minmax(0, 1fr) "paints nest" auto "toolbar toolbar" auto "footer footer" auto / minmax(0, 1fr) auto; }
-  .inspector { grid-area: nest; width: 18.5rem; }
+  .inspector, .ant { grid-area: nest; width: 18.5rem; }
   .paintbox span { position: absolute; opacity: 0; pointer-events: none; }
 }
 

@@ -2,6 +2,7 @@
 import widgets/toasts
 import widgets/tooltips
 import ./keys
+import ./panels/card { Card }
 import ./panels/guide { Guide }
 import ./panels/inspector { Inspector }
 import ./panels/ledger { Ledger }
@@ -19,7 +20,13 @@ view Page() {
     if play.report is some(report) {
       <Toolbar report={report}/>
       <Paintbox report={report}/>
-      if report.visit is some(visit) { <Inspector visit={visit} painted={report.painted}/> }
+      if report.visit is some(visit) {
+        if report.followed is some(her) {
+          <Card her={her} visit={visit} painted={report.painted}/>
+        } else {
+          <Inspector visit={visit} painted={report.painted}/>
+        }
+      }
       <Ledger tally={report.tally}/>
     }
     if play.has_gpu == false {

@@ -1,6 +1,6 @@
 // What the panels say. None of these needs a GPU.
 import shading { Vec2 }
-import test_tabs { BoundingBox, BrowserTab, css, open_blank_tab, wait }
+import test_tabs { BoundingBox, BrowserTab, css, open_blank_tab, role, wait }
 import ./keys
 import ./rules/desert { Desert }
 
@@ -462,4 +462,86 @@ test "skipping to dawn gives the same figures, with three ants painted or with n
   wait(4s)
   expect paint_buttons(tab).size == ants and tab.has_text(css(".toolbar small"), "2,052 ants out")
   expect ledger(tab) == [1752, 282, 3945, 4328, 2662, 12_969]
+}
+
+// ## Her card
+
+// A page that's following the ant that A picks in the first nest, and a session that's doing so
+// too.
+fn open_following(width: Int, height: Int) -> (BrowserTab, Session) {
+  tab = open_paused()
+  tab.resize(width, height)
+  for key in ["n", "a"] { press_and_wait(tab, key) }
+  var session = Session(luck, Camera(800, 500))
+  session.obey(:visit_next(1))
+  session.obey(:follow_an_ant)
+  (tab, session)
+}
+
+test "her card shows her count, then her water, and then her diary and totals" {
+  set_time_limit(300s)
+  (tab, session) = open_following(1280, 800)
+  expect tab.texts(css(".ant h2")) == ["Ant {session.paints.ants[0].watch.number} of Poppy nest 1"]
+  expect tab.texts(css(".doing")) == ["She's waiting in the doorway, at 1.0 of 1.1."]
+  expect tab.is_visible(css(".counts")) and tab.is_visible("Her diary is empty so far.")
+
+  tab.press("p")
+  wait(1s)
+  press_and_wait(tab, "p")
+  expect tab.texts(css(".doing")) == ["She's walking out to look for a seed."]
+  expect tab.texts(css(".now figcaption")) == ["Her water: 0.95 of a ration."]
+
+  tab.press("d")
+  wait(4s)
+  expect tab.texts(css(".diary li")) == [
+    "Day 1, 64 s Left at 2.0 of 1.1.",
+    "Day 1, 64 s Came home empty-handed, and spent 0.36 rations.",
+    "Day 1, 63 s Dropped her seed.",
+    "Day 1, 60 s Found a seed.",
+    "Day 1, 56 s Left at 2.0 of 1.1.",
+    "Day 1, 55 s Came home loaded, and spent 0.57 rations.",
+    "Day 1, 50 s Found a seed.",
+    "Day 1, 45 s Left at 1.9 of 1.1.",
+    "Day 1, 38 s Came home empty-handed, and spent 0.95 rations.",
+    "Day 1, 27 s Left at 1.9 of 1.1.",
+  ]
+  expect tab.texts(css(".totals dd")) == ["3", "1", "1.89", "1.30"]
+
+  tab.click("Wash off")
+  wait(250ms)
+  expect not tab.is_visible(css(".ant")) and paint_buttons(tab).is_empty()
+}
+
+test "on a phone her card shows a part at a time, and the arrows choose one without panning" {
+  (tab, _) = open_following(390, 800)
+  parts = [".counts", ".totals", ".doorway"]
+  tab.focus(role(:tab, "Now"))
+  for part in parts {
+    expect parts.filter(other => tab.is_visible(css(other))) == [part]
+    press_and_wait(tab, "right")
+  }
+
+  expect followed(tab).size == 1
+}
+
+test "while she's followed, the panels keep apart and leave a clearing, in a window of any shape" {
+  set_time_limit(300s)
+  (tab, _) = open_following(1280, 800)
+  for _ in 0..2 { press_and_wait(tab, "a") }
+  upright = [(320, 568), (390, 800), (519, 500), (760, 500), (761, 1024)]
+  sideways = [(568, 320), (761, 320), (844, 390), (999, 680), (1000, 680), (1260, 499), (1260, 680)]
+  for (width, height) in upright[..] + sideways {
+    tab.resize(width, height)
+    wait(130ms)
+    boxes = tab.bounding_boxes(css(".panel:not(.no-gpu), #clearing"))
+    for box in boxes {
+      expect box.x >= 0 and box.x + box.width <= F64(width)
+      expect box.y >= 0 and box.y + box.height <= F64(height)
+      expect boxes.count(other => other.overlaps(box)) == 1
+    }
+
+    clearing = tab.bounding_box(css("#clearing"))
+    expect min(clearing.width, clearing.height) >= 105
+      and tab.bounding_box(css(".leaf")).height >= 75
+  }
 }

@@ -6,7 +6,8 @@ import ./rules/door { Ant }
 import ./rules/forager { ration }
 import ./rules/meadow { Species }
 import ./session { Session }
-import ./watching/paints { Color, Name }
+import ./watching/doing { Doing }
+import ./watching/paints { Color, Name, Painted }
 
 // `day` counts from 1, and a nest is busy while any of its ants is outside.
 pub data Report {
@@ -18,10 +19,12 @@ pub data Report {
   tally: Tally,
   visit: Visit?,
   painted: List<Dab>,
-  followed: Name?,
+  followed: Followed?,
 }
 
 pub data Dab { name: Name, color: Color }
+
+pub data Followed { ant: Painted, doing: Doing }
 
 // `number` counts from 1, `rations` is how many ants the water would send out, and `traffic` is how
 // many were outside at each second.
@@ -57,8 +60,13 @@ pub fn Report.of(session: Session) -> Report {
     tally: desert.tally(),
     visit: session.visited.map(position => Visit.of(session, position)),
     painted: session.paints.ants.map(ant => Dab { name: ant.name(), color: ant.color }),
-    followed: session.followed,
+    followed: followed_in(session),
   }
+}
+
+fn followed_in(session: Session) -> Followed? {
+  name = try session.followed
+  Followed { ant: try session.paints.find(name), doing: Doing.of(session.desert.colonies[name.nest], name.number) }
 }
 
 fn Visit.of(session: Session, position: Size) -> Visit {

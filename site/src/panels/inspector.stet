@@ -8,7 +8,7 @@ import ../traffic { seconds_kept }
 import ../watching/paints { Name }
 
 // The bars are tall enough for the highest threshold that a colony hands out.
-const tallest_count = 2200
+pub const tallest_count = 2200
 
 pub view Inspector(visit: Visit, painted: [Dab]) {
   <section class="panel inspector" aria-label="The nest that you're visiting">
@@ -24,17 +24,31 @@ pub view Inspector(visit: Visit, painted: [Dab]) {
       <button class="icon ghost small" aria-label="Next nest" on.click={play.ask(:visit_next(1))}>
         <Icon name={icons.chevron_right}/>
       </button>
-      <button class="icon ghost small" aria-label="Close" on.click={play.ask(:leave_nest)}>
-        <Icon name={icons.x}/>
-      </button>
+      <Close/>
     </header>
+    <Nest visit={visit} painted={painted}/>
+  </section>
+}
+
+pub view Close() {
+  <button class="icon ghost small" aria-label="Close" on.click={play.ask(:leave_nest)}>
+    <Icon name={icons.x}/>
+  </button>
+}
+
+pub view Nest(visit: Visit, painted: [Dab]) {
+  <div class="nest">
     <p class="mood">{visit.mood.sentence}</p>
     <figure>
       <ol class="doorway">
-        for place, ant in visit.doorway key place { <Count nest={visit.number - 1} ant={ant} painted={painted}/> }
+        for place, ant in visit.doorway key place {
+          <Count nest={visit.number - 1} ant={ant} painted={painted}/>
+        }
         if visit.doorway.is_empty() { <p>"Everyone is outside."</p> }
       </ol>
-      <figcaption>"Each waiting ant's meetings. She leaves at her line. Choose one to follow her."</figcaption>
+      <figcaption>
+        "Each waiting ant's meetings. She leaves at her line. Choose one to follow her."
+      </figcaption>
     </figure>
     <figure>
       <svg
@@ -53,12 +67,13 @@ pub view Inspector(visit: Visit, painted: [Dab]) {
       <div><dt>"Seeds stored"</dt><dd>{visit.stored.with_commas()}</dd></div>
       <div><dt>"Water for"</dt><dd>{visit.rations.with_noun("trip", "trips")}</dd></div>
     </dl>
-  </section>
+  </div>
 }
 
 view Count(nest: Size, ant: Ant, painted: [Dab]) {
   name = Name { nest, number: ant.number }
   color = painted.first_where(dab => dab.name == name)?.color
+
   <li class="paint-{color?.name else "none"}">
     <button class="plain" on.click={play.ask(:follow(name))}>
       <span class="bar" style.height="{percent(ant.count)}%"></span>
@@ -72,7 +87,7 @@ view Count(nest: Size, ant: Ant, painted: [Dab]) {
 
 fn percent(count: Int) -> Int { min(count * 100 / tallest_count, 100) }
 
-fn in_meetings(count: Int) -> Text { (F64(count) / meeting).to_fixed(1) }
+pub fn in_meetings(count: Int) -> Text { (F64(count) / meeting).to_fixed(1) }
 
 // The corners of the area under the traffic, with the latest second at the right.
 fn outline(samples: [Int]) -> Text {

@@ -14,7 +14,7 @@ pub view Paintbox(report: Report) {
         class="ghost small paint-{dab.color.name}"
         aria-label={label}
         data-tip={label}
-        aria-pressed={report.followed == dab.name}
+        aria-pressed={report.followed?.ant.name() == dab.name}
         on.click={play.ask(:follow(dab.name))}
       >
         <i class="dab"></i>"{dab.name.number}"

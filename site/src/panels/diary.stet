@@ -1,0 +1,47 @@
+// An ant's totals, and her diary with the latest event first.
+import ../rules/clock { Tick }
+import ../rules/forager { ration }
+import ../watching/diary { Diary, Event }
+import ./inspector { in_meetings }
+
+pub view Journal(diary: Diary) {
+  <dl class="totals">
+    <div><dt>"Trips"</dt><dd>{diary.trips.with_commas()}</dd></div>
+    <div><dt>"Seeds home"</dt><dd>{diary.seeds.with_commas()}</dd></div>
+    <div><dt>"Rations spent"</dt><dd>{in_rations(diary.spent)}</dd></div>
+    <div><dt>"Earned"</dt><dd>{in_rations(diary.earned())}</dd></div>
+  </dl>
+  if diary.entries.is_empty() { <p class="blank">"Her diary is empty so far."</p> }
+  <ol class="diary">
+    for k, entry in diary.entries.reversed() key k {
+      <li><small>{when(entry.tick)}</small>" "<span>{words(entry.event)}</span></li>
+    }
+  </ol>
+}
+
+pub fn in_rations(drops: Int) -> Text { (F64(drops) / ration).to_fixed(2) }
+
+fn when(tick: Tick) -> Text {
+  "Day {clock.day(tick) + 1}, {clock.time_of_day(tick) / clock.ticks_per_second} s"
+}
+
+fn words(event: Event) -> Text {
+  match event {
+    :left_as_scout => "Left as a scout."
+    :left(count, threshold) => "Left at {in_meetings(count)} of {in_meetings(threshold)}."
+    :found_seed => "Found a seed."
+    :was_held => "Was held."
+    :dropped_seed => "Dropped her seed."
+    :came_home(true, spent) => "Came home loaded, and spent {in_rations(spent)} rations."
+    :came_home(false, spent) => "Came home empty-handed, and spent {in_rations(spent)} rations."
+  }
+}
+
+test words {
+  :left(1799, 1500)       => "Left at 1.8 of 1.5."
+  :left_as_scout          => "Left as a scout."
+  :came_home(true, 601)   => "Came home loaded, and spent 0.60 rations."
+  :came_home(false, 1000) => "Came home empty-handed, and spent 1.00 rations."
+}
+
+expect when(2399) == "Day 1, 79 s" and when(2400) == "Day 2, 0 s" and in_rations(1300) == "1.30"
