@@ -98,14 +98,15 @@ main {
 
 .chart { display: block; width: 100%; height: 3rem; border-radius: 4px; background: rgb(255 255 255 / 0.07); fill: #e9a65a; }
 
-/* Her card keeps its size whatever she's doing, so that the clearing doesn't jump about. */
 .ant { display: flex; flex-direction: column; overflow: hidden; }
-.ant:not(.compact) { grid-area: ant; width: 17.5rem; height: 30rem; }
+.ant:not(.compact) { grid-area: ant; width: 17.5rem; }
 .ant header { gap: 0.4rem; }
 .ant h2 { line-height: 1.1; }
 .ant h2 small { display: block; font-family: var(--font-sans); font-weight: 400; }
 .ant .now { flex: none; display: grid; align-content: start; gap: 0.3rem; min-height: 9.6rem; }
-.ant .leaf { flex: 1 1 0; min-height: 0; margin: 0 -0.4rem; padding: 0 0.4rem; overflow-y: auto; gap: 0.2rem; }
+.ant .leaf { flex: auto; min-height: 0; margin: 0 -0.4rem; padding: 0 0.4rem; overflow-y: auto; gap: 0.2rem; }
+
+/* A compact card keeps its size whatever she's doing, so that the clearing doesn't jump about. */
 .ant.compact { height: 17.5rem; gap: 0.2rem; padding-block: 0.3rem 0.5rem; }
 .ant.compact .now { min-height: 0; }
 .ant [role="tablist"] { flex: none; margin: 0; }

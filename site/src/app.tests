@@ -1,11 +1,14 @@
 import shading { Vec2, direction, vec2 }
-import test_tabs { open_blank_tab, role, wait }
+import test_tabs { BoundingBox, TestColor, css, open_blank_tab, role, wait }
+import ./art/doorway
 import ./rules/colony { Colony }
 import ./rules/desert { Desert }
 import ./rules/forager { Forager }
 import ./rules/meadow { Species }
 import ./rules/wind
+import ./session { Spot }
 import ./viewer { Viewer, canvas, is_blue, is_dark, is_gold, is_ivory, is_sand }
+import ./watching/paints { Color }
 
 with test_tabs
 
@@ -287,4 +290,93 @@ test "a browser without WebGPU is told so" {
   tab.visit("/")
   wait(50ms)
   expect tab.texts(role(:alert)) == ["This page needs WebGPU."]
+}
+
+// ## Painted ants
+
+fn paint_in(seen: TestColor) -> Color? {
+  if seen.r > 235 and seen.g < 110 and seen.b > 170 { return :pink }
+  if seen.r < 150 and seen.g > 235 and seen.b < 90 { return :green }
+  if seen.r < 90 and seen.g > 195 and seen.b > 235 { :blue } else { none }
+}
+
+// At how many of sixteen places on her ring the kth painted ant's own color is seen.
+fn ring_of(viewer: Viewer, k: Int) -> Int {
+  (ant, session) = (viewer.twin.paints.ants[k], viewer.twin)
+  nest = session.desert.colonies[ant.nest]
+  at = doorway.figure_of(nest, ant.watch.number, F32(session.unspent), 0)?.at else nest.home.at
+  point = session.camera.view().size.x / F32(session.camera.width)
+  radius = max(7.5, 10 * point) + F32(k) * 5 * point
+  places = List.filled_by(16, turn => at + direction(F32(turn) * 0.39) * radius)
+  places.count(place => paint_in(viewer.color_at(place)) == ant.color)
+}
+
+test "three ants of one doorway can be told apart, close up and from afar" {
+  set_time_limit(300s)
+  var viewer = Viewer()
+  for _ in 0..3 { viewer.press("a", :follow_an_ant) }
+  viewer.settle()
+  for k in 0..3 { expect ring_of(viewer, k) > 8 }
+
+  // From here the rings cross one another, and only the last is whole.
+  viewer.press("escape", :leave_nest)
+  viewer.settle()
+  expect ring_of(viewer, 0) >= 4 and ring_of(viewer, 1) >= 4 and ring_of(viewer, 2) == 16
+}
+
+// Lets the page and its twin run fast, and checks on each frame that nothing covers her.
+fn hurry_in_view(edit viewer: Viewer, seconds: Int) {
+  viewer.tab.press("f")
+  wait(1s * seconds)
+  viewer.tab.press("p")
+  (panels, clearing) =
+    (viewer.tab.bounding_boxes(css(".panel")), viewer.tab.bounding_box(css("#clearing")))
+  for _ in 0..seconds * 16 {
+    viewer.twin.advance(1.0 / 16, :fast)
+    (x, y) = viewer.pixel_of(viewer.twin.followed_place() else panic("nobody is followed"))
+    her = BoundingBox { x: x - 40, y: y - 40, width: 80, height: 80 }
+    expect clearing.overlaps(BoundingBox { x, y, width: 1, height: 1 })
+    expect panels.all(panel => not panel.overlaps(her))
+  }
+}
+
+test "an ant of the nest nearest a corner stays in view, in her color, through a trip at night" {
+  set_time_limit(600s)
+  (width, height) = each((390, 800), (1280, 800))
+  var viewer = Viewer(width: 1280, height: 800)
+
+  // One slow frame puts both partway through a tick, where rounding can't put them out of step.
+  viewer.tab.press("l")
+  wait(1s / 16)
+  viewer.tab.press("p")
+  viewer.twin.advance(1.0 / 16, :slow)
+
+  // Unless it's fed, this nest has stalled by nightfall.
+  viewer.tab.point_at(canvas, 1240, 80)
+  for _ in 0..12 {
+    viewer.tab.pointer_down()
+    viewer.tab.pointer_up()
+    viewer.twin.obey(:tap(Spot { x: 1240, y: 80 }))
+  }
+
+  wait(130ms)
+  viewer.tab.resize(width, height)
+  viewer.twin.camera.resize(F64(width), F64(height))
+  for _ in 0..6 { viewer.press("n", :visit_next(1)) }
+  viewer.tab.press("f")
+  wait(9s)
+  viewer.tab.press("p")
+  for _ in 0..9 * 16 { viewer.twin.advance(1.0 / 16, :fast) }
+  for _ in 0..3 { viewer.press("a", :follow_an_ant) }
+  viewer.settle()
+
+  for seconds in [1, 2] {
+    hurry_in_view(edit viewer, seconds)
+    viewer.settle()
+    expect viewer.tab.is_visible("Day 1, night") and ring_of(viewer, 2) == 16
+  }
+
+  watch = viewer.twin.paints.ants[2].watch
+  expect watch.diary.trips > 0
+  expect viewer.tab.texts(css(".ant h2")) == ["Ant {watch.number} of Mallow nest 6"]
 }

@@ -1,10 +1,11 @@
 // Helpers for the tests that look at the page.
+import page { Rect }
 import shading { Vec2, vec2 }
 import test_tabs { BrowserTab, TestColor, css, open_blank_tab, wait }
 import extra/gestures { Motion }
 import ./camera { Camera }
 import ./play
-import ./session { Session }
+import ./session { Order, Session }
 
 pub const canvas = css("canvas")
 
@@ -13,16 +14,16 @@ pub const canvas = css("canvas")
 pub data Viewer { tab: BrowserTab, twin: Session }
 
 // A GPU in software is slow, so the tab only draws when a test asks it to.
-pub fn Viewer.new() -> Viewer {
+pub fn Viewer.new(width: Int = 800, height: Int = 500) -> Viewer {
   tab = open_blank_tab()
   tab.add_gpu()
-  tab.resize(800, 500)
+  tab.resize(width, height)
   tab.set_frame_rate(16)
   tab.set_reduced_motion(true)
   tab.visit("/")
   tab.set_gpu_drawing(false)
   wait(130ms)
-  Viewer { tab, twin: Session(play.luck, Camera(800, 500)) }
+  Viewer { tab, twin: Session(play.luck, Camera(F64(width), F64(height))) }
 }
 
 pub fn Viewer.draw(self) {
@@ -33,7 +34,7 @@ pub fn Viewer.draw(self) {
 
 pub fn Viewer.pixel_of(self, at: Vec2) -> (F64, F64) {
   view = @twin.camera.view()
-  pixel = (at - view.top_left) / view.size * vec2(800, 500)
+  pixel = (at - view.top_left) / view.size * vec2(F32(@twin.camera.width), F32(@twin.camera.height))
   (F64(pixel.x), F64(pixel.y))
 }
 
@@ -68,6 +69,22 @@ fn Viewer.drag(edit self, dx: F64, dy: F64) {
   @tab.point_at(canvas, 400 + dx, 250 + dy)
   @tab.pointer_up()
   @twin.camera.follow(Motion { x: 400 + dx, y: 250 + dy, dx, dy })
+}
+
+// Presses a key, and gives the twin the order that it stands for.
+pub fn Viewer.press(edit self, key: Str, order: Order) {
+  @tab.press(key)
+  wait(250ms)
+  @twin.obey(order)
+  box = @tab.bounding_box(css("#clearing"))
+  @twin.camera.clearing = Rect { x: box.x, y: box.y, width: box.width, height: box.height }
+}
+
+// Waits, paused, until both cameras have come to rest, and then draws.
+pub fn Viewer.settle(edit self) {
+  wait(2s)
+  for _ in 0..20 { @twin.advance(0.1, :paused) }
+  @draw()
 }
 
 pub fn is_dark(color: TestColor) -> Bool { color.r < 145 and color.g < 70 and color.b < 70 }

@@ -3,7 +3,7 @@
 import math { pi }
 import shading { Quad, Rgba, Vec2, exp, rgb, saturate, sin, smoothstep }
 import ../rules/colony { Colony }
-import ../rules/door { Ant }
+import ../rules/door { Ant, Number }
 import ./ants { Figure }
 import ./nests { crater_radius }
 import ./seeds { gold }
@@ -23,17 +23,26 @@ pub fn add_gauges(edit gauges: List<Gauge>, nest: Colony) {
   }
 }
 
-// An ant edges forward and fidgets as her count grows.
 pub fn add_waiters(edit figures: List<Figure>, nest: Colony, seconds: F32) {
-  for place, ant in nest.door.doorway() {
-    (outward, eagerness) = (colony.facing(place), readiness(ant))
-    figures.push(Figure {
-      at: nest.home.at + outward * (8.6 + eagerness * 2),
-      heading: outward,
-      stride: sin(seconds * 11 + F32(ant.threshold)) * (0.1 + eagerness),
-      size: 0.95,
-    })
+  for place in 0..nest.door.doorway().size { figures.push(waiter(nest, place, seconds)) }
+}
+
+// An ant edges forward and fidgets as her count grows.
+fn waiter(nest: Colony, place: Size, seconds: F32) -> Figure {
+  ant = nest.door.waiting[place]
+  (outward, eagerness) = (colony.facing(place), readiness(ant))
+  Figure {
+    at: nest.home.at + outward * (8.6 + eagerness * 2),
+    heading: outward,
+    stride: sin(seconds * 11 + F32(ant.threshold)) * (0.1 + eagerness),
+    size: 0.95,
   }
+}
+
+// How one ant is drawn, in the doorway or beyond it. It's none while she's below ground.
+pub fn figure_of(nest: Colony, number: Number, progress: F32, seconds: F32) -> Figure? {
+  if nest.forager(number) is some(ant) { return Figure.of(ant, progress) }
+  waiter(nest, try nest.door.doorway().find_where(ant => ant.number == number), seconds)
 }
 
 pub fn Gauge.quad(self) -> Quad {

@@ -12,6 +12,7 @@ import ./doorway { Gauge }
 import ./flowers { Flower }
 import ./light { Light }
 import ./nests { Nest }
+import ./paint { Mark }
 import ./sand
 import ./seeds
 import ./shade { Shade }
@@ -33,6 +34,7 @@ pub fn draw(session: Session, canvas: HTMLCanvasElement) {
     draw_seeds(edit pass, session, stage)
     draw_ants(edit pass, session, stage)
     draw_weather(edit pass, session, stage)
+    draw_paint(edit pass, session, stage)
   })
 }
 
@@ -166,5 +168,21 @@ fn draw_weather(edit pass: RenderPass, session: Session, stage: Stage) {
   pass.fill_with_alpha(
     :multiply,
     pixel => weather.tint_at(pixel.position_2d(), pixel.uv, stage).opaque(),
+  )
+}
+
+// This goes over the weather, so that no cloud or dust devil hides a painted ant.
+fn draw_paint(edit pass: RenderPass, session: Session, stage: Stage) {
+  point = stage.view.size.x / F32(session.camera.width)
+  marks = session.paints.ants.map(ant => {
+    nest = session.desert.colonies[ant.nest]
+    figure = doorway.figure_of(nest, ant.watch.number, F32(session.unspent), stage.seconds)
+    Mark.of(ant.color, figure, nest.home.at, point)
+  })
+  pass.draw_quads(
+    gpu.Buffer.of(marks),
+    :premultiplied,
+    mark => mark.quad(),
+    (pixel, mark) => mark.color_at(pixel.position_2d(), stage),
   )
 }

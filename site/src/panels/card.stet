@@ -5,7 +5,7 @@ import ../report { Dab, Followed, Visit }
 import ../rules/forager { ration }
 import ../watching/doing { Doing }
 import ./count_chart { CountChart }
-import ./diary { Journal, in_rations }
+import ./diary { Entries, Journal, in_rations }
 import ./inspector { Close, Inspector, Nest, in_meetings }
 
 const roomy = "(min-width: 1000px) and (min-height: 680px)"
@@ -66,7 +66,11 @@ pub view Card(her: Followed, visit: Visit, painted: [Dab]) {
       </tabs.Tabs>
       <tabs.Panel id="ant" class="leaf" on.keydown={keep_arrows(event)}>
         match @leaf {
-          :now => <Now her={her}/>
+          :now => {
+            entries = her.ant.watch.diary.entries
+            <Now her={her}/>
+            <Entries entries={entries[max(entries.size - 3, 0)..]}/>
+          }
           :diary => <Journal diary={her.ant.watch.diary}/>
           :nest => <Nest visit={visit} painted={painted}/>
         }

@@ -1,7 +1,7 @@
 // An ant's totals, and her diary with the latest event first.
 import ../rules/clock { Tick }
 import ../rules/forager { ration }
-import ../watching/diary { Diary, Event }
+import ../watching/diary { Diary, Entry, Event }
 import ./inspector { in_meetings }
 
 pub view Journal(diary: Diary) {
@@ -12,8 +12,12 @@ pub view Journal(diary: Diary) {
     <div><dt>"Earned"</dt><dd>{in_rations(diary.earned())}</dd></div>
   </dl>
   if diary.entries.is_empty() { <p class="blank">"Her diary is empty so far."</p> }
+  <Entries entries={diary.entries}/>
+}
+
+pub view Entries(entries: [Entry]) {
   <ol class="diary">
-    for k, entry in diary.entries.reversed() key k {
+    for k, entry in entries.reversed() key k {
       <li><small>{when(entry.tick)}</small>" "<span>{words(entry.event)}</span></li>
     }
   </ol>
