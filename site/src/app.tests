@@ -3,10 +3,11 @@ import test_tabs { BoundingBox, TestColor, css, open_blank_tab, role, wait }
 import ./art/doorway
 import ./rules/colony { Colony }
 import ./rules/desert { Desert }
+import ./rules/door { Number }
 import ./rules/forager { Forager }
 import ./rules/meadow { Species }
 import ./rules/wind
-import ./session { Spot }
+import ./session { Session, Spot }
 import ./viewer { Viewer, canvas, is_blue, is_dark, is_gold, is_ivory, is_sand }
 import ./watching/paints { Color }
 
@@ -89,13 +90,16 @@ test "a dropped seed is drawn on the rim while it waits to sprout" {
   expect is_ivory(viewer.color_at(seed.at))
 }
 
-// The places in a doorway whose ants have counted something, and that no forager is in front of.
-fn clear_places(nest: Colony) -> List<Int> {
+// The places in a doorway whose ants have counted something, and that no forager or spark is in
+// front of.
+fn clear_places(nest: Colony, session: Session) -> List<Int> {
   var places = List<Int>()
   for place, ant in nest.door.doorway() {
     wedge = nest.home.at + colony.facing(place) * 18
     is_clear = nest.outside.all(other => other.walk.distance_to(wedge) > 13)
-    if place <= 4 and ant.count > 400 and is_clear { places.push(place) }
+    is_sparked =
+      session.sparks.lit.any(spark => session.desert.colonies[spark.ant.nest].home == nest.home)
+    if place <= 4 and ant.count > 400 and is_clear and not is_sparked { places.push(place) }
   }
 
   places
@@ -104,11 +108,12 @@ fn clear_places(nest: Colony) -> List<Int> {
 test "each ant in a doorway is drawn, with a wedge that's as long as her count" {
   set_time_limit(300s)
   var viewer = Viewer()
-  nest = viewer.twin.desert.colonies.max_by(other => clear_places(other).size) else return
+  nest =
+    viewer.twin.desert.colonies.max_by(other => clear_places(other, viewer.twin).size) else return
   viewer.zoom_in_on(nest.home.at + vec2(0, 12))
 
-  expect clear_places(nest).size >= 3
-  for place in clear_places(nest) {
+  expect clear_places(nest, viewer.twin).size >= 3
+  for place in clear_places(nest, viewer.twin) {
     (ant, outward) = (nest.door.waiting[place], colony.facing(place))
     fill = min(F32(ant.count) / F32(ant.threshold), 1)
     tip = 16.2 + 9.8 * fill
@@ -379,4 +384,24 @@ test "an ant of the nest nearest a corner stays in view, in her color, through a
   watch = viewer.twin.paints.ants[2].watch
   expect watch.diary.trips > 0
   expect viewer.tab.texts(css(".ant h2")) == ["Ant {watch.number} of Mallow nest 6"]
+}
+
+// The ants of a nest who have lately met a loaded sister.
+fn sparked(session: Session, nest: Size) -> List<Number> {
+  session.sparks.lit.filter(spark => spark.ant.nest == nest).map(spark => spark.ant.number)
+}
+
+test "close up, the ants that a loaded sister has just passed are sparked, and the others aren't" {
+  set_time_limit(300s)
+  var viewer = Viewer()
+  (nest, lit) = (copy viewer.twin.desert.colonies[1], sparked(viewer.twin, 1))
+  viewer.zoom_in_on(nest.home.at + vec2(0, 5))
+
+  // Those who left at the meeting have taken their sparks with them.
+  expect lit.size == 5 and nest.outside.count(ant => lit.has(ant.number)) == 2
+  for number in lit + nest.door.doorway().map(ant => ant.number) {
+    her = doorway.figure_of(nest, number, 0, 0) else panic("she's below ground")
+    color = viewer.color_at(her.at)
+    expect (color.r > 220 and color.b > 220) == lit.has(number)
+  }
 }

@@ -9,6 +9,7 @@ import ./rules/land
 import ./traffic { Traffic }
 import ./trails { Trails }
 import ./watching/paints { Name, Paints }
+import ./watching/sparks { Sparks }
 
 // The desert runs for a while before it's shown, so that the first picture has traffic in it.
 const head_start = 27 * clock.ticks_per_second
@@ -62,6 +63,7 @@ pub type Session {
   pub readonly desert: Desert,
   pub readonly trails: Trails,
   pub readonly traffic: Traffic,
+  pub readonly sparks: Sparks,
   pub readonly paints: Paints,
   pub camera: Camera,
   pub readonly visited: Size? = none,
@@ -77,6 +79,7 @@ pub fn Session.new(luck: Int, camera: Camera) -> Session {
     desert: Desert(luck),
     trails: Trails(),
     traffic: Traffic(),
+    sparks: Sparks(),
     paints: Paints(),
     camera,
   }
@@ -226,6 +229,7 @@ fn Session.tick(edit self) {
   hand = @desert.hand
   @desert.step()
   @paints.follow(@desert, hand)
+  @sparks.follow(@desert)
   @trails.follow(@desert)
   @traffic.follow(@desert)
 }

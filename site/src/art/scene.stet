@@ -4,11 +4,15 @@ import gpu
 import graphics { Frame, Grid, RenderPass }
 import shading { black }
 import ../rules/clock
+import ../rules/colony
+import ../rules/forager
 import ../rules/wind
 import ../session { Session }
 import ../trails
+import ../watching/sparks
 import ./ants { Figure }
 import ./doorway { Gauge }
+import ./flash { Flash }
 import ./flowers { Flower }
 import ./light { Light }
 import ./nests { Nest }
@@ -19,6 +23,9 @@ import ./shade { Shade }
 import ./shrubs { Leaf }
 import ./stage { Stage }
 import ./weather
+
+// Sparks are drawn while the window's shorter side shows fewer of the desert's units than this.
+const close_up: F32 = 400
 
 pub fn draw(session: Session, canvas: HTMLCanvasElement) {
   frame = Frame.new(canvas)
@@ -33,6 +40,7 @@ pub fn draw(session: Session, canvas: HTMLCanvasElement) {
     draw_hand(edit pass, session, stage)
     draw_seeds(edit pass, session, stage)
     draw_ants(edit pass, session, stage)
+    draw_sparks(edit pass, session, stage)
     draw_weather(edit pass, session, stage)
     draw_paint(edit pass, session, stage)
   })
@@ -155,6 +163,28 @@ fn draw_ants(edit pass: RenderPass, session: Session, stage: Stage) {
     :premultiplied,
     figure => figure.quad(),
     (pixel, figure) => figure.color_at(pixel.position_2d(), stage),
+  )
+}
+
+fn draw_sparks(edit pass: RenderPass, session: Session, stage: Stage) {
+  if min(stage.view.size.x, stage.view.size.y) >= close_up { return }
+  var flashes = List<Flash>()
+  for spark in session.sparks.lit {
+    nest = session.desert.colonies[spark.ant.nest]
+    if not stage.shows(nest.home.at, 40) { continue }
+    her = doorway.figure_of(nest, spark.ant.number, F32(session.unspent), stage.seconds) else continue
+    flashes.push(Flash {
+      from: nest.home.at + colony.facing(spark.entrance) * forager.doorway_radius,
+      at: her.at,
+      left: 1 - F32(session.ticks() - F64(spark.since)) / sparks.lifetime,
+    })
+  }
+
+  pass.draw_quads(
+    gpu.Buffer.of(flashes),
+    :premultiplied,
+    flash => flash.quad(),
+    (pixel, flash) => flash.color_at(pixel.position_2d(), stage),
   )
 }
 
