@@ -96,10 +96,15 @@ main {
 .doorway .bar { position: absolute; inset: auto 0 0; border-radius: 4px; background: linear-gradient(#ffe27a, #ff8a2a); transition: height 0.1s linear; }
 .doorway .line { position: absolute; left: -1px; right: -1px; border-top: 2px solid #fff; }
 
-.chart { display: block; width: 100%; height: 3rem; border-radius: 4px; background: rgb(255 255 255 / 0.07); fill: #e9a65a; }
+.chart { display: block; width: 100%; height: 4rem; overflow: visible; border-radius: 4px; background: rgb(255 255 255 / 0.07); fill: #8a5a35; }
+.chart rect { fill: rgb(130 160 255 / 0.4); shape-rendering: crispEdges; }
+.chart polyline { fill: none; stroke-width: 1.5; stroke-linejoin: round; vector-effect: non-scaling-stroke; }
+.chart .returns { stroke: #ffd166; }
+.chart .departures { stroke: #7fe3d4; }
 
 .ant { display: flex; flex-direction: column; overflow: hidden; }
 .ant:not(.compact) { grid-area: ant; width: 17.5rem; }
+.ant:not(.compact) .leaf { min-height: 5rem; }
 .ant header { gap: 0.4rem; }
 .ant h2 { line-height: 1.1; }
 .ant h2 small { display: block; font-family: var(--font-sans); font-weight: 400; }
@@ -112,6 +117,7 @@ main {
 .ant [role="tablist"] { flex: none; margin: 0; }
 .ant [role="tab"] { flex: 1; justify-content: center; min-height: 2rem; padding-block: 0; }
 main:has(.compact) .title { display: none; }
+main:has(.compact) .toasts { --toasts-inset: auto var(--edge) var(--edge) auto; }
 
 .counts { display: block; width: 100%; border-radius: 4px; background: rgb(255 255 255 / 0.07); fill: none; stroke-width: 4; }
 .counts polyline { stroke: var(--paint); stroke-linejoin: round; }
@@ -121,6 +127,10 @@ main:has(.compact) .title { display: none; }
 .counts .empty-handed { stroke: #b9c4d6; stroke-width: 3; }
 .key { white-space: nowrap; }
 .key::before { content: ""; display: inline-block; box-sizing: border-box; width: 0.6rem; height: 0.6rem; margin: 0 0.25rem 0 0.2rem; }
+.key.outside::before { background: #8a5a35; }
+.key.held::before { background: rgb(130 160 255 / 0.55); }
+.key.returns::before, .key.departures::before { height: 2px; vertical-align: middle; background: #ffd166; }
+.key.departures::before { background: #7fe3d4; }
 .key.loaded::before { border-radius: 50%; background: #ffd166; }
 .key.empty-handed::before { border: 1.5px solid #b9c4d6; border-radius: 50%; }
 
@@ -149,7 +159,8 @@ main:has(.compact) .title { display: none; }
   .title p { display: none; }
   .inspector { gap: 0.2rem; padding-block: 0.3rem 0.5rem; }
   .nest .mood { min-height: 0; font-size: 0.75rem; }
-  .doorway, .chart { height: 2.5rem; gap: 3px; }
+  .doorway { height: 2.5rem; gap: 3px; }
+  .chart { height: 3rem; }
   .ledger { padding: 0.5rem 0.6rem; --beside-sign: 0.2rem; }
   .ledger dt { font-size: 0.62rem; }
   .ledger dd { min-width: 0; font-size: 0.8rem; }

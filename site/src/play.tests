@@ -265,6 +265,20 @@ test "a press on a nest holds up its ants and scatters nothing, and lifting it l
   expect tab.texts(css(".mood")) == ["Seeds are on their way home."]
 }
 
+test "a hold is shaded on the nest's chart, where its loaded returns fall to nothing" {
+  set_time_limit(300s)
+  tab = open_paused()
+  tab.press("n")
+  wait(3s)
+  expect tab.count(css(".chart rect")) == 0
+  for key in ["h", "p"] { tab.press(key) }
+  wait(5500ms)
+  expect tab.count(css(".chart rect")) == 5
+    and tab.attribute(css(".chart rect:first-of-type"), "x") == "74.5"
+  returns = tab.attribute(css(".chart .returns"), "points") else ""
+  expect returns.ends_with(" 75,128 76,128 77,128 78,128 79,128") and not returns.contains("74,128")
+}
+
 test "a press still holds up the ants after a hold by the keyboard has run out" {
   set_time_limit(300s)
   tab = open_paused()

@@ -6,6 +6,7 @@ import ./rules/door { Ant }
 import ./rules/forager { ration }
 import ./rules/meadow { Species }
 import ./session { Session }
+import ./traffic { Sample }
 import ./watching/doing { Doing }
 import ./watching/paints { Color, Name, Painted }
 
@@ -26,8 +27,8 @@ pub data Dab { name: Name, color: Color }
 
 pub data Followed { ant: Painted, doing: Doing }
 
-// `number` counts from 1, `rations` is how many ants the water would send out, and `traffic` is how
-// many were outside at each second.
+// `number` counts from 1, `rations` is how many ants the water would send out, and `traffic` has a
+// sample for each second.
 pub data Visit {
   number: Int,
   species: Species,
@@ -36,7 +37,7 @@ pub data Visit {
   outside: Int,
   stored: Int,
   rations: Int,
-  traffic: List<Int>,
+  traffic: List<Sample>,
 }
 
 pub table Mood | sentence: Str {

@@ -231,5 +231,5 @@ fn Session.tick(edit self) {
   @paints.follow(@desert, hand)
   @sparks.follow(@desert)
   @trails.follow(@desert)
-  @traffic.follow(@desert)
+  @traffic.follow(@desert, hand)
 }

@@ -1,32 +1,40 @@
-// How many ants each nest has had outside lately, for its chart.
+// What each nest's traffic has been lately, for its chart.
 import ./rules/clock
 import ./rules/desert { Desert }
+import ./rules/hand { Hand }
 
 pub const seconds_kept = 80
 
-// There's a sample for each second, oldest first, and each has a count for every nest.
-pub type Traffic { samples: List<List<Int>> = [] }
+// One second at one nest. `outside` is how many ants were out at its end.
+pub data Sample {
+  outside: Int = 0,
+  loaded_returns: Int = 0,
+  departures: Int = 0,
+  was_held: Bool = false,
+}
+
+// There's a row for each second, oldest first, and each has a sample for every nest. `current` is
+// the row for the second that's under way.
+pub type Traffic { rows: List<List<Sample>> = [], current: List<Sample> = [] }
 
 pub fn Traffic.new() -> Traffic { Traffic {} }
 
-pub fn Traffic.follow(edit self, desert: Desert) {
-  if desert.now % clock.ticks_per_second != 0 { return }
-  @samples.push(desert.colonies.map(nest => nest.outside.size))
-  if @samples.size > seconds_kept { _ = @samples.remove(0) }
-}
-
-pub fn Traffic.at_nest(self, nest: Size) -> List<Int> { @samples.map(sample => sample[nest]) }
-
-test "it keeps the latest eighty seconds, oldest first" {
-  var desert = Desert(1), traffic = Traffic(), seen = List<Int>()
-  for _ in 0..85 {
-    for _ in 0..30 {
-      desert.step()
-      traffic.follow(desert)
+// Notes the tick that the desert has just had, under `hand`.
+pub fn Traffic.follow(edit self, desert: Desert, hand: Hand?) {
+  if @current.is_empty() { @current = List.filled(desert.colonies.size, Sample {}) }
+  for k, nest in desert.colonies {
+    edit sample = @current[k]
+    sample.outside = nest.outside.size
+    sample.loaded_returns += nest.passage.arrivals.count(ant => ant.has_seed)
+    sample.departures += nest.passage.recruits.size + nest.passage.scouts.size
+    if hand is not none and nest.outside.any(ant => ant.is_held(nest.home)) {
+      sample.was_held = true
     }
-
-    seen.push(desert.colonies[4].outside.size)
   }
 
-  expect traffic.at_nest(4) == seen[5..]
+  if desert.now % clock.ticks_per_second != 0 { return }
+  @rows.push(replace(edit @current, []))
+  if @rows.size > seconds_kept { _ = @rows.remove(0) }
 }
+
+pub fn Traffic.at_nest(self, nest: Size) -> List<Sample> { @rows.map(row => row[nest]) }

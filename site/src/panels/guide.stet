@@ -27,6 +27,10 @@ pub view Guide() {
       <li>
         "Hold for longer. Impatient ants drop their seeds, and plant a ring around your hand."
       </li>
+      <li>
+        "Follow an ant, or choose her bar in a nest. At quarter speed, watch loaded sisters spark her "
+        "until she leaves. Then hold her up on her way home, and read her diary."
+      </li>
       <li>"Drag to move, and scroll or pinch to zoom. The arrow keys, + and − do that too."</li>
     </ul>
     <shortcuts.Sheet commands={keys.commands}/>

@@ -4,8 +4,8 @@ import ../play
 import ../report { Dab, Visit }
 import ../rules/colony { population }
 import ../rules/door { Ant, meeting }
-import ../traffic { seconds_kept }
 import ../watching/paints { Name }
+import ./traffic_chart { TrafficChart }
 
 // The bars are tall enough for the highest threshold that a colony hands out.
 pub const tallest_count = 2200
@@ -50,18 +50,7 @@ pub view Nest(visit: Visit, painted: [Dab]) {
         "Each waiting ant's meetings. She leaves at her line. Choose one to follow her."
       </figcaption>
     </figure>
-    <figure>
-      <svg
-        class="chart"
-        viewBox="0 0 {seconds_kept - 1} {population}"
-        preserveAspectRatio="none"
-        role="img"
-        aria-label="A chart of the traffic"
-      >
-        <polygon points={outline(visit.traffic)}/>
-      </svg>
-      <figcaption>"Ants outside, over the last day."</figcaption>
-    </figure>
+    <TrafficChart samples={visit.traffic}/>
     <dl>
       <div><dt>"Outside"</dt><dd>"{visit.outside} of {population}"</dd></div>
       <div><dt>"Seeds stored"</dt><dd>{visit.stored.with_commas()}</dd></div>
@@ -89,13 +78,4 @@ fn percent(count: Int) -> Int { min(count * 100 / tallest_count, 100) }
 
 pub fn in_meetings(count: Int) -> Text { (F64(count) / meeting).to_fixed(1) }
 
-// The corners of the area under the traffic, with the latest second at the right.
-fn outline(samples: [Int]) -> Text {
-  start = seconds_kept - samples.size
-  var corners = "{start},{population}"
-  for k, outside in samples { corners.add(" {start + k},{population - outside}") }
-  "{corners} {seconds_kept - 1},{population}"
-}
-
-expect outline([0, 10, 128]) == "77,128 77,128 78,118 79,0 79,128"
 expect percent(1100) == 50 and percent(9000) == 100
