@@ -4,7 +4,17 @@ import widgets/shortcuts { Command }
 import ./panels/guide
 import ./play
 
-pub type Key = scatter | hold | next_nest | follow | leave_nest | pause | slow | fast | skip_to_dawn | guide
+pub type Key =
+  | scatter
+  | hold
+  | next_nest
+  | follow
+  | leave_nest
+  | pause
+  | slow
+  | fast
+  | skip_to_dawn
+  | guide
 
 pub const commands: List<Command<Key>> = [
   Command { id: :scatter, label: "Scatter seeds in the middle", keys: "s" },

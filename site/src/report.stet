@@ -67,7 +67,10 @@ pub fn Report.of(session: Session) -> Report {
 
 fn followed_in(session: Session) -> Followed? {
   name = try session.followed
-  Followed { ant: try session.paints.find(name), doing: Doing.of(session.desert.colonies[name.nest], name.number) }
+  Followed {
+    ant: try session.paints.find(name),
+    doing: Doing.of(session.desert.colonies[name.nest], name.number),
+  }
 }
 
 fn Visit.of(session: Session, position: Size) -> Visit {

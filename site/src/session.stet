@@ -10,6 +10,7 @@ import ./traffic { Traffic }
 import ./trails { Trails }
 import ./watching/paints { Name, Paints }
 import ./watching/sparks { Sparks }
+import ./watching/watch
 
 // The desert runs for a while before it's shown, so that the first picture has traffic in it.
 const head_start = 27 * clock.ticks_per_second
@@ -94,6 +95,18 @@ pub fn Session.ticks(self) -> F64 { F64(@desert.now) + @unspent }
 pub fn Session.obey(edit self, order: Order) {
   // Whatever came before it, a press gets the whole of its time.
   claim if order is :hold(_) { @desert.hand?.since == @desert.now }
+
+  // Watching changes nothing: only seeds and the hand reach the desert.
+  claim identical(@desert, old @desert)
+    or order is :tap(_)
+      | :scatter_in_middle
+      | :hold(_)
+      | :move_hand(_)
+      | :let_go
+      | :toggle_hold_in_middle
+
+  // Paint and diaries outlast everything but washing.
+  claim identical(@paints, old @paints) or order is :follow(_) | :follow_an_ant | :wash_off(_)
 
   match order {
     :move(motion) => @move(motion)
@@ -225,7 +238,25 @@ fn Session.aim_camera(edit self, seconds: F64) {
   }
 }
 
+fn after_a_tick(take desert: Desert) -> Desert {
+  desert.step()
+  desert
+}
+
 fn Session.tick(edit self) {
+  // The next desert depends on this one alone, whoever is painted or followed.
+  claim identical(@desert, after_a_tick(old @desert))
+
+  // Every painted ant's diary hears of every tick.
+  claim @paints.ants.size == old @paints.ants.size and every k, before in old @paints.ants {
+    watch.is_told(
+      before.watch.number,
+      @desert.colonies[before.nest].passage,
+      before.watch.diary,
+      @paints.ants[k].watch.diary,
+    )
+  }
+
   hand = @desert.hand
   @desert.step()
   @paints.follow(@desert, hand)

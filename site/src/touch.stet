@@ -40,7 +40,9 @@ fn move(event: PointerEvent) {
     hold_soon.stop()
 
     // Two fingers never lift at once, and the last one's slip shouldn't stop following an ant.
-    play.ask(:move(if @has_pinched { gestures.Motion { ..motion, pointer_count: 2 } } else { motion }))
+    play.ask(
+      :move(if @has_pinched { gestures.Motion { ..motion, pointer_count: 2 } } else { motion })
+    )
   }
 }
 

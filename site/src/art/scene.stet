@@ -172,7 +172,8 @@ fn draw_sparks(edit pass: RenderPass, session: Session, stage: Stage) {
   for spark in session.sparks.lit {
     nest = session.desert.colonies[spark.ant.nest]
     if not stage.shows(nest.home.at, 40) { continue }
-    her = doorway.figure_of(nest, spark.ant.number, F32(session.unspent), stage.seconds) else continue
+    her = doorway.figure_of(nest, spark.ant.number, F32(session.unspent), stage.seconds)
+      else continue
     flashes.push(Flash {
       from: nest.home.at + colony.facing(spark.entrance) * forager.doorway_radius,
       at: her.at,
@@ -209,6 +210,7 @@ fn draw_paint(edit pass: RenderPass, session: Session, stage: Stage) {
     figure = doorway.figure_of(nest, ant.watch.number, F32(session.unspent), stage.seconds)
     Mark.of(ant.color, figure, nest.home.at, point)
   })
+
   pass.draw_quads(
     gpu.Buffer.of(marks),
     :premultiplied,

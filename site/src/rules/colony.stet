@@ -8,7 +8,10 @@ import ./forager { Forager, Home, ration }
 import ./ground { Ground }
 import ./hand { Hand }
 import ./land
-import ./laws { departures, has_met, is_calm, thresholds_are_kept, water_spent }
+import ./laws {
+  departures, departures_of, times_named, times_outside, has_met, is_calm, thresholds_are_kept,
+  water_spent,
+}
 import ./meadow { Meadow }
 import ./passage { Arrival, Passage }
 import ./walk { Walk }
@@ -103,6 +106,7 @@ pub fn Colony.step(
   @forage(edit ground, edit meadow, edit dice, hand, now)
   arrivals = @take_in_arrivals(hand, now)
   @line = proof_only(@door.waiting)
+  prove every number: Number { departures_of(number, self) == 0 }
   recruits = @send_recruits(edit dice)
   scouts = @send_scout(ground, now, edit dice)
   @passage = Passage { arrivals, recruits, scouts }
@@ -119,6 +123,10 @@ fn Colony.forage(
 ) {
   claim @seeds() + ground.size + meadow.total() == old (@seeds() + ground.size + meadow.total())
   claim thresholds_are_kept(old self, self)
+  claim every number: Number {
+    times_outside(number, self) == times_outside(number, old self)
+  }
+
   claim departures(self) == 0 and water_spent(self) >= water_spent(old self)
 
   for edit ant in @outside {
@@ -137,8 +145,23 @@ spec fn has_same_counts(before: Door, after: Door) -> Bool {
   }
 }
 
+spec fn is_among(number: Number, has_seed: Bool, water: Int, ants: [Forager]) -> Bool {
+  any ant in ants {
+    ant.number == number and ant.has_seed == has_seed and ant.water == water
+  }
+}
+
 fn Colony.take_in_arrivals(edit self, hand: Hand?, now: Tick) -> List<Arrival> {
   claim has_met(old @door.waiting, result, @door.waiting)
+  claim laws.sisters_are_passed(old @door.waiting.size, result, @door.waiting)
+  claim every number: Number {
+    result.count(ant => ant.number == number) + times_outside(number, self)
+      == times_outside(number, old self)
+  }
+
+  // Each is reported with the seed and the water that she really had.
+  claim every ant in result { is_among(ant.number, ant.has_seed, ant.water, old @outside) }
+
   claim result.count(ant => ant.has_seed) == @door.deliveries - old @door.deliveries
   claim @seeds() == old @seeds() and @trips() == old @trips()
   claim if @door.deliveries == old @door.deliveries { has_same_counts(old @door, @door) }
@@ -150,6 +173,8 @@ fn Colony.take_in_arrivals(edit self, hand: Hand?, now: Tick) -> List<Arrival> {
   var arrivals = List<Arrival>()
   while @outside.find_where(ant => ant.can_come_in(@home, hand, now)) is some(position) {
     invariant has_met(old @door.waiting, arrivals, @door.waiting)
+    invariant laws.sisters_are_passed(old @door.waiting.size, arrivals, @door.waiting)
+    invariant every ant in @outside { is_among(ant.number, ant.has_seed, ant.water, old @outside) }
 
     arrivals.push(@take_in(position, hand, now))
   }
@@ -208,6 +233,11 @@ fn Colony.send_recruits(edit self, edit dice: Dice) -> List<Ant> {
   claim @trips() - old @trips() == departures(self) - departures(old self)
   claim water_spent(self) - water_spent(old self) == @trips() - old @trips()
   claim if is_calm(old @door.waiting) { identical(self, old self) }
+  claim every number: Number {
+    departures_of(number, self) == departures_of(number, old self) + times_named(number, result)
+      and times_outside(number, self)
+        == times_outside(number, old self) + times_named(number, result)
+  }
 
   var recruits = List<Ant>()
 
@@ -254,6 +284,11 @@ fn Colony.send_scout(edit self, ground: Ground, now: Tick, edit dice: Dice) -> L
   claim water_spent(self) - water_spent(old self) == @trips() - old @trips()
   claim thresholds_are_kept(old self, self)
   claim clock.period(now) == :dawn or @outside.size == old @outside.size
+  claim every number: Number {
+    departures_of(number, self) == departures_of(number, old self) + times_named(number, result)
+      and times_outside(number, self)
+        == times_outside(number, old self) + times_named(number, result)
+  }
 
   if not @is_scouting_time(now) or @water < ration { return [] }
   ant = @door.send_scout(now) else return []

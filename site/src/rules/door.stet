@@ -87,6 +87,10 @@ pub fn passes(entrance: Place, position: Size) -> Bool {
 
 // The waiting ants that a sister would pass if she came in at `entrance`.
 pub fn Door.passed_from(self, entrance: Place) -> List<Number> {
+  claim every number: Number {
+    result.has(number) == any k, ant in @waiting { ant.number == number and passes(entrance, k) }
+  }
+
   var passed = List<Number>()
   for k, ant in @doorway() {
     if passes(entrance, k) { passed.push(ant.number) }

@@ -12,6 +12,8 @@ import ./passage { Arrival }
 pub spec fn are_kept(before: Colony, after: Colony, now: Tick) -> Bool {
   counts_fade_and_gain(before, after)
     and only_the_ready_leave(before, after)
+    and the_passage_names_them(before, after)
+    and sisters_are_passed(before.door.waiting.size, after.passage.arrivals, after.line)
     and scouts_are_few(before, after, now)
     and the_ready_do_leave(before, after)
     and thresholds_are_kept(before, after)
@@ -71,6 +73,39 @@ pub spec fn only_the_ready_leave(before: Colony, after: Colony) -> Bool {
     and recruits.size + scouts.size == departures(after)
     and recruits.size == after.door.recruits - before.door.recruits
     and scouts.size == after.door.scouts - before.door.scouts
+}
+
+// The passage names just the ants who went out, and just those who came in, once each.
+pub spec fn the_passage_names_them(before: Colony, after: Colony) -> Bool {
+  (recruits, scouts) = (after.passage.recruits, after.passage.scouts)
+  every number: Number {
+    times_named(number, recruits) + times_named(number, scouts) == departures_of(number, after)
+      and after.passage.arrivals.count(ant => ant.number == number) + times_outside(number, after)
+        == times_outside(number, before) + departures_of(number, after)
+  }
+}
+
+pub spec fn times_named(number: Number, ants: [Ant]) -> Int {
+  ants.count(ant => ant.number == number)
+}
+
+pub spec fn times_outside(number: Number, nest: Colony) -> Int {
+  nest.outside.count(ant => ant.number == number)
+}
+
+pub spec fn departures_of(number: Number, nest: Colony) -> Int {
+  nest.outside.count(ant => ant.number == number and ant.has_just_left())
+}
+
+// Each arrival names just the sisters that she passed, of those who were ahead of her in the line.
+pub spec fn sisters_are_passed(waited: Int, arrivals: [Arrival], line: [Ant]) -> Bool {
+  every j, arrival in arrivals {
+    every number: Number {
+      arrival.passed.has(number) == any k, ant in line {
+        ant.number == number and k < waited + j and passes(arrival.entrance, k)
+      }
+    }
+  }
 }
 
 // Scouts leave only at dawn, and each counts against a limit of six for the rest of that day.

@@ -15,6 +15,7 @@ pub data Painted { color: Color, nest: Size, watch: Watch }
 pub fn Painted.name(self) -> Name { Name { nest: @nest, number: @watch.number } }
 
 pub type Paints { pub readonly ants: List<Painted> = [] }
+  claim @ants.size <= 3
   // No two ants wear the same color, and no ant wears two.
   claim every i, a in @ants {
     every j, b in @ants { i == j or (a.color != b.color and a.name() != b.name()) }
@@ -29,6 +30,8 @@ pub fn Paints.find(self, name: Name) -> read Painted? {
 pub fn Paints.has(self, name: Name) -> Bool { @ants.any(ant => ant.name() == name) }
 
 pub fn Paints.free_color(self) -> Color? {
+  claim (result is none) == (@ants.size == 3)
+
   Color.all.first_where(color => @ants.all(ant => ant.color != color))
 }
 
@@ -37,10 +40,23 @@ pub fn Paints.paint(edit self, name: Name, desert: Desert) -> Bool {
   claim result == @has(name)
   claim result == (old @has(name) or old @ants.size < 3)
 
+  // Nobody else's paint or diary changes, and a newly painted ant's diary is empty.
+  claim if old @has(name) or not result {
+    identical(self, old self)
+  } else {
+    @ants.size == old @ants.size + 1
+      and identical(@ants[..old @ants.size], old @ants)
+      and @ants[old @ants.size].watch.diary.history.is_empty()
+  }
+
   if @has(name) { return true }
   color = @free_color() else return false
-  watch = Watch(desert.colonies[name.nest], name.number, desert.now)
-  @ants.push(Painted { color, nest: name.nest, watch })
+  @ants.push(Painted {
+    color,
+    nest: name.nest,
+    watch: Watch(desert.colonies[name.nest], name.number, desert.now),
+  })
+
   true
 }
 
@@ -55,6 +71,15 @@ pub fn Paints.follow(edit self, desert: Desert, hand: Hand?) {
   // Paint never passes to a sister.
   claim @ants.size == old @ants.size and every k, before in old @ants {
     @ants[k].color == before.color and @ants[k].name() == before.name()
+  }
+
+  claim every k, before in old @ants {
+    watch.is_told(
+      before.watch.number,
+      desert.colonies[before.nest].passage,
+      before.watch.diary,
+      @ants[k].watch.diary,
+    )
   }
 
   for edit ant in @ants {

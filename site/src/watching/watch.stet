@@ -4,7 +4,8 @@ import ../rules/colony { Colony }
 import ../rules/door { Number }
 import ../rules/forager { ration }
 import ../rules/hand { Hand }
-import ./diary { Diary }
+import ../rules/passage { Passage }
+import ./diary { Diary, Event }
 
 pub const readings_kept = 20 * clock.ticks_per_second
 
@@ -41,9 +42,45 @@ pub fn Watch.new(nest: Colony, number: Number, now: Tick) -> Watch {
   }
 }
 
+// Whether a diary has gained the coming and going that a passage has for her, and no others.
+pub spec fn is_told(number: Number, passage: Passage, before: Diary, after: Diary) -> Bool {
+  arrival = passage.arrivals.first_where(ant => ant.number == number)
+  recruit = passage.recruits.first_where(ant => ant.number == number)
+  is_scout = passage.scouts.any(ant => ant.number == number)
+  after.trips == before.trips + (if arrival is none { 0 } else { 1 })
+    and after.seeds == before.seeds + (if arrival is some(her) and her.has_seed { 1 } else { 0 })
+    and after.spent == before.spent + (if arrival is some(her) { ration - her.water } else { 0 })
+    and lines(after, :left_as_scout)
+      == lines(before, :left_as_scout) + (if is_scout { 1 } else { 0 })
+    and every count: Size {
+      every threshold: Size {
+        lines(after, :left(count, threshold))
+          == lines(before, :left(count, threshold))
+            + (if recruit is some(her) and her.count == count and her.threshold == threshold {
+              1
+            } else {
+              0
+            })
+      }
+    }
+}
+
+spec fn lines(diary: Diary, event: Event) -> Int {
+  diary.history.count(entry => entry.event == event)
+}
+
+// Whether every old line is unchanged, and each new one has the tick `now`.
+spec fn is_continued(before: Diary, after: Diary, now: Tick) -> Bool {
+  before.history.size <= after.history.size and every k, entry in after.history {
+    if k < before.history.size { entry == before.history[k] } else { entry.tick == now }
+  }
+}
+
 // Notes what happened to her in the tick `now`, which her nest has just had under `hand`.
 pub fn Watch.follow(edit self, nest: Colony, hand: Hand?, now: Tick) {
   claim @number == old @number
+  claim is_told(@number, nest.passage, old @diary, @diary)
+  claim is_continued(old @diary, @diary, now)
 
   @note_trip(nest, hand, now)
   @note_door(nest, now)
@@ -52,6 +89,9 @@ pub fn Watch.follow(edit self, nest: Colony, hand: Hand?, now: Tick) {
 }
 
 fn Watch.note_trip(edit self, nest: Colony, hand: Hand?, now: Tick) {
+  claim is_told(@number, Passage {}, old @diary, @diary)
+  claim @number == old @number and is_continued(old @diary, @diary, now)
+
   number = @number
   is_outside_with_seed = nest.outside.any(ant => ant.number == number and ant.has_seed)
 
@@ -77,6 +117,9 @@ fn Watch.is_new_hold(self, hand: Hand?, now: Tick) -> Bool {
 
 // She can come home and leave again on the same tick.
 fn Watch.note_door(edit self, nest: Colony, now: Tick) {
+  claim is_told(@number, nest.passage, old @diary, @diary)
+  claim @number == old @number and is_continued(old @diary, @diary, now)
+
   (number, passage) = (@number, nest.passage)
   if passage.arrivals.first_where(ant => ant.number == number) is some(her) {
     @diary.write(now, :came_home(her.has_seed, ration - her.water))
