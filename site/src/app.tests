@@ -309,10 +309,16 @@ fn paint_in(seen: TestColor) -> Color? {
 fn ring_of(viewer: Viewer, k: Int) -> Int {
   (ant, session) = (viewer.twin.paints.ants[k], viewer.twin)
   nest = session.desert.colonies[ant.nest]
-  at = doorway.figure_of(nest, ant.watch.number, F32(session.unspent), 0)?.at else nest.home.at
+  figure = doorway.figure_of(nest, ant.watch.number, F32(session.unspent), 0)
   point = session.camera.view().size.x / F32(session.camera.width)
-  radius = max(7.5, 10 * point) + F32(k) * 5 * point
-  places = List.filled_by(16, turn => at + direction(F32(turn) * 0.39) * radius)
+  (at, least) = if figure is some(her) {
+    (her.at, max(7.5, 10 * point))
+  } else {
+    (nest.home.at, max(19, 30 * point))
+  }
+
+  radius = least + F32(k) * 5 * point
+  places = List.filled_by(16, turn => at + direction(F32(turn) * 0.44) * radius)
   places.count(place => paint_in(viewer.color_at(place)) == ant.color)
 }
 
@@ -327,6 +333,19 @@ test "three ants of one doorway can be told apart, close up and from afar" {
   viewer.press("escape", :leave_nest)
   viewer.settle()
   expect ring_of(viewer, 0) >= 4 and ring_of(viewer, 1) >= 4 and ring_of(viewer, 2) == 16
+}
+
+test "while she's below ground, a dashed ring of her color lies round her door" {
+  set_time_limit(300s)
+  var viewer = Viewer()
+  for _ in 0..6 { viewer.press("n", :visit_next(1)) }
+  viewer.press("a", :follow_an_ant)
+  viewer.tab.press("f")
+  wait(4s)
+  viewer.tab.press("p")
+  for _ in 0..4 * 16 { viewer.twin.advance(1.0 / 16, :fast) }
+  viewer.settle()
+  expect viewer.tab.has_text(css(".doing"), "She's below ground") and 6 <= ring_of(viewer, 0) <= 12
 }
 
 // Lets the page and its twin run fast, and checks on each frame that nothing covers her.

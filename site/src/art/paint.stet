@@ -13,15 +13,16 @@ table tint(color: Color) -> u32 {
 }
 
 // `point` is a CSS pixel, in the desert's units. While she's below ground there's no dab, and a
-// dashed ring lies round her door.
+// dashed ring lies round her door, clear of the rings of any sisters in it.
 pub data Mark { at: Vec2, color: Rgb, radius: F32, point: F32, is_below: Bool }
 
 // Each color's ring has a size of its own, so that none can hide another.
 pub fn Mark.of(color: Color, figure: Figure?, door: Vec2, point: F32) -> Mark {
+  least = if figure is none { max(19, 30 * point) } else { max(7.5, 10 * point) }
   Mark {
     at: figure?.at else door,
     color: srgb(tint(color)),
-    radius: max(7.5, 10 * point) + F32(Int(color)) * 5 * point,
+    radius: least + F32(Int(color)) * 5 * point,
     point,
     is_below: figure is none,
   }
