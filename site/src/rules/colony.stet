@@ -174,6 +174,11 @@ fn Colony.take_in_arrivals(edit self, hand: Hand?, now: Tick) -> List<Arrival> {
   while @outside.find_where(ant => ant.can_come_in(@home, hand, now)) is some(position) {
     invariant has_met(old @door.waiting, arrivals, @door.waiting)
     invariant laws.sisters_are_passed(old @door.waiting.size, arrivals, @door.waiting)
+    invariant every number: Number {
+      arrivals.count(ant => ant.number == number) + times_outside(number, self)
+        == times_outside(number, old self)
+    }
+
     invariant every ant in @outside { is_among(ant.number, ant.has_seed, ant.water, old @outside) }
 
     arrivals.push(@take_in(position, hand, now))
