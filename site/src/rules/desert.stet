@@ -36,13 +36,14 @@ pub type Desert {
   pub readonly meadow: Meadow,
   pub readonly hand: Hand? = none,
   pub readonly now: Tick = 0,
+  pub readonly can_take_back: Bool = false,
   supplied: Size = 0,
   dice: Dice,
 }
   // No seed is ever made or lost, once it has been supplied.
   claim @ground.size + @meadow.total() + @colonies.sum(nest => nest.seeds()) == @supplied
   // The books can't be balanced by forgetting a seed that was supplied.
-  claim every method { @supplied >= old @supplied }
+  claim every method except [take_back] { @supplied >= old @supplied }
   // Only time changes a nest, so nothing that the viewer does can get around the laws.
   claim every pub method except [step] { identical(@colonies, old @colonies) and @now == old @now }
   // However long it runs, a nest gets at most six scouts and twelve rations of dew for each day.
@@ -103,11 +104,25 @@ pub fn Desert.scatter(edit self, at: Vec2) -> Bool {
   claim @ground.wild_seeds == old @ground.wild_seeds
 
   if @ground.size + handful > most_seeds { return false }
+  var seeds = List<Seed>()
   for _ in 0..handful {
-    @supply(Seed { ..Seed.thrown(at, handful_radius, @now, edit @dice), is_wild: false })
+    seeds.push(Seed.thrown(at, handful_radius, @now, edit @dice))
   }
 
+  @ground.put_handful(seeds)
+  @supplied += handful
+  @can_take_back = true
   true
+}
+
+// Takes back the latest handful, but for any seeds that ants have picked up. Returns how many it
+// took, or none if there's no handful to take back.
+pub fn Desert.take_back(edit self) -> Int? {
+  if not @can_take_back { return none }
+  taken = @ground.take_back()
+  @supplied -= taken
+  @can_take_back = false
+  taken
 }
 
 pub fn Desert.hold(edit self, at: Vec2) { @hand = Hand { at, since: @now } }

@@ -185,3 +185,120 @@ test "the same seeds and holds give the same desert as they always have" {
 
   expect fingerprint(desert) == 40_413_989
 }
+
+// ## Taking back
+
+test "taking back leaves every other seed just as it lay, even on the same spot" {
+  var desert = Desert(1)
+  heap = desert.ground.squares.max_by(square => square.size) else panic("no squares")
+  at = each(vec2(0, 0), land.size, heap[0].at)
+  expect desert.scatter(at)
+  before = copy desert
+  expect desert.scatter(at) and desert.take_back() == 60
+  expect desert.ground.squares == before.ground.squares and desert.tally() == before.tally()
+}
+
+test "two handfuls in the corner share a spot, and an ant's pick counts against just one of them" {
+  var desert = Desert(1)
+  (corner, spot) = (vec2(0, 0), vec2(4, 4))
+  expect desert.scatter(corner)
+  first = seeds_thrown_from(corner, desert).count(seed => seed.at == spot)
+  expect desert.scatter(corner)
+  expect seeds_thrown_from(corner, desert).count(seed => seed.at == spot) > first > 0
+
+  expect desert.ground.pick_up(spot) and desert.take_back() == 60
+  expect seeds_thrown_from(corner, desert).size == 59
+}
+
+test "only the latest handful can be taken back, and only once" {
+  var desert = Desert(1)
+  expect desert.take_back() is none
+  (first, second) = (vec2(300, 300), vec2(900, 600))
+  expect desert.scatter(first) and desert.scatter(second)
+  expect desert.take_back() == 60 and desert.take_back() is none
+  expect seeds_thrown_from(first, desert).size == 60
+    and seeds_thrown_from(second, desert).is_empty()
+}
+
+test "a scatter that's refused isn't a handful" {
+  var desert = Desert(1)
+  while desert.scatter(vec2(800, 500)) {}
+  expect desert.take_back() == 60
+
+  while desert.ground.size < most_seeds {
+    desert.supply(Seed.thrown(vec2(4, 4), 24, 0, edit desert.dice))
+  }
+
+  expect not desert.scatter(vec2(800, 500)) and desert.take_back() is none
+}
+
+test "seeds that ants have picked up stay, whether they're carried, stored or dropped" {
+  (seconds, left) = each((0, 60), (6, 29), (60, 0))
+  var desert = Desert(7)
+  run(edit desert, 27)
+  at = desert.colonies[0].home.at + vec2(70, 0)
+  expect desert.scatter(at)
+  run(edit desert, seconds)
+  before = copy desert
+  expect seeds_thrown_from(at, desert).size == left
+  expect desert.take_back() == left
+
+  books = before.tally()
+  expect desert.tally()
+    == Tally { ..books, on_ground: books.on_ground - left, supplied: books.supplied - left }
+  expect fingerprint(desert) == fingerprint(before)
+}
+
+test "ants who were going for a seed that's taken back find nothing there, and come home" {
+  var desert = Desert(7)
+  run(edit desert, 27)
+  at = desert.colonies[0].home.at + vec2(70, 0)
+  expect desert.scatter(at)
+  run(edit desert, 4)
+  places = seeds_thrown_from(at, desert).map(seed => seed.at)
+  expect ants_going_for(places, desert) > 0
+
+  expect desert.take_back() == places.size
+  run(edit desert, 2)
+  books = desert.tally()
+  expect ants_going_for(places, desert) == 0
+  expect books.on_ground + books.carried + books.stored + books.eaten + books.sprouted
+    == books.supplied
+}
+
+fn ants_going_for(places: [Vec2], desert: Desert) -> Int {
+  desert.colonies.sum(
+    nest => nest.outside.count(ant => ant.errand is :fetching(seed) and places.has(seed))
+  )
+}
+
+type Move = throw_by_nest | throw_in_corner | take_back | wait
+
+test "any run of throws, waits and takings back matches a plain model" (moves: List<Move>) {
+  set_time_limit(120s)
+  var desert = Desert(7)
+  desert = Desert { ..desert, colonies: desert.colonies[..1] }
+  run(edit desert, 10)
+
+  // No two throws start from quite the same place, which is how the model knows their seeds.
+  var latest: Vec2? = none
+  for k, move in moves {
+    match move {
+      :throw_by_nest | :throw_in_corner => {
+        near = if move == :throw_by_nest { desert.colonies[0].home.at + 30 } else { vec2(0, 0) }
+        at = near + F32(k) / 64
+        if desert.scatter(at) { latest = at }
+      }
+      :wait => run(edit desert, 2)
+      :take_back => {
+        (from, before) = (latest.take(), copy desert)
+        kept = before.ground.squares.map(square => square.filter(seed => seed.from != from))
+        gone = before.ground.size - kept.sum(square => square.size)
+        expect desert.take_back() == from.map(_ => gone)
+        expect desert.ground.squares == kept and desert.supplied == before.supplied - gone
+      }
+    }
+
+    expect desert.can_take_back == (latest is not none)
+  }
+}

@@ -15,9 +15,11 @@ const smallest_heap = 6
 
 type SquareId = Int where 0 <= it < columns * rows
 
-// `landed` is the tick at which it reaches the ground, and `from` is where it took off. It's wild
-// unless the viewer threw it.
-pub data Seed { at: Vec2, from: Vec2, landed: Int, is_wild: Bool = true }
+// `landed` is the tick at which it reaches the ground, and `from` is where it took off. `handful`
+// says which of the viewer's handfuls it came in, counting from 1, and is 0 for a wild seed.
+pub data Seed { at: Vec2, from: Vec2, landed: Int, handful: Size = 0 }
+
+pub fn Seed.is_wild(self) -> Bool { @handful == 0 }
 
 // Some start partway through their flight, so that a handful fans out at once.
 pub fn Seed.thrown(from: Vec2, reach: F32, now: Int, edit dice: Dice) -> Seed {
@@ -28,13 +30,15 @@ pub fn Seed.thrown(from: Vec2, reach: F32, now: Int, edit dice: Dice) -> Seed {
   }
 }
 
+// `handfuls` is how many have ever been thrown, and so is the latest one's number.
 pub type Ground {
   pub readonly squares: List<List<Seed>>,
   pub readonly size: Int = 0,
   pub readonly wild_seeds: Int = 0,
+  pub readonly handfuls: Size = 0,
 } where squares.size == columns * rows
   claim @size == @squares.sum(square => square.size)
-  claim @wild_seeds == @squares.sum(square => square.count(seed => seed.is_wild))
+  claim @wild_seeds == @squares.sum(square => square.count(seed => seed.is_wild()))
 
 pub fn Ground.new() -> Ground {
   claim result.size == 0
@@ -49,11 +53,40 @@ fn square_at(at: Vec2) -> SquareId {
 }
 
 pub fn Ground.put(edit self, seed: Seed) {
+  proved require seed.is_wild()
   claim @size == old @size + 1
 
   @squares[square_at(seed.at)].push(seed)
   @size += 1
-  if seed.is_wild { @wild_seeds += 1 }
+  @wild_seeds += 1
+}
+
+// Marks the seeds with a new number, since where they lie doesn't tell them from others.
+pub fn Ground.put_handful(edit self, seeds: [Seed]) {
+  claim @size == old @size + seeds.size and @wild_seeds == old @wild_seeds
+
+  @handfuls += 1
+  for seed in seeds {
+    @squares[square_at(seed.at)].push(Seed { ..seed, handful: @handfuls })
+  }
+
+  @size += seeds.size
+}
+
+// Removes what's left of the latest handful, and returns how many seeds that was.
+pub fn Ground.take_back(edit self) -> Int {
+  claim @size == old @size - result and @wild_seeds == old @wild_seeds
+
+  latest = @handfuls
+  if latest == 0 { return 0 }
+  var taken = 0
+  for edit square in @squares {
+    taken += square.count(seed => seed.handful == latest)
+    square.retain(seed => seed.handful != latest)
+  }
+
+  @size -= taken
+  taken
 }
 
 // Where the nearest seed is in the square around `at`, if one has landed there.
@@ -95,6 +128,6 @@ pub fn Ground.pick_up(edit self, at: Vec2) -> Bool {
   position = @squares[square].find_where(seed => seed.at == at) else return false
   taken = @squares[square].swap_remove(position)
   @size -= 1
-  if taken.is_wild { @wild_seeds -= 1 }
+  if taken.is_wild() { @wild_seeds -= 1 }
   true
 }
