@@ -152,6 +152,17 @@ main:has(.compact) .toasts { --toasts-inset: auto var(--edge) var(--edge) auto; 
   .paintbox { grid-area: footer; margin: 0; }
 }
 
+/* Here the toolbar has no room to grow, so its seven buttons share the width of six. */
+@media (max-width: 920px) {
+  .toolbar { gap: 0.25rem; --button-width: 1.6875rem; }
+  .toolbar .sky { margin-right: 0.25rem; }
+  .toolbar button { flex: none; width: var(--button-width); min-width: 0; padding-inline: 0; }
+}
+
+@media (max-width: 920px) and (pointer: coarse) {
+  .toolbar { --button-width: 2.3125rem; }
+}
+
 /* A small window gets smaller panels. */
 @media (max-width: 760px), (max-height: 499px) {
   :root { --edge: 8px; }
@@ -185,6 +196,9 @@ main:has(.compact) .toasts { --toasts-inset: auto var(--edge) var(--edge) auto; 
   .toolbar { justify-self: stretch; gap: 0.2rem; margin: 0.35rem 0; padding: 0.3rem 0.6rem; }
   .toolbar p { flex: 1; min-width: 0; }
   .toolbar .sky { display: none; }
+  /* The toasts lie over the toolbar while her card is open, and stop short of this button. */
+  .toolbar .take-back { order: -1; }
+  main:has(.compact) .toasts { max-width: calc(100vw - 4.75rem); }
   main:has(.inspector) .title { display: none; }
   .inspector, .ant { grid-area: top; width: auto; max-height: 100%; margin: 0; }
   main:has(.ant) { --least-clearing: 22vh; }
@@ -201,8 +215,8 @@ main:has(.compact) .toasts { --toasts-inset: auto var(--edge) var(--edge) auto; 
 
 /* Buttons that suit a finger leave no room for words beside them. */
 @media (max-width: 440px) {
-  .toolbar { flex-wrap: wrap; justify-content: center; }
-  .toolbar p { flex-basis: 100%; display: flex; justify-content: space-between; align-items: baseline; }
+  .toolbar { flex-wrap: wrap; justify-content: space-between; --button-width: min(2.75rem, (100vw - 3.75rem) / 7); }
+  .toolbar p { order: -2; flex-basis: 100%; display: flex; justify-content: space-between; align-items: baseline; }
 }
 
 @media (max-width: 380px) {

@@ -159,7 +159,7 @@ fn bare_spot(desert: Desert) -> Vec2 {
     else panic("no spots")
 }
 
-test "a click scatters seeds there" {
+test "a click scatters seeds there, and none is drawn once they're taken back" {
   set_time_limit(300s)
   var viewer = Viewer()
   at = bare_spot(viewer.twin.desert)
@@ -169,8 +169,15 @@ test "a click scatters seeds there" {
   viewer.zoom_in_on(at)
 
   // The page is paused, so the handful hangs in the air, and is still bunched around the pointer.
-  colors = List.filled_by(12, k => viewer.color_at(at + direction(F32(k)) * (F32(k) / 2)))
-  expect colors.count(is_ivory) >= 3
+  places = List.filled_by(12, k => at + direction(F32(k)) * (F32(k) / 2))
+  expect places.count(place => is_ivory(viewer.color_at(place))) >= 3
+
+  viewer.tab.click("Take back seeds")
+  viewer.draw()
+  after = places.map(place => viewer.color_at(place))
+  var untouched = Viewer()
+  untouched.zoom_in_on(at)
+  expect after == places.map(place => untouched.color_at(place))
 }
 
 test "a press shades the ground for as long as it's held, and scatters nothing" {

@@ -6,6 +6,7 @@ import ./play
 
 pub type Key =
   | scatter
+  | take_back
   | hold
   | next_nest
   | follow
@@ -18,6 +19,7 @@ pub type Key =
 
 pub const commands: List<Command<Key>> = [
   Command { id: :scatter, label: "Scatter seeds in the middle", keys: "s" },
+  Command { id: :take_back, label: "Take back the latest handful of seeds", keys: "u" },
   Command { id: :hold, label: "Hold up the ants in the middle, or let go", keys: "h" },
   Command { id: :next_nest, label: "Visit the next nest", keys: "n" },
   Command { id: :follow, label: "Follow an ant", keys: "a" },
@@ -49,6 +51,7 @@ fn motion_for(event: KeyEvent) -> gestures.Motion? {
 fn obey(key: Key) {
   match key {
     :scatter => play.ask(:scatter_in_middle)
+    :take_back => play.ask(:take_back)
     :hold => play.ask(:toggle_hold_in_middle)
     :next_nest => play.ask(:visit_next(1))
     :follow => play.ask(:follow_an_ant)

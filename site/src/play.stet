@@ -8,6 +8,7 @@ import ./art/scene
 import ./camera { Camera }
 import ./report { Report }
 import ./rules/clock
+import ./rules/desert
 import ./session { Notice, Order, Pace, Session }
 
 // Every visit starts from the same desert.
@@ -43,10 +44,17 @@ pub view Screen(...canvas) {<canvas on.mount={@screen = element} ...></canvas>}
 
 fn explain(notice: Notice) {
   match notice {
+    :took_back(seeds) => toasts.show(took_back(seeds))
     :ground_is_full => say_ground_is_full()
     :nobody_is_out => offer_scouts()
     :no_paint_left => say_no_paint_is_left()
   }
+}
+
+table took_back(seeds: Int) -> Text {
+  0              => "Ants have picked up all of those seeds already."
+  desert.handful => "Took back {seeds} seeds."
+  else           => "Took back {seeds.with_noun("seed", "seeds")}. Ants had picked up the rest."
 }
 
 // However fast the viewer clicks, each of these shows one toast at a time.
@@ -95,8 +103,11 @@ task play {
     now = await Window.next_frame()
     size = window_size()
     session.camera.resize(size.0, size.1)
-    for order in replace(edit @orders, []) { session.obey(order) }
-    if session.take_notice() is some(notice) { explain(notice) }
+    for order in replace(edit @orders, []) {
+      session.obey(order)
+      if session.take_notice() is some(notice) { explain(notice) }
+    }
+
     if session.followed is not none { session.camera.clearing = page.rect("#clearing") }
     session.advance((now - last_frame) / 1000, @pace)
     last_frame = now

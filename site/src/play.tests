@@ -6,6 +6,8 @@ import ./rules/desert { Desert }
 
 with test_tabs
 
+const take_back = "Take back seeds"
+
 // The page starts paused, so it shows the same desert as `twin` does.
 fn open_paused() -> BrowserTab {
   tab = open_blank_tab()
@@ -120,7 +122,7 @@ test "the keys work whichever button has the focus" {
   tab.resize(800, 500)
   tab.press("n")
   wait(250ms)
-  toolbar = ["Pause", "Quarter speed", "Play", "Fast", "Skip to dawn", "How it works"]
+  toolbar = ["Pause", "Quarter speed", "Play", "Fast", "Skip to dawn", "How it works", take_back]
   inspector = ["Previous nest", "Next nest", "Close"]
   others = ["Fold the title away", "Follow an ant", css(".doorway li:first-child button")]
 
@@ -163,6 +165,7 @@ test "the guide opens and closes" {
   tab = open_paused()
   tab.click("How it works")
   expect tab.is_visible("Things to try") and tab.is_visible("Scatter seeds in the middle")
+  expect tab.is_visible("Take back the latest handful of seeds")
   tab.click("Back to the desert")
   expect not tab.is_visible("Things to try")
 }
@@ -558,4 +561,123 @@ test "while she's followed, the panels keep apart and leave a clearing, in a win
     expect min(clearing.width, clearing.height) >= 105
       and tab.bounding_box(css(".leaf")).height >= 75
   }
+}
+
+// ## Taking back
+
+const first_ledger = [4339, 502, 1493, 195, 1601, 8130]
+
+fn ground_of_supplied(tab: BrowserTab) -> (Int, Int) { (ledger(tab)[0], ledger(tab)[5]) }
+
+test took_back {
+  60 => "Took back 60 seeds."
+  59 => "Took back 59 seeds. Ants had picked up the rest."
+  1  => "Took back 1 seed. Ants had picked up the rest."
+  0  => "Ants have picked up all of those seeds already."
+}
+
+test "U does nothing until there's a handful, and then takes it back and says so" {
+  tab = open_paused()
+  before = tab.screen()
+  expect ledger(tab) == first_ledger and tab.is_disabled(take_back)
+  press_and_wait(tab, "u")
+  expect tab.screen() == before
+
+  press_and_wait(tab, "s")
+  expect ground_of_supplied(tab) == (4399, 8190) and tab.is_enabled(take_back)
+  press_and_wait(tab, "u")
+  expect tab.is_visible("Took back 60 seeds.")
+  expect ledger(tab) == first_ledger and tab.is_disabled(take_back)
+}
+
+test "of two handfuls, just the latest is taken back" {
+  tab = open_paused()
+  for key in ["s", "s"] { press_and_wait(tab, key) }
+  expect ground_of_supplied(tab) == (4459, 8250)
+  press_and_wait(tab, "u")
+  expect ground_of_supplied(tab) == (4399, 8190) and tab.is_disabled(take_back)
+
+  before = tab.screen()
+  press_and_wait(tab, "u")
+  expect tab.screen() == before
+  for key in ["s", "u"] { press_and_wait(tab, key) }
+  expect ground_of_supplied(tab) == (4399, 8190)
+}
+
+test "the button takes back a click's seeds, and the keys still work once it's disabled" {
+  test_tabs.browser_only()
+  tab = open_paused()
+  tab.point_at(css("canvas"), 20, 300)
+  tab.pointer_down()
+  tab.pointer_up()
+  wait(250ms)
+  tab.click(take_back)
+  wait(250ms)
+  expect ledger(tab) == first_ledger and tab.is_disabled(take_back)
+  press_and_wait(tab, "s")
+  expect ground_of_supplied(tab) == (4399, 8190)
+}
+
+test "on full ground, the last handful that landed is taken back, and makes room for another" {
+  set_time_limit(300s)
+  tab = open_paused()
+  refusal = "The ground is covered in seeds. Let the ants catch up."
+  for _ in 0..263 { tab.press("s") }
+  wait(250ms)
+  expect ground_of_supplied(tab) == (20_119, 23_910) and not tab.is_visible(refusal)
+  press_and_wait(tab, "s")
+  expect ground_of_supplied(tab) == (20_119, 23_910) and tab.is_visible(refusal)
+  press_and_wait(tab, "u")
+  expect ground_of_supplied(tab) == (20_059, 23_850)
+  press_and_wait(tab, "s")
+  expect ground_of_supplied(tab) == (20_119, 23_910)
+}
+
+test "the message and the ledger give the seeds that were left, once ants have had some" {
+  set_time_limit(300s)
+  var desert = twin()
+  tab = open_paused()
+  press_and_wait(tab, "s")
+  tab.press("f")
+  wait(2s)
+  press_and_wait(tab, "p")
+  middle = Vec2 { x: 800, y: 500 }
+  expect desert.scatter(middle)
+  for _ in 0..240 { desert.step() }
+  left = desert.ground.squares.sum(square => square.count(seed => seed.from == middle))
+  expect 1 < left < 60
+
+  (on_ground, supplied) = ground_of_supplied(tab)
+  press_and_wait(tab, "u")
+  expect tab.is_visible("Took back {left} seeds. Ants had picked up the rest.")
+  expect ground_of_supplied(tab) == (on_ground - left, supplied - left)
+}
+
+test "on a phone, the button is clear of everything with her card open, and takes none of her room" {
+  set_time_limit(300s)
+
+  // The heights of the clearing and the card were measured before there was a button.
+  (width, height, clearing, card) = each(
+    (320, 568, 124, 241),
+    (360, 740, 258, 280),
+    (390, 800, 321, 280),
+    (441, 800, 336, 280),
+    (568, 320, 143, 191),
+  )
+  tab = open_paused()
+  tab.resize(width, height)
+  for key in ["s", "u", "s", "u", "s", "a", "h"] { press_and_wait(tab, key) }
+  her = followed(tab)
+  expect tab.bounding_box(css("#clearing")).height >= F64(clearing)
+  expect tab.bounding_box(css(".ant")).height >= F64(card)
+
+  button = tab.bounding_box(take_back)
+  expect button.x >= 0 and button.width >= 37 and button.height >= 44
+  others = css("button, .toolbar p, .panel:not(.toolbar), #clearing, .toasts")
+  expect tab.bounding_boxes(others).count(box => box.overlaps(button)) == 1
+  expect not tab.overflows_horizontally(css(".toolbar"))
+
+  tab.tap(take_back)
+  wait(250ms)
+  expect ledger(tab) == first_ledger and her.size == 1 and followed(tab) == her
 }

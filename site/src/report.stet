@@ -18,6 +18,7 @@ pub data Report {
   busy_nests: Int,
   nests: Int,
   tally: Tally,
+  can_take_back: Bool,
   visit: Visit?,
   painted: List<Dab>,
   followed: Followed?,
@@ -59,6 +60,7 @@ pub fn Report.of(session: Session) -> Report {
     busy_nests: desert.colonies.count(nest => not nest.outside.is_empty()),
     nests: desert.colonies.size,
     tally: desert.tally(),
+    can_take_back: desert.can_take_back,
     visit: session.visited.map(position => Visit.of(session, position)),
     painted: session.paints.ants.map(ant => Dab { name: ant.name(), color: ant.color }),
     followed: followed_in(session),

@@ -47,6 +47,7 @@ pub type Order =
   | move_hand(Spot)
   | let_go
   | scatter_in_middle
+  | take_back
   | toggle_hold_in_middle
   | skip_to_dawn
   | visit_next(step: Int)
@@ -55,8 +56,8 @@ pub type Order =
   | follow_an_ant
   | wash_off(Name)
 
-// Why an order won't do what the viewer hoped.
-pub type Notice = ground_is_full | nobody_is_out | no_paint_left
+// What came of an order, or why it won't do what the viewer hoped.
+pub type Notice = took_back(seeds: Int) | ground_is_full | nobody_is_out | no_paint_left
 
 // `visited` is the nest whose doorway the viewer is looking into, and `followed` is the ant whose
 // card is open. `unspent` is the part of a tick that has passed since the last whole one.
@@ -100,6 +101,7 @@ pub fn Session.obey(edit self, order: Order) {
   claim identical(@desert, old @desert)
     or order is :tap(_)
       | :scatter_in_middle
+      | :take_back
       | :hold(_)
       | :move_hand(_)
       | :let_go
@@ -115,6 +117,7 @@ pub fn Session.obey(edit self, order: Order) {
     :move_hand(spot) => @desert.move_hand(@place_at(spot))
     :let_go => @desert.let_go()
     :scatter_in_middle => @scatter(@camera.middle())
+    :take_back => if @desert.take_back() is some(seeds) { @notice = :took_back(seeds) }
     :toggle_hold_in_middle => @toggle_hold(@followed_place() else @camera.middle())
     :skip_to_dawn => @skipping_to = (clock.day(@desert.now) + 1) * clock.day_length
     :visit_next(step) => @visit(((@visited else -1) + step).floor_mod(@desert.colonies.size))

@@ -305,3 +305,35 @@ test "the camera and the hand stand still through a hold, which is one line in h
   play(edit session, 2)
   expect session.camera.view() != view and is_clear(session)
 }
+
+// ## Taking back
+
+test "taking back works at any pace, and leaves the camera, the hand and the followed ant alone" {
+  var session = Session(7, Camera(390, 800))
+  for order in [Order.scatter_in_middle, :follow_an_ant, :toggle_hold_in_middle] {
+    session.obey(order)
+  }
+
+  // Even at the fastest, the seeds are still in the air, where no ant can get one.
+  session.advance(0.05, each(Pace.paused, Pace.slow, Pace.normal, Pace.fast))
+  before = copy session
+  session.obey(:take_back)
+  expect session.take_notice() == :took_back(60)
+  expect session.desert.tally().supplied == before.desert.tally().supplied - 60
+  expect session.camera == before.camera
+  expect session.desert.hand is not none and session.desert.hand == before.desert.hand
+  expect session.followed is not none and session.followed == before.followed
+
+  session.obey(:take_back)
+  expect session.take_notice() is none
+}
+
+test "a click on the heap beside a shrub is taken back, and the heap is left as it was" {
+  var session = Session(7, Camera(800, 500))
+  before = copy session.desert
+  heaps = before.shrubs.filter_map(shrub => before.ground.heap_near(shrub.at))
+  tap(edit session, heaps[0])
+  expect session.desert.ground.size == before.ground.size + 60
+  session.obey(:take_back)
+  expect session.desert.ground.squares == before.ground.squares
+}

@@ -1,4 +1,4 @@
-// The time of day, and the buttons that change how it passes.
+// The time of day, the buttons that change how it passes, and the one that takes back seeds.
 import icons { Icon }
 import ../play
 import ../report { Report }
@@ -22,6 +22,15 @@ pub view Toolbar(report: Report) {
         "{report.ants_outside.with_noun("ant", "ants")} out from {report.busy_nests} of {report.nests} nests"
       </small>
     </p>
+    <button
+      class="icon ghost take-back"
+      aria-label="Take back seeds"
+      data-tip="Take back seeds"
+      disabled={not report.can_take_back}
+      on.click={play.ask(:take_back)}
+    >
+      <Icon name={icons.undo_2}/>
+    </button>
     <div class="segmented" role="group" aria-label="Pace">
       <PaceButton pace={:paused} label="Pause" icon={icons.pause}/>
       <PaceButton pace={:slow} label="Quarter speed" icon={icons.snail}/>
