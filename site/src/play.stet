@@ -42,11 +42,18 @@ pub fn window_size() -> (F64, F64) {
 
 pub view Screen(...canvas) {<canvas on.mount={@screen = element} ...></canvas>}
 
-fn explain(notice: Notice) {
+// The handful that the offer to wake the scouts was last made for.
+var offered_for = 0
+
+// `handful` is the number of the viewer's latest.
+fn explain(notice: Notice, handful: Int) {
   match notice {
-    :took_back(seeds) => toasts.show(took_back(seeds))
+    :took_back(seeds) => {
+      if handful == @offered_for { offer_scouts.stop() }
+      toasts.show(took_back(seeds))
+    }
     :ground_is_full => say_ground_is_full()
-    :nobody_is_out => offer_scouts()
+    :nobody_is_out => offer_scouts(handful)
     :no_paint_left => say_no_paint_is_left()
   }
 }
@@ -72,9 +79,10 @@ action say_no_paint_is_left() {
   await sleep(5s)
 }
 
-action offer_scouts() {
+action offer_scouts(handful: Int) {
   skip if running
 
+  @offered_for = handful
   text = "No ants are out near here, so these seeds may have to wait for the scouts."
   if await toasts.show_with_button(text, "Wake the scouts") { ask(:skip_to_dawn) }
 }
@@ -105,7 +113,7 @@ task play {
     session.camera.resize(size.0, size.1)
     for order in replace(edit @orders, []) {
       session.obey(order)
-      if session.take_notice() is some(notice) { explain(notice) }
+      if session.take_notice() is some(notice) { explain(notice, session.desert.ground.handfuls) }
     }
 
     if session.followed is not none { session.camera.clearing = page.rect("#clearing") }

@@ -653,6 +653,16 @@ test "the message and the ledger give the seeds that were left, once ants have h
   expect ground_of_supplied(tab) == (on_ground - left, supplied - left)
 }
 
+test "the offer to wake the scouts goes with the handful that it was made for, and with no other" {
+  set_time_limit(300s)
+  (tab, throws_another) = (open_with_lonely_seeds(), each(false, true))
+  expect tab.is_visible("Wake the scouts")
+  if throws_another { press_and_wait(tab, "s") }
+  press_and_wait(tab, "u")
+  expect tab.is_visible("Took back 60 seeds.")
+  expect tab.is_visible("Wake the scouts") == throws_another
+}
+
 test "on a phone, the button is clear of everything with her card open, and takes none of her room" {
   set_time_limit(300s)
 
