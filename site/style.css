@@ -108,7 +108,7 @@ main {
 .ant header { gap: 0.4rem; }
 .ant h2 { line-height: 1.1; }
 .ant h2 small { display: block; font-family: var(--font-sans); font-weight: 400; }
-.ant .now { flex: none; display: grid; align-content: start; gap: 0.3rem; min-height: 9.6rem; }
+.ant .now { flex: none; display: grid; align-content: start; gap: 0.3rem; min-height: 10.4rem; }
 .ant .leaf { flex: auto; min-height: 0; margin: 0 -0.4rem; padding: 0 0.4rem; overflow-y: auto; gap: 0.2rem; }
 
 /* A compact card keeps its size whatever she's doing, so that the clearing doesn't jump about. */

@@ -495,6 +495,8 @@ fn open_following(width: Int, height: Int) -> (BrowserTab, Session) {
   (tab, session)
 }
 
+const kept_caption = "Her chart as it stood when she left. Sisters who passed: loaded empty-handed"
+
 test "her card shows her count, then her water, and then her diary and totals" {
   set_time_limit(300s)
   (tab, session) = open_following(1280, 800)
@@ -506,7 +508,7 @@ test "her card shows her count, then her water, and then her diary and totals" {
   wait(1s)
   press_and_wait(tab, "p")
   expect tab.texts(css(".doing")) == ["She's walking out to look for a seed."]
-  expect tab.texts(css(".now figcaption")) == ["Her water: 0.95 of a ration."]
+  expect tab.texts(css(".now figcaption")) == ["Her water: 0.95 of a ration.", kept_caption]
 
   tab.press("d")
   wait(4s)
@@ -527,6 +529,29 @@ test "her card shows her count, then her water, and then her diary and totals" {
   tab.click("Wash off")
   wait(250ms)
   expect not tab.is_visible(css(".ant")) and paint_buttons(tab).is_empty()
+}
+
+test "her chart stays under her water while she's out, and moves again once she's in the doorway" {
+  set_time_limit(300s)
+  (width, height) = each((1280, 800), (320, 568))
+  (tab, _) = open_following(width, height)
+  tab.press("p")
+  wait(1s)
+  points = tab.attribute(css(".counts polyline"), "points")
+  wait(5s)
+  expect tab.attribute(css(".counts polyline"), "points") == points
+  expect tab.attribute(css(".counts"), "aria-label")
+    == "Her count peaked at 1.9 of 1.1. Sisters who passed her: 1 loaded, 0 empty-handed."
+  expect tab.count(css(".counts .loaded")) == 1
+
+  (water, chart) = (tab.bounding_box(css(".water")), tab.bounding_box(css(".counts")))
+  card = tab.bounding_box(css(".ant"))
+  expect water.y + water.height < chart.y and chart.y + chart.height + 16 < card.y + card.height
+
+  expect test_tabs.becomes_true(25s, () => tab.has_text(css(".doing"), "waiting in the doorway"))
+  expect tab.texts(css(".now figcaption"))
+    == ["Her last 20 seconds. She leaves at the line. Sisters who passed: loaded empty-handed"]
+  expect tab.attribute(css(".counts polyline"), "points") != points
 }
 
 test "on a phone her card shows a part at a time, and the arrows choose one without panning" {

@@ -90,12 +90,25 @@ view Now(her: Followed) {
     <p class="doing">{sentence(her.doing)}</p>
     match her.doing {
       :below_ground(_) => {}
-      :in_doorway(ant) => <CountChart readings={her.ant.watch.readings} threshold={ant.threshold}/>
+      :in_doorway(ant) => {
+        <CountChart
+          readings={her.ant.watch.readings}
+          threshold={ant.threshold}
+          caption="Her last 20 seconds. She leaves at the line."
+        />
+      }
       :outside(_, water) => {
         <figure>
           <div class="water"><span style.width="{F64(water) * 100 / ration}%"></span></div>
           <figcaption>"Her water: {in_rations(water)} of a ration."</figcaption>
         </figure>
+        if her.ant.watch.departure is some(left) {
+          <CountChart
+            readings={left.readings}
+            threshold={left.threshold}
+            caption="Her chart as it stood when she left."
+          />
+        }
       }
     }
   </div>

@@ -1,4 +1,4 @@
-// One ant's count over her last twenty seconds, against her threshold.
+// One ant's count over twenty seconds, against her threshold.
 import ../watching/watch { Reading, readings_kept }
 import ./inspector { in_meetings, tallest_count }
 
@@ -6,7 +6,7 @@ import ./inspector { in_meetings, tallest_count }
 const top = 40
 const bottom = 160
 
-pub view CountChart(readings: [Reading], threshold: Size) {
+pub view CountChart(readings: [Reading], threshold: Size, caption: Str) {
   peak = readings.map(reading => reading.count).max() else 0
   (tallest, start) = (max(peak, tallest_count), readings_kept - readings.size)
   (loaded, empty_handed) = (readings.sum(it => it.loaded), readings.sum(it => it.empty_handed))
@@ -35,7 +35,7 @@ pub view CountChart(readings: [Reading], threshold: Size) {
       }
     </svg>
     <figcaption>
-      "Her last 20 seconds. She leaves at the line. Sisters who passed: "
+      "{caption} Sisters who passed: "
       <span class="key loaded">"loaded"</span>" "
       <span class="key empty-handed">"empty-handed"</span>
     </figcaption>

@@ -16,12 +16,16 @@ const longest_slip = clock.ticks_per_second
 // Her count in one tick, which is 0 while she's out, and the sisters who passed her in it.
 pub data Reading { count: Size, loaded: Size = 0, empty_handed: Size = 0 }
 
-// `readings` has one for each tick, oldest first. `had_seed` and `last_held` are about the trip
-// that she's on.
+// Her chart as it stood on a tick in which she left.
+pub data Departure { readings: List<Reading>, threshold: Size }
+
+// `readings` has one for each tick, oldest first. `departure` is her latest since she was painted.
+// `had_seed` and `last_held` are about the trip that she's on.
 pub type Watch {
   pub readonly number: Number,
   pub readonly diary: Diary,
   pub readonly readings: List<Reading>,
+  pub readonly departure: Departure? = none,
   had_seed: Bool,
   last_held: Tick?,
 }
@@ -86,6 +90,11 @@ pub fn Watch.follow(edit self, nest: Colony, hand: Hand?, now: Tick) {
   @note_door(nest, now)
   @readings.push(reading_of(nest, @number))
   if @readings.size > readings_kept { _ = @readings.remove(0) }
+
+  (number, leavers) = (@number, nest.passage.recruits + nest.passage.scouts)
+  if leavers.first_where(ant => ant.number == number) is some(her) {
+    @departure = Departure { readings: @readings, threshold: her.threshold }
+  }
 }
 
 fn Watch.note_trip(edit self, nest: Colony, hand: Hand?, now: Tick) {

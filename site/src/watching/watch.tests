@@ -140,6 +140,7 @@ test "an ant who comes home and is sent straight out again has both in her diary
   var study = Study.of(plot)
   study.run(1)
   expect study.events() == [:came_home(false, 503), :left(3000, 3000)]
+  expect study.watch.departure?.readings.last() == Reading { count: 3000, loaded: 3 }
 }
 
 fn carrying() -> Study {
@@ -177,6 +178,49 @@ test "an ant who's painted with a seed, under the hand, isn't said to find it or
   study = Study.of(study.plot)
   study.run(30, hand: hand)
   expect study.events().is_empty()
+}
+
+// ## The chart that's kept
+
+test "five seconds after two sisters sent her out, her chart still stands as it did then" {
+  var study = waiting_at(noon)
+  study.plot.send_home(2, true)
+  study.run(30)
+  expect study.watch.departure is none
+  study.plot.send_home(3, true)
+  study.run(1)
+  chart = copy study.watch.readings
+
+  study.run(150)
+  expect study.is_out() and study.watch.departure == Departure { readings: chart, threshold: 1500 }
+  expect chart.size == 32 and chart.sum(reading => reading.loaded) == 2
+  expect chart[1] == Reading { count: 1000, loaded: 1 }
+  expect chart[31] == Reading { count: 1799, loaded: 1 }
+
+  // Her last 20 seconds have gone on meanwhile, for when she's next in the doorway.
+  while study.is_out() { study.run(1) }
+  expect study.watch.readings.size == min(study.plot.now - noon + 1, 600)
+  expect study.watch.readings.last()?.count == 0
+}
+
+test "an ant who was painted outside has no chart to keep until she's been home and left again" {
+  var study = setting_out(vec2(-210, 10))
+  while study.is_out() {
+    expect study.watch.departure is none
+    study.run(1)
+  }
+
+  for number in [2, 3] { study.plot.send_home(number, true) }
+  study.run(1)
+  expect study.watch.departure?.readings.last() == Reading { count: 2000, loaded: 2 }
+}
+
+test "a scout's chart is kept too" {
+  var study = waiting_at(0)
+  while not study.is_out() { study.run(1) }
+  chart = copy study.watch.readings
+  study.run(30)
+  expect study.watch.departure == Departure { readings: chart, threshold: 1500 }
 }
 
 // ## A plain model
@@ -219,12 +263,13 @@ fn trip_events(
   }
 }
 
-test "every diary in a nest matches a plain model, through days of seeds and holds" {
+test "every diary and kept chart in a nest matches a plain model, through days of seeds and holds" {
   set_time_limit(300s)
   (position, aim) = each((0, vec2(0, 0)), (12, vec2(50, 0)))
   var desert = Desert(7)
   var watches = List.filled_by(128, k => Watch(desert.colonies[position], k + 1, 0))
   var models = List.filled(128, List<Entry>()), scouts = 0
+  var charts = List<Departure?>.filled(128, none)
   door = desert.colonies[position].home.at
   for now in 0..3 * clock.day_length {
     if now % 400 == 0 { _ = desert.scatter(door + aim) }
@@ -253,7 +298,10 @@ test "every diary in a nest matches a plain model, through days of seeds and hol
         }
 
         models[k].push(entry)
+        charts[k] = Departure { readings: watch.readings, threshold: ant.threshold }
       }
+
+      if now % 30 == 0 { expect watch.departure == charts[k] }
     }
   }
 
