@@ -107,6 +107,15 @@ pub fn Session.obey(edit self, order: Order) {
       | :let_go
       | :toggle_hold_in_middle
 
+  // Only taking back lowers the number supplied, and it leaves the viewer where they were.
+  claim if order is :take_back {
+    identical(@camera, old @camera)
+      and identical(@desert.hand, old @desert.hand)
+      and @followed == old @followed
+  } else {
+    @desert.tally().supplied >= old @desert.tally().supplied
+  }
+
   // Paint and diaries outlast everything but washing.
   claim identical(@paints, old @paints) or order is :follow(_) | :follow_an_ant | :wash_off(_)
 

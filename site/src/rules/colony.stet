@@ -84,6 +84,7 @@ pub fn Colony.step(
   spec is_settled = clock.period(now) != :dawn and is_calm(old @door.waiting)
 
   claim @seeds() + ground.size + meadow.total() == old (@seeds() + ground.size + meadow.total())
+  claim ground.left_of_latest() <= old ground.left_of_latest()
 
   // The trips that the door counts are the ants that really went out.
   claim @trips() == old @trips() + departures(self)
@@ -122,6 +123,7 @@ fn Colony.forage(
   now: Tick,
 ) {
   claim @seeds() + ground.size + meadow.total() == old (@seeds() + ground.size + meadow.total())
+  claim ground.left_of_latest() <= old ground.left_of_latest()
   claim thresholds_are_kept(old self, self)
   claim every number: Number {
     times_outside(number, self) == times_outside(number, old self)

@@ -44,6 +44,9 @@ pub type Desert {
   claim @ground.size + @meadow.total() + @colonies.sum(nest => nest.seeds()) == @supplied
   // The books can't be balanced by forgetting a seed that was supplied.
   claim every method except [take_back] { @supplied >= old @supplied }
+  // There's never more than a handful to take back, and only a new one can be.
+  claim @ground.left_of_latest() <= 60
+  claim every method except [scatter, take_back] { @can_take_back == old @can_take_back }
   // Only time changes a nest, so nothing that the viewer does can get around the laws.
   claim every pub method except [step] { identical(@colonies, old @colonies) and @now == old @now }
   // However long it runs, a nest gets at most six scouts and twelve rations of dew for each day.
@@ -88,6 +91,8 @@ fn Desert.settle(edit self, home: Home) {
 }
 
 fn Desert.supply(edit self, seed: Seed) {
+  proved require seed.is_wild()
+
   @ground.put(seed)
   @supplied += 1
 }
@@ -99,6 +104,13 @@ pub fn Desert.scatter(edit self, at: Vec2) -> Bool {
   claim result == (old @ground.size + handful <= most_seeds)
   claim @ground.size == old @ground.size + (if result { handful } else { 0 })
   claim @supplied == old @supplied + (if result { handful } else { 0 })
+
+  // A scatter that's refused isn't a handful.
+  claim if result {
+    @can_take_back and @ground.left_of_latest() == 60
+  } else {
+    identical(self, old self)
+  }
 
   // It uses up none of nature's room.
   claim @ground.wild_seeds == old @ground.wild_seeds
@@ -118,6 +130,25 @@ pub fn Desert.scatter(edit self, at: Vec2) -> Bool {
 // Takes back the latest handful, but for any seeds that ants have picked up. Returns how many it
 // took, or none if there's no handful to take back.
 pub fn Desert.take_back(edit self) -> Int? {
+  claim not @can_take_back and (result is none) == not old @can_take_back
+  claim if result is some(seeds) {
+    seeds == old @ground.left_of_latest()
+      and seeds <= 60
+      and ground.keeps_all_but_latest(old @ground, @ground)
+      and @ground.size == old @ground.size - seeds
+      and @supplied == old @supplied - seeds
+  } else {
+    identical(self, old self)
+  }
+
+  // Nothing else in the desert changes.
+  claim identical(self, Desert {
+    ..old self,
+    ground: @ground,
+    supplied: @supplied,
+    can_take_back: false,
+  })
+
   if not @can_take_back { return none }
   taken = @ground.take_back()
   @supplied -= taken

@@ -93,6 +93,7 @@ pub fn Forager.step(
   now: Tick,
 ) {
   claim @load() + ground.size + meadow.total() == old (@load() + ground.size + meadow.total())
+  claim ground.left_of_latest() <= old ground.left_of_latest()
   claim @water < old @water or @water == 0
   claim @number == old @number and @threshold == old @threshold
 

@@ -39,6 +39,18 @@ pub type Ground {
 } where squares.size == columns * rows
   claim @size == @squares.sum(square => square.size)
   claim @wild_seeds == @squares.sum(square => square.count(seed => seed.is_wild()))
+  claim every square in @squares {
+    every seed in square { seed.handful <= @handfuls }
+  }
+  // No seed joins a handful once it's thrown.
+  claim every method except [put_handful] {
+    @handfuls == old @handfuls and @left_of_latest() <= old @left_of_latest()
+  }
+
+// How many of the latest handful's seeds are still loose.
+pub spec fn Ground.left_of_latest(self) -> Int {
+  @squares.sum(square => square.count(seed => not seed.is_wild() and seed.handful == @handfuls))
+}
 
 pub fn Ground.new() -> Ground {
   claim result.size == 0
@@ -64,6 +76,12 @@ pub fn Ground.put(edit self, seed: Seed) {
 // Marks the seeds with a new number, since where they lie doesn't tell them from others.
 pub fn Ground.put_handful(edit self, seeds: [Seed]) {
   claim @size == old @size + seeds.size and @wild_seeds == old @wild_seeds
+  claim @left_of_latest() == seeds.size
+
+  // Every seed that was there already is as it was, and isn't in this handful.
+  claim every k, square in @squares {
+    identical(square.filter(seed => seed.handful != @handfuls), (old @squares)[k])
+  }
 
   @handfuls += 1
   for seed in seeds {
@@ -73,9 +91,21 @@ pub fn Ground.put_handful(edit self, seeds: [Seed]) {
   @size += seeds.size
 }
 
+// Whether each square has just the seeds that it had, in order, less those of the latest handful.
+pub spec fn keeps_all_but_latest(before: Ground, after: Ground) -> Bool {
+  every k, square in before.squares {
+    identical(
+      after.squares[k],
+      square.filter(seed => seed.is_wild() or seed.handful != before.handfuls),
+    )
+  }
+}
+
 // Removes what's left of the latest handful, and returns how many seeds that was.
 pub fn Ground.take_back(edit self) -> Int {
   claim @size == old @size - result and @wild_seeds == old @wild_seeds
+  claim result == old @left_of_latest() and @left_of_latest() == 0
+  claim keeps_all_but_latest(old self, self)
 
   latest = @handfuls
   if latest == 0 { return 0 }

@@ -29,6 +29,8 @@ pub fn devils(seconds: F64) -> List<Devil> {
 
 // The seeds that blow in during one tick.
 pub fn seeds(now: Tick, edit dice: Dice) -> List<Seed> {
+  claim every seed in result { seed.is_wild() }
+
   var blown = List<Seed>()
   if dice.chance(breeze_seeds) {
     at = land.anywhere(edit dice)

@@ -33,6 +33,7 @@ pub type Watch {
 // Starts to watch an ant, in a nest whose next tick is `now`.
 pub fn Watch.new(nest: Colony, number: Number, now: Tick) -> Watch {
   claim result.number == number and result.diary.history.is_empty()
+  claim result.departure is none
 
   is_held = nest.outside.any(ant => ant.number == number and ant.is_held(nest.home))
   Watch {
@@ -85,6 +86,11 @@ pub fn Watch.follow(edit self, nest: Colony, hand: Hand?, now: Tick) {
   claim @number == old @number
   claim is_told(@number, nest.passage, old @diary, @diary)
   claim is_continued(old @diary, @diary, now)
+
+  // Her chart is kept on the tick that she leaves, and doesn't change until she leaves again.
+  spec leaves = nest.passage.recruits.any(ant => ant.number == old @number)
+    or nest.passage.scouts.any(ant => ant.number == old @number)
+  claim if leaves { @departure?.readings == @readings } else { @departure == old @departure }
 
   @note_trip(nest, hand, now)
   @note_door(nest, now)
