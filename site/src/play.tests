@@ -630,7 +630,6 @@ test "of two handfuls, just the latest is taken back" {
 }
 
 test "the button takes back a click's seeds, and the keys still work once it's disabled" {
-  test_tabs.browser_only()
   tab = open_paused()
   tab.point_at(css("canvas"), 20, 300)
   tab.pointer_down()
