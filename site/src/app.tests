@@ -431,3 +431,21 @@ test "close up, the ants that a loaded sister has just passed are sparked, and t
     expect (color.r > 220 and color.b > 220) == lit.has(number)
   }
 }
+
+// ## The visited door
+
+test "on a small phone, a visited door is drawn clear of the panels, upright and sideways" {
+  set_time_limit(300s)
+  var viewer = Viewer(width: 320, height: 568, is_touch: true)
+  viewer.tap(179, 328)
+  expect viewer.tab.texts(css(".inspector h2"))[0].ends_with(" nest 14")
+  for (width, height) in [(320, 568), (568, 320)] {
+    viewer.resize(width, height)
+    viewer.settle()
+
+    // Ants are crossing the door, and their water is blue.
+    hole = List.filled_by(12, k => viewer.color_at(viewer.door() + direction(F32(k)) * 3))
+    expect hole.count(is_dark) >= 8
+    expect viewer.shows_door()
+  }
+}

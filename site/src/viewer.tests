@@ -1,11 +1,12 @@
 // Helpers for the tests that look at the page.
 import page { Rect }
 import shading { Vec2, vec2 }
-import test_tabs { BrowserTab, TestColor, css, open_blank_tab, wait }
+import test_tabs { BoundingBox, BrowserTab, TestColor, css, open_blank_tab, wait }
 import extra/gestures { Motion }
+import ./art/doorway
 import ./camera { Camera }
 import ./play
-import ./session { Order, Session }
+import ./session { Order, Session, Spot }
 
 pub const canvas = css("canvas")
 
@@ -14,9 +15,10 @@ pub const canvas = css("canvas")
 pub data Viewer { tab: BrowserTab, twin: Session }
 
 // A GPU in software is slow, so the tab only draws when a test asks it to.
-pub fn Viewer.new(width: Int = 800, height: Int = 500) -> Viewer {
+pub fn Viewer.new(width: Int = 800, height: Int = 500, is_touch: Bool = false) -> Viewer {
   tab = open_blank_tab()
   tab.add_gpu()
+  if is_touch { tab.add_touch_screen() }
   tab.resize(width, height)
   tab.set_frame_rate(16)
   tab.set_reduced_motion(true)
@@ -74,17 +76,63 @@ fn Viewer.drag(edit self, dx: F64, dy: F64) {
 // Presses a key, and gives the twin the order that it stands for.
 pub fn Viewer.press(edit self, key: Str, order: Order) {
   @tab.press(key)
+  @mirror(order)
+}
+
+// Gives the twin an order that the page has just had.
+pub fn Viewer.mirror(edit self, order: Order) {
   wait(250ms)
   @twin.obey(order)
+  @measure_clearing()
+}
+
+pub fn Viewer.tap(edit self, x: F64, y: F64) {
+  @tab.finger_down(canvas, x, y)
+  @tab.finger_up()
+  @mirror(:tap(Spot { x, y }))
+}
+
+pub fn Viewer.resize(edit self, width: Int, height: Int) {
+  @tab.resize(width, height)
+  wait(130ms)
+  @twin.camera.resize(F64(width), F64(height))
+  @measure_clearing()
+}
+
+fn Viewer.measure_clearing(edit self) {
   box = @tab.bounding_box(css("#clearing"))
   @twin.camera.clearing = Rect { x: box.x, y: box.y, width: box.width, height: box.height }
 }
 
-// Waits, paused, until both cameras have come to rest, and then draws.
-pub fn Viewer.settle(edit self) {
+// Waits, paused, until both cameras have come to rest.
+pub fn Viewer.rest(edit self) {
   wait(2s)
   for _ in 0..20 { @twin.advance(0.1, :paused) }
+}
+
+pub fn Viewer.settle(edit self) {
+  @rest()
   @draw()
+}
+
+pub fn Viewer.door(self) -> Vec2 {
+  @twin.desert.colonies[@twin.visited else panic("no nest is visited")].home.at
+}
+
+// Whether the visited door and its wedges are in the window, with no panel over them.
+pub fn Viewer.shows_door(self) -> Bool {
+  (left, top) = @pixel_of(@door() - doorway.gauge_end)
+  (right, bottom) = @pixel_of(@door() + doorway.gauge_end)
+  wedges = BoundingBox { x: left, y: top, width: right - left, height: bottom - top }
+  is_within(wedges, @tab.bounding_box(canvas))
+    and @tab.bounding_boxes(css(".panel")).all(box => not box.overlaps(wedges))
+}
+
+pub fn is_within(inner: BoundingBox, outer: BoundingBox) -> Bool {
+  outer.x <= inner.x
+    and inner.x + inner.width <= outer.x + outer.width
+    and outer.y <= inner.y
+    and inner.y + inner.height <= outer.y + outer.height
 }
 
 pub fn is_dark(color: TestColor) -> Bool { color.r < 145 and color.g < 70 and color.b < 70 }
