@@ -449,3 +449,13 @@ test "on a small phone, a visited door is drawn clear of the panels, upright and
     expect viewer.shows_door()
   }
 }
+
+test "in a large window, a visit to a nest at the desert's edge puts its door in the middle" {
+  set_time_limit(300s)
+  var viewer = Viewer(width: 1280, height: 800)
+  viewer.tap(93, 282)
+  viewer.settle()
+  (x, y) = viewer.pixel_of(viewer.door())
+  expect viewer.tab.texts(css(".inspector h2")) == ["Poppy nest 7"]
+  expect (x.round(), y.round()) == (640, 400) and is_dark(viewer.tab.color_at(canvas, 640, 400))
+}

@@ -1,0 +1,64 @@
+// That nothing on the page hides what the viewer asked to see. The twin says where the door is, and
+// app.tests checks that it's drawn there.
+import test_tabs { css, wait }
+import ./viewer { Viewer }
+
+with test_tabs
+
+// These lie on both sides of the sizes at which the panels are rearranged.
+const windows: List<(Int, Int)> = [
+  (320, 568), (568, 320), (390, 800), (800, 390), (440, 568), (441, 568), (519, 500), (568, 499),
+  (568, 500), (760, 320), (760, 500), (760, 760), (761, 320), (761, 499), (761, 500), (761, 1024),
+  (860, 860), (999, 680), (1000, 680), (1000, 1400), (1260, 499), (1280, 800), (1920, 950),
+]
+
+fn rest_twin(edit viewer: Viewer) {
+  for _ in 0..20 { viewer.twin.advance(0.1, :paused) }
+}
+
+// ## The visited door
+
+test "on a phone, every nest's door comes to rest clear of the panels" {
+  set_time_limit(300s)
+  (width, height) = each((320, 568), (568, 320), (390, 800))
+  var viewer = Viewer(width: width, height: height, is_touch: true), hidden = List<Int>()
+  viewer.press("n", :visit_next(1))
+  for nest in 1..=30 {
+    rest_twin(edit viewer)
+    expect viewer.tab.texts(css(".inspector h2"))[0].ends_with(" nest {nest}")
+    if not viewer.shows_door() { hidden.push(nest) }
+    viewer.tab.tap("Next nest")
+    viewer.mirror(:visit_next(1))
+  }
+
+  expect hidden == []
+}
+
+test "a visited door stays clear of the panels, whatever shape the window takes" {
+  set_time_limit(300s)
+
+  // Nests 4 and 6 are the nearest to the desert's corners.
+  (nest, is_touch) = each((1, false), (4, true), (6, true))
+  var viewer = Viewer(is_touch: is_touch), hidden = List<(Int, Int)>()
+  for _ in 0..nest { viewer.press("n", :visit_next(1)) }
+  for (width, height) in windows {
+    viewer.resize(width, height)
+    rest_twin(edit viewer)
+    if not viewer.shows_door() { hidden.push((width, height)) }
+  }
+
+  expect hidden == []
+}
+
+test "on a small phone, N and then H holds the nest's ants, even after a zoom by the keys" {
+  set_time_limit(300s)
+  (width, height, keys) = each((320, 568, "hp"), (568, 320, "hp"), (568, 320, "++hp"))
+  tab = Viewer(width: width, height: height, is_touch: true).tab
+  for _ in 0..14 { tab.press("n") }
+  wait(2s)
+  for key in keys.chars { tab.press("{key}") }
+  wait(3250ms)
+  expect tab.attribute(css(".chart"), "aria-label")
+      ?.contains("Seconds with ants held: 3. In the latest second, loaded returns: 0,")
+    == true
+}
