@@ -201,6 +201,8 @@ main:has(.compact) .toasts { --toasts-inset: auto var(--edge) var(--edge) auto; 
   main:has(.compact) .toasts { max-width: calc(100vw - 4.75rem); }
   main:has(.inspector) .title { display: none; }
   .inspector, .ant { grid-area: top; width: auto; max-height: 100%; margin: 0; }
+  /* A visited door's wedges span 23% of the window's shorter side. */
+  main:has(.inspector) { --least-clearing: 24vmin; }
   main:has(.ant) { --least-clearing: 22vh; }
   .ledger { justify-self: stretch; }
   .ledger div { flex: auto; }

@@ -16,12 +16,18 @@ data Goal { center: Vec2, span: F64 }
 // outside the heart of the clearing on the last frame, and is none if it has yet to set off.
 data Chase { span: F64, gap: F64? = none }
 
+// Something that the panels mustn't hide. Its radius is in the desert's units.
+pub data Sight { center: Vec2, radius: F64 }
+
 // `width` and `height` are the window's, in pixels. While there's a `goal`, it glides there.
 // `clearing` is the part of the window that the panels leave free, if they've been measured.
+// `lean` is how many pixels the picture has been slid, across and down, to bring `sight` into it.
 pub type Camera {
   placement: Placement,
   goal: Goal? = none,
   chase: Chase? = none,
+  sight: Sight? = none,
+  lean: (F64, F64) = (0, 0),
   pub clearing: Rect? = none,
   pub readonly width: F64,
   pub readonly height: F64,
@@ -49,7 +55,8 @@ pub fn Camera.pixel_of(self, at: Vec2) -> (F64, F64) {
   (@placement.x + F64(at.x) * @placement.scale, @placement.y + F64(at.y) * @placement.scale)
 }
 
-pub fn Camera.middle(self) -> Vec2 { @place_under(@width / 2, @height / 2) }
+// Where the keys act. It slides with the picture, so that they still reach a visited door.
+pub fn Camera.middle(self) -> Vec2 { @place_under(@width / 2 + @lean.0, @height / 2 + @lean.1) }
 
 // Keeps the same place in the middle, as much enlarged as it was.
 pub fn Camera.resize(edit self, width: F64, height: F64) {
@@ -57,7 +64,8 @@ pub fn Camera.resize(edit self, width: F64, height: F64) {
 
   (middle, zoom) = (@middle(), @placement.scale / @least_scale())
   (@width, @height) = (max(width, 1), max(height, 1))
-  @placement = @centered_on(middle, zoom * @least_scale())
+  (@placement, @lean) = (@centered_on(middle, zoom * @least_scale()), (0, 0))
+  if @sight is some(sight) { @keep_clear(sight) }
 }
 
 pub fn Camera.follow(edit self, motion: Motion) {
@@ -68,6 +76,9 @@ pub fn Camera.follow(edit self, motion: Motion) {
   @move(Motion { ..motion, x: motion.x - past_x, y: motion.y - past_y })
   @placement = @within_desert(@placement)
   @shift(past_x, past_y)
+  if @sight is some(sight) and @way_into_clearing(@placement, sight.center, 0) != (0, 0) {
+    @lose_sight()
+  }
 }
 
 fn Camera.move(edit self, motion: Motion) {
@@ -83,16 +94,21 @@ fn Camera.shift(edit self, dx: F64, dy: F64) {
   @placement = Placement { ..@placement, x: @placement.x + dx, y: @placement.y + dy }
 }
 
-pub fn Camera.fly_to(edit self, center: Vec2, span: F64) { @goal = Goal { center, span } }
+pub fn Camera.fly_to(edit self, center: Vec2, span: F64) {
+  (@goal, @sight) = (Goal { center, span }, none)
+}
 
 pub fn Camera.glide(edit self, seconds: F64) {
-  end = if @goal is some(goal) {
-    @centered_on(goal.center, min(@width, @height) / goal.span)
-  } else {
-    @within_desert(@placement)
+  goal = @goal else {
+    if @sight is none { @ease_toward(@within_desert(@placement), seconds) }
+    return
   }
 
-  @ease_toward(end, seconds)
+  end = @centered_on(goal.center, min(@width, @height) / goal.span)
+  (dx, dy) = @sight.map(it => @way_into_clearing(end, it.center, it.radius)) else (0, 0)
+  @ease_toward(Placement { ..end, x: end.x + dx, y: end.y + dy }, seconds)
+  left = left_after(seconds)
+  @lean = (dx + (@lean.0 - dx) * left, dy + (@lean.1 - dy) * left)
 }
 
 // The share of the way that's still to go after gliding for this long.
@@ -107,6 +123,39 @@ fn Camera.ease_toward(edit self, end: Placement, seconds: F64) {
   }
 }
 
+// ## Keeping a door in sight
+
+// It will come to rest with this in the clearing, however far past the desert's edge it has to
+// look. That lasts until the next flight or chase, or until the viewer moves it out of there.
+pub fn Camera.keep_clear(edit self, sight: Sight) {
+  (@goal, @sight) = (@goal else Goal { center: @middle(), span: @span() }, sight)
+}
+
+pub fn Camera.lose_sight(edit self) { (@sight, @lean) = (none, (0, 0)) }
+
+pub fn Camera.zoom_in_middle(self, scale: F64) -> Motion {
+  Motion { x: @width / 2 + @lean.0, y: @height / 2 + @lean.1, scale }
+}
+
+fn Camera.room(self) -> Rect {
+  @clearing else Rect { x: 0, y: 0, width: @width, height: @height }
+}
+
+// The fewest pixels across and down that would bring a disk into the clearing.
+fn Camera.way_into_clearing(self, from: Placement, center: Vec2, radius: F64) -> (F64, F64) {
+  (room, margin) = (@room(), radius * from.scale)
+  (
+    way_into(from.x + F64(center.x) * from.scale, room.x, room.width, margin),
+    way_into(from.y + F64(center.y) * from.scale, room.y, room.height, margin),
+  )
+}
+
+// If the margin doesn't fit at both ends, the way is to the middle.
+fn way_into(at: F64, start: F64, length: F64, margin: F64) -> F64 {
+  (off_middle, play) = (at - start - length / 2, max(length / 2 - margin, 0))
+  off_middle.clamp(-play, play) - off_middle
+}
+
 // ## Chasing an ant
 
 fn Camera.span(self) -> F64 { min(@width, @height) / @placement.scale }
@@ -114,6 +163,7 @@ fn Camera.span(self) -> F64 { min(@width, @height) / @placement.scale }
 // It will zoom in to `widest_span`, unless it's closer already.
 pub fn Camera.start_chase(edit self, widest_span: F64) {
   (@goal, @chase) = (none, Chase { span: min(@span(), widest_span) })
+  @lose_sight()
 }
 
 // Zooms, and leaves `her` just where she is in the window.
@@ -130,7 +180,7 @@ pub fn Camera.stand_still(edit self) { @chase = @chase.map(chase => Chase { ..ch
 // there, however fast she goes and however far past the desert's edge the camera has to look.
 pub fn Camera.keep_in_view(edit self, her: Vec2, seconds: F64) {
   chase = @chase else return
-  room = @clearing else Rect { x: 0, y: 0, width: @width, height: @height }
+  room = @room()
   (middle_x, middle_y) = (room.x + room.width / 2, room.y + room.height / 2)
   @ease_toward(@showing(her, middle_x, middle_y, min(@width, @height) / chase.span), seconds)
 

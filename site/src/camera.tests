@@ -51,3 +51,22 @@ test "a flight ends as it would have in a window that never changed" (steps: Lis
   expect (camera.middle() - steady.middle()).length() < 0.01
   expect (camera.view().size - steady.view().size).length() < 0.01
 }
+
+test "the keys act on the same place, however far the panels slide a visited door" (
+  steps: List<Step>,
+  x: u8,
+  y: u8,
+) {
+  var plain = Camera(800, 600), leaning = Camera(800, 600)
+  leaning.clearing = Rect { x: F64(x) * 2, y: F64(y), width: 200, height: 150 }
+  for step in steps {
+    if step is :drag(_, _) | :zoom(_) { continue }
+    apply(edit plain, step)
+    apply(edit leaning, step)
+    if step is :fly(across, down, _) {
+      leaning.keep_clear(Sight { center: vec2(F32(across), F32(down)), radius: 31 })
+    }
+
+    expect (leaning.middle() - plain.middle()).length() < 0.01
+  }
+}

@@ -38,7 +38,7 @@ pub fn press(event: KeyEvent) {
     // A key that's kept down would otherwise turn the hand or the pace on and off.
     if not event.repeat { obey(key) }
   } else if motion_for(event) is some(motion) {
-    play.ask(:move(motion))
+    play.ask(if motion.scale == 1 { :move(motion) } else { :zoom_in_middle(motion.scale) })
   }
 }
 

@@ -116,7 +116,7 @@ task play {
       if session.take_notice() is some(notice) { explain(notice, session.desert.ground.handfuls) }
     }
 
-    if session.followed is not none { session.camera.clearing = page.rect("#clearing") }
+    if session.visited is not none { session.camera.clearing = page.rect("#clearing") }
     session.advance((now - last_frame) / 1000, @pace)
     last_frame = now
 

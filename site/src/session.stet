@@ -1,7 +1,7 @@
 // One viewer's sitting: the desert, the camera on it, and the passing of time.
 import shading { Vec2 }
 import extra/gestures { Motion }
-import ./camera { Camera }
+import ./camera { Camera, Sight }
 import ./rules/clock { Tick }
 import ./rules/colony { Colony }
 import ./rules/desert { Desert }
@@ -42,6 +42,7 @@ pub data Spot { x: F64, y: F64 }
 // What the viewer can ask for.
 pub type Order =
   | move(Motion)
+  | zoom_in_middle(scale: F64)
   | tap(Spot)
   | hold(Spot)
   | move_hand(Spot)
@@ -121,6 +122,7 @@ pub fn Session.obey(edit self, order: Order) {
 
   match order {
     :move(motion) => @move(motion)
+    :zoom_in_middle(scale) => @move(@camera.zoom_in_middle(scale))
     :tap(spot) => @tap(@place_at(spot))
     :hold(spot) => @desert.hold(@place_at(spot))
     :move_hand(spot) => @desert.move_hand(@place_at(spot))
@@ -140,7 +142,7 @@ pub fn Session.obey(edit self, order: Order) {
       @follow(@paints.next_to_paint(nest, @desert.colonies[nest].door.doorway()))
     }
     :wash_off(name) => {
-      if @followed == name { @followed = none }
+      if @followed == name { @stop_following(name) }
       @paints.wash_off(name)
     }
   }
@@ -149,7 +151,11 @@ pub fn Session.obey(edit self, order: Order) {
 // Panning stops following, and zooming doesn't. A pinch is a zoom, though its middle always drifts.
 fn Session.move(edit self, motion: Motion) {
   is_pan = motion.pointer_count < 2 and (motion.dx != 0 or motion.dy != 0)
-  if is_pan { @followed = none }
+  if is_pan {
+    @followed = none
+    @camera.lose_sight()
+  }
+
   if @followed_place() is some(her) {
     @camera.zoom_on(her, motion.scale)
   } else {
@@ -193,7 +199,10 @@ fn Session.visit(edit self, nest: Size) {
   if @followed?.nest == nest { return }
   (@visited, @followed) = (nest, none)
   @camera.fly_to(@desert.colonies[nest].home.at, visiting_span)
+  @camera.keep_clear(mound_of(@desert.colonies[nest]))
 }
+
+fn mound_of(nest: Colony) -> Sight { Sight { center: nest.home.at, radius: F64(mound_reach) } }
 
 fn Session.nest_nearest(self, at: Vec2) -> Size {
   distances = @desert.colonies.map(nest => (nest.home.at - at).length())
@@ -207,6 +216,13 @@ fn Session.follow(edit self, name: Name) {
   } else {
     @notice = :no_paint_left
   }
+}
+
+// If she's inside, the viewer was looking at her door, and is still visiting it.
+fn Session.stop_following(edit self, her: Name) {
+  @followed = none
+  nest = @desert.colonies[her.nest]
+  if nest.forager(her.number) is none { @camera.keep_clear(mound_of(nest)) }
 }
 
 // Where the followed ant is drawn, or her door while she's inside.

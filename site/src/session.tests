@@ -1,4 +1,5 @@
 import page { Rect }
+import ./art/doorway { gauge_end }
 import ./watching/diary { Entry }
 
 fn new_session() -> Session { Session(1, Camera(800, 500)) }
@@ -134,6 +135,59 @@ test "at dawn the scouts are on their way, so the viewer isn't offered a skip" {
     session.scatter(nest.home.at)
     expect session.take_notice() is none
   }
+}
+
+// ## The visited door
+
+const upright = Rect { x: 8, y: 296, width: 304, height: 78 }
+const sideways = Rect { x: 8, y: 8, width: 256, height: 143 }
+
+// A session on a small phone, whose camera has reached the nest that's nearest to a corner.
+fn visiting_in_corner() -> Session {
+  var session = Session(7, Camera(320, 568))
+  session.camera.clearing = upright
+  session.visit(5)
+  play(edit session, 3, pace: :paused)
+  session
+}
+
+fn shows_door(session: Session) -> Bool {
+  (door, some(room)) =
+    (session.desert.colonies[5].home.at, session.camera.clearing) else return false
+  [door - gauge_end, door + gauge_end].all(corner => {
+    (x, y) = session.camera.pixel_of(corner)
+    room.x < x < room.x + room.width and room.y < y < room.y + room.height
+  })
+}
+
+test "turning the phone keeps a visited door clear, unless the viewer has moved away from it" {
+  var session = visiting_in_corner()
+  (order, goes_on) = each(
+    (Order.zoom_in_middle(1.2), true),
+    (Order.move(Motion { x: 150, y: 330, dx: 3, scale: 1.3, pointer_count: 2 }), true),
+    (Order.move(Motion { x: 150, y: 330, dx: 3, pointer_count: 1 }), false),
+    (Order.move(Motion { x: 9, y: 9, scale: 2 }), false),
+  )
+  session.obey(order)
+  zoomed = session.camera.view()
+  play(edit session, 3, pace: :paused)
+  if goes_on {
+    expect zoomed.size.x < 200 and session.camera.view() == zoomed
+  }
+
+  session.camera.resize(568, 320)
+  session.camera.clearing = sideways
+  play(edit session, 3, pace: :paused)
+  expect shows_door(session) == goes_on
+}
+
+test "the door stays clear when an ant who's inside is followed and then washed off" {
+  var session = visiting_in_corner()
+  session.obey(:follow_an_ant)
+  play(edit session, 3, pace: :paused)
+  session.obey(:wash_off(session.paints.ants[0].name()))
+  play(edit session, 3, pace: :paused)
+  expect shows_door(session)
 }
 
 // ## Painted ants
