@@ -1,7 +1,7 @@
 // That nothing on the page hides what the viewer asked to see. The twin says where the door is, and
 // app.tests checks that it's drawn there.
-import test_tabs { css, wait }
-import ./viewer { Viewer }
+import test_tabs { BrowserTab, css, wait }
+import ./viewer { Viewer, canvas, is_within }
 
 with test_tabs
 
@@ -61,4 +61,57 @@ test "on a small phone, N and then H holds the nest's ants, even after a zoom by
   expect tab.attribute(css(".chart"), "aria-label")
       ?.contains("Seconds with ants held: 3. In the latest second, loaded returns: 0,")
     == true
+}
+
+// ## Messages
+
+// Whether the one message is all in the window, in ordinary lines, with its buttons inside it, and
+// clear of "Take back seeds".
+fn message_fits(tab: BrowserTab) -> Bool {
+  message = tab.bounding_box(css(".toast"))
+  is_within(message, tab.bounding_box(css(".toasts")))
+    and is_within(message, tab.bounding_box(canvas))
+    and tab.bounding_boxes(css(".toast > *")).all(part => is_within(part, message))
+    and tab.bounding_box(css(".toast > span")).width >= 200
+    and not message.overlaps(tab.bounding_box("Take back seeds"))
+}
+
+// A phone on the second night, visiting the first nest, which has stalled.
+fn visiting_stalled_nest(width: Int, height: Int) -> Viewer {
+  var viewer = Viewer(width: width, height: height, is_touch: true)
+  viewer.tab.tap("Fast")
+  wait(30s)
+  viewer.tab.tap("Pause")
+  viewer.press("n", :visit_next(1))
+  expect viewer.tab.is_visible("Day 2, night") and viewer.tab.has_text(css(".mood"), "Stalled.")
+  viewer
+}
+
+test "on a small phone, the offer to wake the scouts fits, and leaves the followed ant's door clear" {
+  set_time_limit(300s)
+  var viewer = visiting_stalled_nest(320, 568)
+  viewer.tab.tap("Follow an ant")
+  viewer.mirror(:follow_an_ant)
+  viewer.rest()
+  viewer.tap(230, 312)
+  expect message_fits(viewer.tab) and viewer.shows_door()
+
+  viewer.tab.tap("Wake the scouts")
+  wait(2s)
+  expect viewer.tab.is_visible("Day 3, dawn")
+}
+
+test "on a small phone, the offer and then the taking back leave the visited door clear" {
+  set_time_limit(300s)
+  (width, height) = each((568, 320), (320, 568))
+  var viewer = visiting_stalled_nest(width, height)
+  viewer.rest()
+  (x, y) = viewer.pixel_of(viewer.door())
+  viewer.tap(x.round() - 70, y.round())
+  expect viewer.tab.is_visible("Wake the scouts")
+  expect message_fits(viewer.tab) and viewer.shows_door()
+
+  viewer.press("u", :take_back)
+  expect viewer.tab.texts(css(".toast > span")) == ["Took back 60 seeds."]
+  expect message_fits(viewer.tab) and viewer.shows_door()
 }

@@ -119,13 +119,13 @@ pub fn Viewer.door(self) -> Vec2 {
   @twin.desert.colonies[@twin.visited else panic("no nest is visited")].home.at
 }
 
-// Whether the visited door and its wedges are in the window, with no panel over them.
+// Whether the visited door and its wedges are in the window, with no panel or message over them.
 pub fn Viewer.shows_door(self) -> Bool {
   (left, top) = @pixel_of(@door() - doorway.gauge_end)
   (right, bottom) = @pixel_of(@door() + doorway.gauge_end)
   wedges = BoundingBox { x: left, y: top, width: right - left, height: bottom - top }
   is_within(wedges, @tab.bounding_box(canvas))
-    and @tab.bounding_boxes(css(".panel")).all(box => not box.overlaps(wedges))
+    and @tab.bounding_boxes(css(".panel, .toasts")).all(box => not box.overlaps(wedges))
 }
 
 pub fn is_within(inner: BoundingBox, outer: BoundingBox) -> Bool {
