@@ -115,3 +115,50 @@ test "on a small phone, the offer and then the taking back leave the visited doo
   expect viewer.tab.texts(css(".toast > span")) == ["Took back 60 seeds."]
   expect message_fits(viewer.tab) and viewer.shows_door()
 }
+
+// A page that shows the offer, which is the longest message.
+fn offering() -> Viewer {
+  var viewer = Viewer(is_touch: true)
+  viewer.tap(2, 480)
+  expect viewer.tab.is_visible("Wake the scouts")
+  viewer
+}
+
+// The camera keeps a door or an ant in the clearing, so a message that's outside it hides neither.
+fn messages_leave_clearing(tab: BrowserTab) -> Bool {
+  not tab.bounding_box(css(".toasts")).overlaps(tab.bounding_box(css("#clearing")))
+}
+
+test "in any window, a message fits, and keeps away from a visited door or a followed ant" {
+  set_time_limit(300s)
+  var viewer = offering(), misfits = List<(Int, Int)>()
+  keys = each("", "n", "a")
+  for key in keys.chars { viewer.tab.press("{key}") }
+  for (width, height) in windows {
+    viewer.resize(width, height)
+    if not (message_fits(viewer.tab) and (keys == "" or messages_leave_clearing(viewer.tab))) {
+      misfits.push((width, height))
+    }
+  }
+
+  expect misfits == []
+}
+
+test "in any window, the newest of four messages can be read, and none hides a door or an ant" {
+  set_time_limit(300s)
+  var viewer = offering(), misfits = List<(Int, Int)>()
+  tab = copy viewer.tab
+  for key in each("sususun", "susuaaaa").chars { tab.press("{key}") }
+  for (width, height) in windows {
+    viewer.resize(width, height)
+    (list, messages) = (tab.bounding_box(css(".toasts")), tab.bounding_boxes(css(".toast")))
+    expect messages.size == 4
+    is_fine = is_within(messages[0], list)
+      and is_within(list, tab.bounding_box(canvas))
+      and not list.overlaps(tab.bounding_box("Take back seeds"))
+      and messages_leave_clearing(tab)
+    if not is_fine { misfits.push((width, height)) }
+  }
+
+  expect misfits == []
+}
