@@ -117,7 +117,6 @@ main {
 .ant [role="tablist"] { flex: none; margin: 0; }
 .ant [role="tab"] { flex: 1; justify-content: center; min-height: 2rem; padding-block: 0; }
 main:has(.compact) .title { display: none; }
-main:has(.compact) .toasts { --toasts-inset: auto var(--edge) var(--edge) auto; }
 
 .counts { display: block; width: 100%; border-radius: 4px; background: rgb(255 255 255 / 0.07); fill: none; stroke-width: 4; }
 .counts polyline { stroke: var(--paint); stroke-linejoin: round; }
@@ -144,7 +143,19 @@ main:has(.compact) .toasts { --toasts-inset: auto var(--edge) var(--edge) auto; 
 .guide { width: min(38rem, 100% - 2rem); font-size: 0.9rem; }
 .guide h2 { outline: none; }
 .guide p { color: inherit; }
-.toasts { --toasts-inset: auto var(--edge) 7.5rem auto; }
+
+/* Messages lie in the nest's part of the grid, so they can't hide the clearing or the toolbar. If
+   there are too many for it, the older ones have to be scrolled to. */
+main::after { content: ""; grid-area: nest; margin-block: var(--edge); anchor-name: --messages; }
+.toasts { width: 19.5rem; max-width: calc(100vw - 2 * var(--edge)); overflow-y: auto; }
+.toast { flex-wrap: wrap; row-gap: 0.25rem; border-color: #d9bfa3; box-shadow: none; font-size: 0.9rem; }
+.toast:first-child { margin-top: 0; }
+.toast:has([aria-keyshortcuts]) > span { flex-basis: 100%; }
+.toast-dismiss { margin-left: auto; }
+
+@supports (anchor-name: --messages) {
+  .toasts { position-anchor: --messages; --toasts-inset: auto anchor(right) anchor(bottom) auto; max-height: anchor-size(height) !important; }
+}
 
 .no-gpu { position: fixed; top: 50%; left: 50%; translate: -50% -50%; font-size: 1.1rem; }
 
@@ -182,6 +193,7 @@ main:has(.compact) .toasts { --toasts-inset: auto var(--edge) var(--edge) auto; 
   main { grid-template-areas: "title toolbar toolbar" "title clearing nest" "ant clearing nest" "paints paints nest" "footer footer nest"; }
   .paintbox { grid-area: paints; margin-bottom: 0.35rem; }
   .inspector, .ant { max-height: calc(100% - var(--edge)); margin-bottom: 0; }
+  main::after { margin-bottom: 0; }
   .ledger { justify-self: start; }
 }
 
@@ -192,13 +204,12 @@ main:has(.compact) .toasts { --toasts-inset: auto var(--edge) var(--edge) auto; 
   .title:not(.folded) { justify-self: stretch; }
   .title ul { display: flex; flex-wrap: wrap; gap: 0 0.8rem; margin: 0; font-size: 0.75rem; }
   .paintbox { margin: 0.35rem 0 0; }
-  .toasts { --toasts-inset: auto var(--edge) 13rem auto; }
+  main::after { grid-area: top / 1 / paints / -1; margin: 0; }
+  main:has(.inspector, .ant)::after { grid-area: top; }
   .toolbar { justify-self: stretch; gap: 0.2rem; margin: 0.35rem 0; padding: 0.3rem 0.6rem; }
   .toolbar p { flex: 1; min-width: 0; }
   .toolbar .sky { display: none; }
-  /* The toasts lie over the toolbar while her card is open, and stop short of this button. */
   .toolbar .take-back { order: -1; }
-  main:has(.compact) .toasts { max-width: calc(100vw - 4.75rem); }
   main:has(.inspector) .title { display: none; }
   .inspector, .ant { grid-area: top; width: auto; max-height: 100%; margin: 0; }
   /* A visited door's wedges span 23% of the window's shorter side. */
@@ -211,7 +222,8 @@ main:has(.compact) .toasts { --toasts-inset: auto var(--edge) var(--edge) auto; 
 /* On a small phone that's held sideways, there's only room beside the nest's panel. */
 @media (min-width: 520px) and (max-width: 760px) and (max-height: 499px) {
   main { grid-template: "top top" auto "clearing nest" minmax(0, 1fr) "paints nest" auto "toolbar toolbar" auto "footer footer" auto / minmax(0, 1fr) auto; }
-  .inspector, .ant { grid-area: nest; width: 18.5rem; }
+  .inspector, .ant, main:has(.inspector, .ant)::after { grid-area: nest; }
+  .inspector, .ant, .toasts { width: 18.5rem; }
   .paintbox span { position: absolute; opacity: 0; pointer-events: none; }
 }
 
