@@ -481,6 +481,55 @@ test "skipping to dawn gives the same figures, with three ants painted or with n
   expect ledger(tab) == [1752, 282, 3945, 4328, 2662, 12_969]
 }
 
+// ## Pressing a bar
+
+type Pointer = mouse | finger
+
+// These take a place in the target's own pixels.
+fn Pointer.press(self, tab: BrowserTab, target: Str, x: F64, y: F64) {
+  if self == :finger { return tab.finger_down(target, x, y) }
+  tab.point_at(target, x, y)
+  tab.pointer_down()
+}
+
+fn Pointer.move(self, tab: BrowserTab, target: Str, x: F64, y: F64) {
+  if self == :finger { tab.finger_move(target, x, y) } else { tab.point_at(target, x, y) }
+}
+
+fn Pointer.release(self, tab: BrowserTab) {
+  if self == :finger { tab.finger_up() } else { tab.pointer_up() }
+  wait(250ms)
+}
+
+fn bar(place: Int) -> Text { css(".doorway li:nth-child({place}) button") }
+
+fn bar_numbers(tab: BrowserTab) -> List<Text> { tab.texts(css(".doorway .tag")) }
+
+fn play_for(tab: BrowserTab, time: Duration) {
+  tab.press("p")
+  wait(time)
+  press_and_wait(tab, "p")
+}
+
+fn open_at_nest(number: Int) -> BrowserTab {
+  tab = open_paused()
+  tab.resize(1280, 800)
+  for _ in 0..number { tab.press("n") }
+  wait(250ms)
+  tab
+}
+
+test "a press on ant 4's bar paints her, though it's her sister's by the release" {
+  set_time_limit(300s)
+  (tab, pointer) = (open_at_nest(7), each(Pointer.all))
+  expect bar_numbers(tab) == ["106", "107", "4", "124", "112", "1", "8", "126"]
+  pointer.press(tab, bar(3), 15, 40)
+  play_for(tab, 500ms)
+  expect bar_numbers(tab)[2] == "102"
+  pointer.release(tab)
+  expect tab.texts(css(".ant h2")) == ["Ant 4 of Poppy nest 7"] and paint_buttons(tab) == ["4"]
+}
+
 // ## Her card
 
 // A page that's following the ant that A picks in the first nest, and a session that's doing so
