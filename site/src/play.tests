@@ -530,6 +530,71 @@ test "a press on ant 4's bar paints her, though it's her sister's by the release
   expect tab.texts(css(".ant h2")) == ["Ant 4 of Poppy nest 7"] and paint_buttons(tab) == ["4"]
 }
 
+type Meanwhile = nothing | time_passes | key(Text)
+
+test "whatever happens during a press, it chooses the ant whose number the bar showed" {
+  set_time_limit(300s)
+
+  // Nest 9's fifth bar goes as its doorway empties. At a `y` of 98, the press is on the number.
+  (nest, place, y, meanwhile) = each(
+    (9, 5, 40.0, Meanwhile.time_passes),
+    (1, 4, 98.0, Meanwhile.time_passes),
+    (1, 8, 2.0, Meanwhile.nothing),
+    (1, 1, 40.0, Meanwhile.key("n")),
+    (1, 1, 40.0, Meanwhile.key("escape")),
+    (1, 1, 40.0, Meanwhile.key("a")),
+  )
+  (tab, pointer) = (open_at_nest(nest), each(Pointer.all))
+  (her, home) = (bar_numbers(tab)[place - 1], tab.texts(css(".inspector h2"))[0])
+  pointer.press(tab, bar(place), 15, y)
+  match meanwhile {
+    :nothing => {}
+    :time_passes => {
+      play_for(tab, 500ms)
+      expect bar_numbers(tab).get(place - 1) != her
+      expect tab.is_visible(bar(place)) == (nest == 1)
+    }
+    :key(key) => press_and_wait(tab, key)
+  }
+
+  (painted, supplied) = (paint_buttons(tab), ledger(tab)[5])
+  pointer.release(tab)
+  expect tab.texts(css(".ant h2")) == ["Ant {her} of {home}"]
+  expect paint_buttons(tab) == painted + [her] and ledger(tab)[5] == supplied
+}
+
+test "a press that's cancelled, or released somewhere else, chooses nobody and scatters nothing" {
+  set_time_limit(300s)
+  tab = open_at_nest(7)
+  for pointer in Pointer.all {
+    for (target, x, y) in [
+      (css("canvas"), 700.0, 300.0), (bar(4), 15.0, 40.0), (bar(3), 15.0, 130.0),
+    ] {
+      pointer.press(tab, bar(3), 15, 40)
+      pointer.move(tab, target, x, y)
+      pointer.release(tab)
+    }
+  }
+
+  tab.finger_down(bar(3), 15, 40)
+  tab.cancel_touch()
+
+  // Nor does one that only ends on a bar.
+  for pointer in Pointer.all {
+    pointer.press(tab, css(".mood"), 15, 5)
+    pointer.move(tab, bar(3), 15, 40)
+    pointer.release(tab)
+  }
+
+  expect paint_buttons(tab).is_empty() and ledger(tab) == first_ledger
+
+  // A press may wander within its bar.
+  Pointer.mouse.press(tab, bar(3), 15, 40)
+  Pointer.mouse.move(tab, bar(3), 20, 98)
+  Pointer.mouse.release(tab)
+  expect paint_buttons(tab) == ["4"]
+}
+
 // ## Her card
 
 // A page that's following the ant that A picks in the first nest, and a session that's doing so
