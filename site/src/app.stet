@@ -2,6 +2,7 @@
 import widgets/toasts
 import widgets/tooltips
 import ./keys
+import ./panels/bar_press
 import ./panels/card { Card }
 import ./panels/guide { Guide }
 import ./panels/inspector { Inspector }
@@ -13,7 +14,7 @@ import ./play
 import ./touch
 
 view Page() {
-  <main class="dark" on.keydown={keys.press(event)}>
+  <main class="dark" on.keydown={keys.press(event)} on.mount={bar_press.listen_for_ends()}>
     <touch.Desert/>
     <div id="clearing"></div>
     <Title/>

@@ -5,6 +5,7 @@ import ../report { Dab, Visit }
 import ../rules/colony { population }
 import ../rules/door { Ant, meeting }
 import ../watching/paints { Name }
+import ./bar_press
 import ./traffic_chart { TrafficChart }
 
 // The bars are tall enough for the highest threshold that a colony hands out.
@@ -64,7 +65,12 @@ view Count(nest: Size, ant: Ant, painted: [Dab]) {
   color = painted.first_where(dab => dab.name == name)?.color
 
   <li class="paint-{color?.name else "none"}">
-    <button class="plain" on.click={play.ask(:follow(name))}>
+    // A click that no pointer made is the keyboard's.
+    <button
+      class="plain"
+      on.pointerdown={bar_press.begin(name, event)}
+      on.click={if event.click_count == 0 { play.ask(:follow(name)) }}
+    >
       <span class="bar" style.height="{percent(ant.count)}%"></span>
       <span class="line" style.bottom="{percent(ant.threshold)}%"></span>
       <span class="sr-only">"Follow ant "</span>
