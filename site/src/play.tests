@@ -359,6 +359,21 @@ test "seeds that no ant is out to find come with an offer to wake the scouts" {
   expect tab.is_visible("Day 2, dawn")
 }
 
+test "seeds thrown past the desert's edge, which land beside a busy nest, come with no offer" {
+  set_time_limit(300s)
+  tab = open_paused()
+  tab.resize(1280, 800)
+  wait(250ms)
+  for (x, y) in [(93.0, 282.0), (each(30.0, 251.0), 400.0)] {
+    Pointer.mouse.press(tab, css("canvas"), x, y)
+    Pointer.mouse.release(tab)
+    wait(3s)
+  }
+
+  expect tab.texts(css(".inspector h2")) == ["Poppy nest 7"]
+  expect ground_of_supplied(tab) == (4399, 8190) and tab.count(css(".toast")) == 0
+}
+
 test "waking the scouts after they've woken doesn't cost a day" {
   set_time_limit(300s)
   tab = open_with_lonely_seeds()
