@@ -98,6 +98,38 @@ test "the viewer is told when no ant is out to find their seeds, and only then" 
   expect told > 0
 }
 
+test "wherever seeds are thrown, the offer goes by where they really land" {
+  set_time_limit(120s)
+  var session = new_session(), told = 0, untold = 0
+  play(edit session, 30)
+  nests = session.desert.colonies.filter(nest => not nest.outside.is_empty())
+  ants = nests.flat_map(nest => nest.outside)
+  for k in 0..25 * 19 {
+    session.scatter(Vec2 { x: F32(k % 25 - 4), y: F32(k / 25 - 4) } * 100)
+    seeds = session.desert.ground.squares.flat_map(
+      square => square.filter(seed => seed.handful == k + 1).map(seed => seed.at)
+    )
+    in_reach = seeds.count(
+      at => nests.any(nest => (nest.home.at - at).length() <= 170)
+        or ants.any(ant => ant.walk.distance_to(at) <= 120)
+    )
+
+    // A handful that's partly within reach may go either way.
+    if session.take_notice() == :nobody_is_out {
+      expect in_reach < 60
+      told += 1
+    } else {
+      expect in_reach > 0
+      untold += 1
+    }
+
+    session.obey(:take_back)
+    expect session.take_notice() == :took_back(60)
+  }
+
+  expect told > 10 and untold > 10
+}
+
 test "seeds that land on an ant who's far from any nest aren't said to be waiting for scouts" {
   var session = new_session()
   play(edit session, 30)
