@@ -172,10 +172,11 @@ fn Session.tap(edit self, at: Vec2) {
   }
 }
 
+// Seeds that are thrown past the desert's edge land along it, and that's where ants have to be.
 fn Session.scatter(edit self, at: Vec2) {
   if not @desert.scatter(at) {
     @notice = :ground_is_full
-  } else if @is_deserted(at) {
+  } else if @is_deserted(land.keep_inside(at)) {
     @notice = :nobody_is_out
   }
 }
