@@ -1,0 +1,37 @@
+// Runs in the page, and gives a list of what's wrong with its layout.
+(() => {
+  const shown = selector => [...document.querySelectorAll(selector)].filter(it => it.checkVisibility());
+  const box = element => element.getBoundingClientRect();
+  const whole = new DOMRect(0, 0, innerWidth, innerHeight);
+  const isWithin = (a, b) => a.left >= b.left && a.right <= b.right && a.top >= b.top && a.bottom <= b.bottom;
+  const overlap = (a, b) => a.left < b.right && b.left < a.right && a.top < b.bottom && b.top < a.bottom;
+  const faults = [];
+
+  const textBox = element => {
+    const range = document.createRange();
+    range.selectNodeContents(element);
+    return range.getBoundingClientRect();
+  };
+
+  // A heading fits on one line, and other text averages at least three words to a line.
+  const isOrdinary = element => {
+    const lines = Math.round(textBox(element).height / parseFloat(getComputedStyle(element).lineHeight));
+    return lines <= Math.max(1, Math.ceil(element.textContent.split(" ").length / 3));
+  };
+
+  const panels = shown(".panel:not(.no-gpu)");
+  if (panels.length < 4) faults.push("a panel is missing");
+  for (const [k, panel] of panels.entries()) {
+    if (!isWithin(box(panel), whole)) faults.push(`${panel.className} leaves the window`);
+    for (const other of panels.slice(0, k)) {
+      if (overlap(box(panel), box(other))) faults.push(`${panel.className} overlaps ${other.className}`);
+    }
+  }
+
+  for (const text of shown(".title :is(h1, p, li)")) {
+    if (!isWithin(textBox(text), box(text.closest(".title")))) faults.push("words run out of the title");
+    if (!isOrdinary(text)) faults.push("the title's lines are too short");
+  }
+
+  return [...new Set(faults)];
+})()
