@@ -33,5 +33,21 @@
     if (!isOrdinary(text)) faults.push("the title's lines are too short");
   }
 
+  // The camera keeps a door, whose wedges span 22.7% of the window's shorter side, or an ant, in
+  // the clearing.
+  const clearing = box(document.querySelector("#clearing"));
+  const share = Math.min(clearing.width, clearing.height) / Math.min(innerWidth, innerHeight);
+  const isVisiting = shown(".inspector, .ant").length > 0;
+  if (isVisiting && share < (shown(".ant").length > 0 ? 0.21 : 0.227)) faults.push("the clearing is too small");
+
+  for (const message of shown(".toast")) {
+    const at = box(message);
+    if (!isWithin(at, whole) || !isWithin(at, box(message.parentNode))) faults.push("a message is cut off");
+    if (![...message.children].every(part => isWithin(box(part), at))) faults.push("a message spills");
+    if (!isOrdinary(message.firstElementChild)) faults.push("a message's lines are too short");
+    if (overlap(at, box(document.querySelector(".take-back")))) faults.push("a message hides taking back");
+    if (isVisiting && overlap(at, clearing)) faults.push("a message is in the clearing");
+  }
+
   return [...new Set(faults)];
 })()
