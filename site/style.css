@@ -159,23 +159,29 @@ main::after { content: ""; grid-area: nest; margin-block: var(--edge); anchor-na
 
 .no-gpu { position: fixed; top: 50%; left: 50%; translate: -50% -50%; font-size: 1.1rem; }
 
-@media (min-width: 1260px) {
+/* The panels grow with the browser's font, so the window is measured by that font too. */
+@media (width >= 78.75em) {
   .paintbox { grid-area: footer; margin: 0; }
 }
 
 /* Here the toolbar has no room to grow, so its seven buttons share the width of six. */
-@media (max-width: 920px) {
+@media (width <= 57.5em) {
   .toolbar { gap: 0.25rem; --button-width: 1.6875rem; }
   .toolbar .sky { margin-right: 0.25rem; }
   .toolbar button { flex: none; width: var(--button-width); min-width: 0; padding-inline: 0; }
 }
 
-@media (max-width: 920px) and (pointer: coarse) {
+@media (width <= 57.5em) and (pointer: coarse) {
   .toolbar { --button-width: 2.3125rem; }
 }
 
+/* Here the title is at its narrowest, and its name should still fit on a line. */
+@media (width <= 51em) {
+  .title h1 { font-size: 1.1rem; }
+}
+
 /* A small window gets smaller panels. */
-@media (max-width: 760px), (max-height: 499px) {
+@media (width <= 47.5em), (height < 31.25em) {
   :root { --edge: 8px; }
   .title h1 { font-size: 1.1rem; }
   .title p { display: none; }
@@ -189,7 +195,7 @@ main::after { content: ""; grid-area: nest; margin-block: var(--edge); anchor-na
 }
 
 /* In a low one, the nest's panel goes down beside the ledger. */
-@media (min-width: 761px) and (max-height: 499px) {
+@media (width > 47.5em) and (height < 31.25em) {
   main { grid-template-areas: "title toolbar toolbar" "title clearing nest" "ant clearing nest" "paints paints nest" "footer footer nest"; }
   .paintbox { grid-area: paints; margin-bottom: 0.35rem; }
   .inspector, .ant { max-height: calc(100% - var(--edge)); margin-bottom: 0; }
@@ -198,12 +204,13 @@ main::after { content: ""; grid-area: nest; margin-block: var(--edge); anchor-na
 }
 
 /* In a narrow one, they go right across it. */
-@media (max-width: 760px) {
+@media (width <= 47.5em) {
   main { grid-template: "top" minmax(0, max-content) "clearing" minmax(var(--least-clearing, 0px), 1fr) "paints" auto "toolbar" auto "footer" auto / minmax(0, 1fr); }
   .title { grid-area: top; max-width: none; }
   .title:not(.folded) { justify-self: stretch; }
   .title ul { display: flex; flex-wrap: wrap; gap: 0 0.8rem; margin: 0; font-size: 0.75rem; }
-  .paintbox { margin: 0.35rem 0 0; }
+  .paintbox { max-width: 100%; margin: 0.35rem 0 0; overflow-x: auto; }
+  .paintbox button { flex: none; }
   main::after { grid-area: top / 1 / paints / -1; margin: 0; }
   main:has(.inspector, .ant)::after { grid-area: top; }
   .toolbar { justify-self: stretch; gap: 0.2rem; margin: 0.35rem 0; padding: 0.3rem 0.6rem; }
@@ -220,22 +227,31 @@ main::after { content: ""; grid-area: nest; margin-block: var(--edge); anchor-na
 }
 
 /* On a small phone that's held sideways, there's only room beside the nest's panel. */
-@media (min-width: 520px) and (max-width: 760px) and (max-height: 499px) {
+@media (520px <= width <= 47.5em) and (height < 31.25em) and (orientation: landscape) {
   main { grid-template: "top top" auto "clearing nest" minmax(0, 1fr) "paints nest" auto "toolbar toolbar" auto "footer footer" auto / minmax(0, 1fr) auto; }
   .inspector, .ant, main:has(.inspector, .ant)::after { grid-area: nest; }
-  .inspector, .ant, .toasts { width: 18.5rem; }
-  .paintbox span { position: absolute; opacity: 0; pointer-events: none; }
+  .inspector, .ant, .toasts { width: min(18.5rem, 57vw); }
+
+  @media (width <= 760px), (width < 39em) {
+    .paintbox span { position: absolute; width: 1px; overflow: hidden; opacity: 0; }
+  }
 }
 
 /* Buttons that suit a finger leave no room for words beside them. */
-@media (max-width: 440px) {
+@media (width <= 27.5em) {
   .toolbar { flex-wrap: wrap; justify-content: space-between; --button-width: min(2.75rem, (100vw - 3.75rem) / 7); }
   .toolbar p { order: -2; flex-basis: 100%; display: flex; justify-content: space-between; align-items: baseline; }
 }
 
-@media (max-width: 380px) {
+@media (width <= 23.75em) {
   .ledger { padding-inline: 0.4rem; }
   .ledger dt { width: min-content; white-space: normal; text-align: center; line-height: 1.1; font-size: 0.58rem; }
   .ledger div:first-child dt { width: 3.4em; }
   .ledger dd, .ledger div::before { font-size: 0.7rem; }
+}
+
+/* With a large font on a phone that's held sideways, the title has room for just its name. */
+@media (height < 17em) {
+  .title h1 { display: inline-block; }
+  .title ul { display: none; }
 }

@@ -8,7 +8,7 @@ import ./count_chart { CountChart }
 import ./diary { Entries, Journal, in_rations }
 import ./inspector { Close, Inspector, Nest, in_meetings }
 
-const roomy = "(min-width: 1000px) and (min-height: 680px)"
+const roomy = "(width >= 62.5em) and (height >= 42.5em)"
 
 table Leaf | label: Str {
   now      | "Now"
