@@ -38,9 +38,11 @@ test "a visited door stays clear of the panels, whatever shape the window takes"
   set_time_limit(300s)
 
   // Nests 4 and 6 are the nearest to the desert's corners.
-  (nest, is_touch) = each((1, false), (4, true), (6, true))
+  (nest, is_touch, is_following) =
+    each((1, false, false), (4, true, false), (6, true, false), (4, true, true), (6, true, true))
   var viewer = Viewer(is_touch: is_touch), hidden = List<(Int, Int)>()
   for _ in 0..nest { viewer.press("n", :visit_next(1)) }
+  if is_following { viewer.press("a", :follow_an_ant) }
   for (width, height) in windows {
     viewer.resize(width, height)
     rest_twin(edit viewer)
