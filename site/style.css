@@ -221,7 +221,7 @@ main::after { content: ""; grid-area: nest; margin-block: var(--edge); anchor-na
   .inspector, .ant { grid-area: top; width: auto; max-height: 100%; margin: 0; }
   /* A visited door's wedges span 23% of the window's shorter side. */
   main:has(.inspector) { --least-clearing: 24vmin; }
-  main:has(.ant) { --least-clearing: 22vh; }
+  main:has(.ant) { --least-clearing: max(22vh, 24vmin); }
   .ledger { justify-self: stretch; }
   .ledger div { flex: auto; }
 }

@@ -90,9 +90,11 @@ fn Camera.move(edit self, motion: Motion) {
   )
 }
 
-fn Camera.shift(edit self, dx: F64, dy: F64) {
-  @placement = Placement { ..@placement, x: @placement.x + dx, y: @placement.y + dy }
+fn slid(placement: Placement, way: (F64, F64)) -> Placement {
+  Placement { ..placement, x: placement.x + way.0, y: placement.y + way.1 }
 }
+
+fn Camera.shift(edit self, dx: F64, dy: F64) { @placement = slid(@placement, (dx, dy)) }
 
 pub fn Camera.fly_to(edit self, center: Vec2, span: F64) {
   (@goal, @sight) = (Goal { center, span }, none)
@@ -106,7 +108,7 @@ pub fn Camera.glide(edit self, seconds: F64) {
 
   end = @centered_on(goal.center, min(@width, @height) / goal.span)
   (dx, dy) = @sight.map(it => @way_into_clearing(end, it.center, it.radius)) else (0, 0)
-  @ease_toward(Placement { ..end, x: end.x + dx, y: end.y + dy }, seconds)
+  @ease_toward(slid(end, (dx, dy)), seconds)
   left = left_after(seconds)
   @lean = (dx + (@lean.0 - dx) * left, dy + (@lean.1 - dy) * left)
 }
@@ -177,12 +179,14 @@ pub fn Camera.zoom_on(edit self, her: Vec2, scale: F64) {
 pub fn Camera.stand_still(edit self) { @chase = @chase.map(chase => Chase { ..chase, gap: none }) }
 
 // Glides after her. The gap only ever shrinks, so once she's in the heart of the clearing she stays
-// there, however fast she goes and however far past the desert's edge the camera has to look.
-pub fn Camera.keep_in_view(edit self, her: Vec2, seconds: F64) {
+// there, however fast she goes and however far past the desert's edge the camera has to look. It
+// comes to rest with `radius` units clear round her, if they fit.
+pub fn Camera.keep_in_view(edit self, her: Vec2, radius: F64, seconds: F64) {
   chase = @chase else return
   room = @room()
   (middle_x, middle_y) = (room.x + room.width / 2, room.y + room.height / 2)
-  @ease_toward(@showing(her, middle_x, middle_y, min(@width, @height) / chase.span), seconds)
+  end = @showing(her, middle_x, middle_y, min(@width, @height) / chase.span)
+  @ease_toward(slid(end, @way_into_clearing(end, her, radius)), seconds)
 
   (x, y) = @pixel_of(her)
   dx = x.clamp(middle_x - room.width / 4, middle_x + room.width / 4) - x

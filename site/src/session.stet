@@ -263,7 +263,7 @@ fn Session.aim_camera(edit self, seconds: F64) {
   match @followed_place() {
     none => @camera.glide(seconds)
     some(_) if @desert.hand is not none => @camera.stand_still()
-    some(her) => @camera.keep_in_view(her, seconds)
+    some(her) => @camera.keep_in_view(her, F64(mound_reach), seconds)
   }
 }
 

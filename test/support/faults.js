@@ -38,7 +38,7 @@
   const clearing = box(document.querySelector("#clearing"));
   const share = Math.min(clearing.width, clearing.height) / Math.min(innerWidth, innerHeight);
   const isVisiting = shown(".inspector, .ant").length > 0;
-  if (isVisiting && share < (shown(".ant").length > 0 ? 0.21 : 0.227)) faults.push("the clearing is too small");
+  if (isVisiting && share < 0.227) faults.push("the clearing is too small");
 
   for (const message of shown(".toast")) {
     const at = box(message);
