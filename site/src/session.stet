@@ -39,6 +39,8 @@ pub table Pace | speed: F64 {
 // A place in the window, in pixels.
 pub data Spot { x: F64, y: F64 }
 
+pub fn Spot.new(x: F64, y: F64) -> Spot { Spot { x, y } }
+
 // What the viewer can ask for.
 pub type Order =
   | move(Motion)

@@ -1,21 +1,32 @@
+// What the GPU draws, read back a pixel at a time.
 import shading { Vec2, direction, vec2 }
 import test_tabs { BoundingBox, TestColor, css, open_blank_tab, role, wait }
-import ./art/doorway
-import ./rules/colony { Colony }
-import ./rules/desert { Desert }
-import ./rules/door { Number }
-import ./rules/forager { Forager }
-import ./rules/meadow { Species }
-import ./rules/wind
-import ./session { Session, Spot }
-import ./viewer { Viewer, canvas, is_blue, is_dark, is_gold, is_ivory, is_sand }
-import ./watching/paints { Color }
+import ../art/doorway
+import ../rules/colony { Colony }
+import ../rules/desert { Desert }
+import ../rules/door { Number }
+import ../rules/forager { Forager }
+import ../rules/meadow { Species }
+import ../rules/wind
+import ../session { Session, Spot }
+import ../watching/paints { Color }
+import ./viewer { Viewer, canvas, frames_per_second }
 
 with test_tabs
 
+fn is_dark(color: TestColor) -> Bool { color.r < 145 and color.g < 70 and color.b < 70 }
+
+fn is_sand(color: TestColor) -> Bool { 240 > color.r > 150 and 200 > color.g > color.b > 60 }
+
+fn is_ivory(color: TestColor) -> Bool { color.r > 220 and color.g > 210 and color.b > 160 }
+
+fn is_gold(color: TestColor) -> Bool { color.r > 235 and color.g > 190 and color.b < 190 }
+
+fn is_blue(color: TestColor) -> Bool { color.b > 170 and color.g > 150 and color.r < 130 }
+
 test "each nest has a dark door in the sand, which is still there after the GPU was lost" {
   set_time_limit(300s)
-  viewer = Viewer()
+  viewer = Viewer.with_gpu()
   viewer.draw()
   nests = viewer.twin.desert.colonies.map(nest => nest.home.at)
   expect nests.count(nest => is_dark(viewer.color_at(nest))) >= 28
@@ -29,7 +40,7 @@ test "each nest has a dark door in the sand, which is still there after the GPU 
 
 test "the wheel zooms in, and dragging brings a far nest to the middle" {
   set_time_limit(300s)
-  var viewer = Viewer()
+  var viewer = Viewer.with_gpu()
   viewer.zoom_in_on(viewer.twin.desert.colonies[8].home.at)
   expect is_dark(viewer.tab.color_at(canvas, 400, 250))
     and is_dark(viewer.tab.color_at(canvas, 370, 250))
@@ -54,7 +65,7 @@ fn lone_ant(desert: Desert, has_seed: Bool) -> Forager {
 
 test "an ant is drawn where she is, with her water, and with a seed only if she has one" {
   set_time_limit(300s)
-  var viewer = Viewer()
+  var viewer = Viewer.with_gpu()
   for has_seed in [true, false] {
     walk = lone_ant(viewer.twin.desert, has_seed).walk
     viewer.zoom_in_on(walk.before)
@@ -67,7 +78,7 @@ test "an ant is drawn where she is, with her water, and with a seed only if she 
 
 test "a loose seed is drawn where it lies" {
   set_time_limit(300s)
-  var viewer = Viewer()
+  var viewer = Viewer.with_gpu()
   seeds = viewer.twin.desert.ground.squares.flat_map(square => square)
   seed = seeds.first_where(
     seed => seed.landed < viewer.twin.desert.now and is_in_the_open(seed.at, viewer.twin.desert)
@@ -78,7 +89,7 @@ test "a loose seed is drawn where it lies" {
 
 test "a dropped seed is drawn on the rim while it waits to sprout" {
   set_time_limit(300s)
-  var viewer = Viewer()
+  var viewer = Viewer.with_gpu()
   desert = viewer.twin.desert
   ants = desert.colonies.flat_map(nest => nest.outside)
   clear = desert.meadow.seeds.filter(
@@ -107,7 +118,7 @@ fn clear_places(nest: Colony, session: Session) -> List<Int> {
 
 test "each ant in a doorway is drawn, with a wedge that's as long as her count" {
   set_time_limit(300s)
-  var viewer = Viewer()
+  var viewer = Viewer.with_gpu()
   nest =
     viewer.twin.desert.colonies.max_by(other => clear_places(other, viewer.twin).size) else return
   viewer.zoom_in_on(nest.home.at + vec2(0, 12))
@@ -133,7 +144,7 @@ fn ring_color(viewer: Viewer, species: Species) -> (Int, Int, Int) {
 
 test "each nest wears a ring of its own flowers" {
   set_time_limit(300s)
-  viewer = Viewer()
+  viewer = Viewer.with_gpu()
   viewer.draw()
   (lupine, poppy) = (ring_color(viewer, :lupine), ring_color(viewer, :poppy))
   expect lupine.2 > poppy.2 + 30 and poppy.0 > lupine.0 + 20
@@ -141,7 +152,7 @@ test "each nest wears a ring of its own flowers" {
 
 test "each shrub is green" {
   set_time_limit(300s)
-  viewer = Viewer()
+  viewer = Viewer.with_gpu()
   viewer.draw()
   for shrub in viewer.twin.desert.shrubs[..6] {
     colors = List.filled_by(8, k => viewer.color_at(shrub.at + direction(F32(k)) * 5))
@@ -150,47 +161,44 @@ test "each shrub is green" {
 }
 
 // The place near the middle that's farthest from any nest, shrub or seed.
-fn bare_spot(desert: Desert) -> Vec2 {
+fn bare_place(desert: Desert) -> Vec2 {
   var taken = desert.ground.squares.flat_map(square => square).map(seed => seed.at)
   for nest in desert.colonies { taken.push(nest.home.at) }
   for shrub in desert.shrubs { taken.push(shrub.at) }
-  spots = List.filled_by(300, k => vec2(600 + F32(k % 20) * 20, 360 + F32(k / 20) * 20))
-  spots.max_by(spot => taken.map(other => (other - spot).length().to_int_clamped()).min() else 0)
-    else panic("no spots")
+  places = List.filled_by(300, k => vec2(600 + F32(k % 20) * 20, 360 + F32(k / 20) * 20))
+  places.max_by(at => taken.map(other => (other - at).length().to_int_clamped()).min() else 0)
+    else panic("no places")
 }
 
 test "a click scatters seeds there, and none is drawn once they're taken back" {
   set_time_limit(300s)
-  var viewer = Viewer()
-  at = bare_spot(viewer.twin.desert)
-  viewer.point_at(at)
-  viewer.tab.pointer_down()
-  viewer.tab.pointer_up()
+  var viewer = Viewer.with_gpu()
+  at = bare_place(viewer.twin.desert)
+  viewer.click_at(viewer.aim_at(at))
   viewer.zoom_in_on(at)
 
   // The page is paused, so the handful hangs in the air, and is still bunched around the pointer.
   places = List.filled_by(12, k => at + direction(F32(k)) * (F32(k) / 2))
   expect places.count(place => is_ivory(viewer.color_at(place))) >= 3
 
-  viewer.tab.click("Take back seeds")
+  viewer.click("Take back seeds")
   viewer.draw()
   after = places.map(place => viewer.color_at(place))
-  var untouched = Viewer()
+  var untouched = Viewer.with_gpu()
   untouched.zoom_in_on(at)
   expect after == places.map(place => untouched.color_at(place))
 }
 
 test "a press shades the ground for as long as it's held, and scatters nothing" {
   set_time_limit(300s)
-  viewer = Viewer()
-  at = bare_spot(viewer.twin.desert)
-  viewer.point_at(at)
-  viewer.tab.pointer_down()
+  viewer = Viewer.with_gpu()
+  at = bare_place(viewer.twin.desert)
+  viewer.put_down(viewer.aim_at(at))
   wait(300ms)
   viewer.draw()
   expect viewer.color_at(at + vec2(0, 50)).r < 150 and is_sand(viewer.color_at(at + vec2(0, 76)))
 
-  viewer.tab.pointer_up()
+  viewer.lift()
   viewer.draw()
   expect is_sand(viewer.color_at(at + vec2(0, 50))) and is_sand(viewer.color_at(at))
 }
@@ -206,20 +214,19 @@ fn pale_places_on_rim(viewer: Viewer) -> Int {
 
 test "the hand's ring goes away when its time is up" {
   set_time_limit(300s)
-  var viewer = Viewer()
-  viewer.tab.press("h")
+  var viewer = Viewer.with_gpu()
+  viewer.press("h")
   viewer.zoom_in_on(vec2(865, 500))
   expect pale_places_on_rim(viewer) > 15
 
-  viewer.tab.press("f")
-  wait(3s)
+  viewer.play(3s, pace: :fast)
   viewer.draw()
   expect pale_places_on_rim(viewer) < 5
 }
 
 test "well-worn trails are pale" {
   set_time_limit(300s)
-  viewer = Viewer()
+  viewer = Viewer.with_gpu()
   viewer.draw()
   (wear, desert) = (viewer.twin.trails.wear, viewer.twin.desert)
   cells = List.filled_by(wear.size, k => (vec2(F32(k % 400), F32(k / 400)) * 4 + 2, wear[k]))
@@ -232,7 +239,7 @@ test "well-worn trails are pale" {
 
 test "a dust devil whirls where the wind drops its seeds" {
   set_time_limit(300s)
-  viewer = Viewer()
+  viewer = Viewer.with_gpu()
   viewer.draw()
   devils = wind.devils(viewer.twin.ticks() / 30)
   devil = devils.max_by(other => (other.strength * 100).to_int_clamped()) else return
@@ -242,8 +249,8 @@ test "a dust devil whirls where the wind drops its seeds" {
 
 test "the plus key zooms in" {
   set_time_limit(300s)
-  viewer = Viewer()
-  viewer.tab.press("+")
+  viewer = Viewer.with_gpu()
+  viewer.press("+")
   viewer.draw()
   doors = viewer.twin.desert.colonies.map(nest => nest.home.at)
   expect doors.count(door => is_dark(viewer.color_at(door))) < 10
@@ -251,9 +258,9 @@ test "the plus key zooms in" {
 
 test "the plus key still zooms in after a button has been pressed" {
   set_time_limit(300s)
-  viewer = Viewer()
-  viewer.tab.click("Pause")
-  viewer.tab.press("+")
+  viewer = Viewer.with_gpu()
+  viewer.click("Pause")
+  viewer.press("+")
   viewer.draw()
   doors = viewer.twin.desert.colonies.map(nest => nest.home.at)
   expect doors.count(door => is_dark(viewer.color_at(door))) < 10
@@ -261,14 +268,11 @@ test "the plus key still zooms in after a button has been pressed" {
 
 test "a visited nest comes to the middle, in a dashed ring, with beads for its water" {
   set_time_limit(300s)
-  var viewer = Viewer()
-  nest = viewer.twin.desert.colonies[0]
-  viewer.tab.press("n")
-  viewer.twin.obey(:visit_next(1))
-  wait(4s)
-  for _ in 0..40 { viewer.twin.advance(0.1, :paused) }
-  viewer.draw()
+  var viewer = Viewer.with_gpu()
+  viewer.visit(1)
+  viewer.rest_and_draw()
 
+  nest = viewer.twin.desert.colonies[0]
   expect is_dark(viewer.tab.color_at(canvas, 400, 250))
   ring = List.filled_by(30, k => viewer.color_at(nest.home.at + direction(F32(k)) * 54))
   expect 6 < ring.count(color => color.b > 150) < 24
@@ -283,14 +287,11 @@ test "a visited nest comes to the middle, in a dashed ring, with beads for its w
 
 test "by night the sand is a deep blue, and carried seeds shine on it" {
   set_time_limit(300s)
-  var viewer = Viewer()
-  viewer.tab.click("Fast")
-  wait(11s)
-  viewer.tab.click("Pause")
+  var viewer = Viewer.with_gpu()
+  viewer.play(11s, pace: :fast)
   viewer.draw()
-  for _ in 0..11 * 16 { viewer.twin.advance(1.0 / 16, :fast) }
 
-  sand = viewer.color_at(bare_spot(viewer.twin.desert))
+  sand = viewer.color_at(bare_place(viewer.twin.desert))
   expect sand.r < 80 and 130 > sand.b > 55 and sand.b > sand.r
   carriers = viewer.twin.desert.colonies.flat_map(nest => nest.outside).filter(ant => ant.has_seed)
   jaws = carriers[..40].map(ant => viewer.color_at(ant.walk.before + ant.walk.heading * 4.7))
@@ -331,40 +332,36 @@ fn ring_of(viewer: Viewer, k: Int) -> Int {
 
 test "three ants of one doorway can be told apart, close up and from afar" {
   set_time_limit(300s)
-  var viewer = Viewer()
-  for _ in 0..3 { viewer.press("a", :follow_an_ant) }
-  viewer.settle()
+  var viewer = Viewer.with_gpu()
+  for _ in 0..3 { viewer.follow_an_ant() }
+  viewer.rest_and_draw()
   for k in 0..3 { expect ring_of(viewer, k) > 8 }
 
   // From here the rings cross one another, and only the last is whole.
-  viewer.press("escape", :leave_nest)
-  viewer.settle()
+  viewer.press("escape")
+  viewer.mirror(:leave_nest)
+  viewer.rest_and_draw()
   expect ring_of(viewer, 0) >= 4 and ring_of(viewer, 1) >= 4 and ring_of(viewer, 2) == 16
 }
 
 test "while she's below ground, a dashed ring of her color lies round her door" {
   set_time_limit(300s)
-  var viewer = Viewer()
-  for _ in 0..6 { viewer.press("n", :visit_next(1)) }
-  viewer.press("a", :follow_an_ant)
-  viewer.tab.press("f")
-  wait(4s)
-  viewer.tab.press("p")
-  for _ in 0..4 * 16 { viewer.twin.advance(1.0 / 16, :fast) }
-  viewer.settle()
+  var viewer = Viewer.with_gpu()
+  viewer.visit(6)
+  viewer.follow_an_ant()
+  viewer.play(4s, pace: :fast)
+  viewer.rest_and_draw()
   expect viewer.tab.has_text(css(".doing"), "She's below ground") and 6 <= ring_of(viewer, 0) <= 12
 }
 
 // Lets the page and its twin run fast, and checks on each frame that nothing covers her.
 fn hurry_in_view(edit viewer: Viewer, seconds: Int) {
-  viewer.tab.press("f")
-  wait(1s * seconds)
-  viewer.tab.press("p")
-  (panels, clearing) =
-    (viewer.tab.bounding_boxes(css(".panel")), viewer.tab.bounding_box(css("#clearing")))
-  for _ in 0..seconds * 16 {
-    viewer.twin.advance(1.0 / 16, :fast)
-    (x, y) = viewer.pixel_of(viewer.twin.followed_place() else panic("nobody is followed"))
+  var replay = copy viewer
+  viewer.play(1s * seconds, pace: :fast)
+  (panels, clearing) = (viewer.panels(), viewer.box("#clearing"))
+  for _ in 0..seconds * frames_per_second {
+    replay.twin.advance(1.0 / frames_per_second, :fast)
+    Spot { x, y } = replay.spot_of(replay.twin.followed_place() else panic("nobody is followed"))
     her = BoundingBox { x: x - 40, y: y - 40, width: 80, height: 80 }
     expect clearing.overlaps(BoundingBox { x, y, width: 1, height: 1 })
     expect panels.all(panel => not panel.overlaps(her))
@@ -374,42 +371,29 @@ fn hurry_in_view(edit viewer: Viewer, seconds: Int) {
 test "an ant of the nest nearest a corner stays in view, in her color, through a trip at night" {
   set_time_limit(600s)
   (width, height) = each((390, 800), (1280, 800))
-  var viewer = Viewer(width: 1280, height: 800)
+  var viewer = Viewer.with_gpu(width: 1280, height: 800)
 
   // One slow frame puts both partway through a tick, where rounding can't put them out of step.
-  viewer.tab.press("l")
-  wait(1s / 16)
-  viewer.tab.press("p")
-  viewer.twin.advance(1.0 / 16, :slow)
+  viewer.play(1s / frames_per_second, pace: :slow)
 
   // Unless it's fed, this nest has stalled by nightfall.
-  viewer.tab.point_at(canvas, 1240, 80)
-  for _ in 0..12 {
-    viewer.tab.pointer_down()
-    viewer.tab.pointer_up()
-    viewer.twin.obey(:tap(Spot { x: 1240, y: 80 }))
-  }
+  for _ in 0..12 { viewer.tap(Spot(1240, 80)) }
 
-  wait(130ms)
-  viewer.tab.resize(width, height)
-  viewer.twin.camera.resize(F64(width), F64(height))
-  for _ in 0..6 { viewer.press("n", :visit_next(1)) }
-  viewer.tab.press("f")
-  wait(9s)
-  viewer.tab.press("p")
-  for _ in 0..9 * 16 { viewer.twin.advance(1.0 / 16, :fast) }
-  for _ in 0..3 { viewer.press("a", :follow_an_ant) }
-  viewer.settle()
+  viewer.resize(width, height)
+  viewer.visit(6)
+  viewer.play(9s, pace: :fast)
+  for _ in 0..3 { viewer.follow_an_ant() }
+  viewer.rest_and_draw()
 
   for seconds in [1, 2] {
     hurry_in_view(edit viewer, seconds)
-    viewer.settle()
+    viewer.rest_and_draw()
     expect viewer.tab.is_visible("Day 1, night") and ring_of(viewer, 2) == 16
   }
 
   watch = viewer.twin.paints.ants[2].watch
   expect watch.diary.trips > 0
-  expect viewer.tab.texts(css(".ant h2")) == ["Ant {watch.number} of Mallow nest 6"]
+  expect viewer.texts(".ant h2") == ["Ant {watch.number} of Mallow nest 6"]
 }
 
 // The ants of a nest who have lately met a loaded sister.
@@ -419,7 +403,7 @@ fn sparked(session: Session, nest: Size) -> List<Number> {
 
 test "close up, the ants that a loaded sister has just passed are sparked, and the others aren't" {
   set_time_limit(300s)
-  var viewer = Viewer()
+  var viewer = Viewer.with_gpu()
   (nest, lit) = (copy viewer.twin.desert.colonies[1], sparked(viewer.twin, 1))
   viewer.zoom_in_on(nest.home.at + vec2(0, 5))
 
@@ -436,12 +420,12 @@ test "close up, the ants that a loaded sister has just passed are sparked, and t
 
 test "on a small phone, a visited door is drawn clear of the panels, upright and sideways" {
   set_time_limit(300s)
-  var viewer = Viewer(width: 320, height: 568, is_touch: true)
-  viewer.tap(179, 328)
-  expect viewer.tab.texts(css(".inspector h2"))[0].ends_with(" nest 14")
+  var viewer = Viewer.with_gpu(width: 320, height: 568, is_touch: true)
+  viewer.tap(Spot(179, 328))
+  expect viewer.texts(".inspector h2")[0].ends_with(" nest 14")
   for (width, height) in [(320, 568), (568, 320)] {
     viewer.resize(width, height)
-    viewer.settle()
+    viewer.rest_and_draw()
 
     // Ants are crossing the door, and their water is blue.
     hole = List.filled_by(12, k => viewer.color_at(viewer.door() + direction(F32(k)) * 3))
@@ -452,10 +436,10 @@ test "on a small phone, a visited door is drawn clear of the panels, upright and
 
 test "in a large window, a visit to a nest at the desert's edge puts its door in the middle" {
   set_time_limit(300s)
-  var viewer = Viewer(width: 1280, height: 800)
-  viewer.tap(93, 282)
-  viewer.settle()
-  (x, y) = viewer.pixel_of(viewer.door())
-  expect viewer.tab.texts(css(".inspector h2")) == ["Poppy nest 7"]
-  expect (x.round(), y.round()) == (640, 400) and is_dark(viewer.tab.color_at(canvas, 640, 400))
+  var viewer = Viewer.with_gpu(width: 1280, height: 800)
+  viewer.tap(Spot(93, 282))
+  viewer.rest_and_draw()
+  expect viewer.texts(".inspector h2") == ["Poppy nest 7"]
+  expect viewer.aim_at(viewer.door()) == Spot(640, 400)
+  expect is_dark(viewer.tab.color_at(canvas, 640, 400))
 }
