@@ -1,7 +1,6 @@
 // What the panels say. None of these needs a GPU.
 import shading { Vec2 }
 import test_tabs { BoundingBox, BrowserTab, css, open_blank_tab, role, wait }
-import ./keys
 import ./rules/desert { Desert }
 
 with test_tabs
@@ -23,151 +22,6 @@ fn twin() -> Desert { Session(luck, Camera(800, 500)).desert }
 
 fn ledger(tab: BrowserTab) -> List<Int> {
   tab.texts(css(".ledger dd")).map(text => text.replace(",", "").to_int() else -1)
-}
-
-test "the ledger shows where the seeds are, and goes on adding up" {
-  (tab, desert) = (open_paused(), twin())
-  expect tab.texts(css(".ledger dt"))
-    == ["on the ground", "carried", "stored", "eaten", "sprouted", "seeds supplied"]
-  first = ledger(tab)
-  expect first[..5] == [
-    desert.ground.squares.sum(square => square.size) + desert.meadow.seeds.size,
-    desert.colonies.sum(nest => nest.outside.count(ant => ant.has_seed)),
-    desert.colonies.sum(nest => nest.stored),
-    desert.colonies.sum(nest => nest.eaten),
-    desert.meadow.flowers.size + desert.meadow.withered,
-  ]
-
-  tab.click("Fast")
-  for _ in 0..5 {
-    wait(1s)
-    expect ledger(tab)[..5].sum() == ledger(tab)[5] > first[5]
-  }
-}
-
-test "the toolbar counts the ants that are out" {
-  (tab, desert) = (open_paused(), twin())
-  ants = desert.colonies.sum(nest => 128 - nest.door.waiting.size).with_commas()
-  nests = desert.colonies.count(nest => nest.door.waiting.size < 128)
-  expect tab.texts(css(".toolbar small")) == ["{ants} ants out from {nests} of 30 nests"]
-}
-
-test "time stands still, passes, hurries, and skips to dawn" {
-  set_time_limit(300s)
-  tab = open_paused()
-  before = ledger(tab)
-  wait(2s)
-  expect ledger(tab) == before and tab.attribute("Pause", "aria-pressed") == "true"
-
-  tab.click("Play")
-  wait(12s)
-  expect tab.is_visible("Day 1, noon")
-  tab.click("Fast")
-  wait(6s)
-  expect tab.is_visible("Day 1, night")
-  tab.click("Pause")
-  tab.click("Skip to dawn")
-  wait(2s)
-  expect tab.is_visible("Day 2, dawn")
-}
-
-test "a click on a nest shows its doorway, and its seeds and water" {
-  (tab, nest) = (open_paused(), twin().colonies[4])
-  tab.resize(800, 500)
-  wait(250ms)
-  expect not tab.is_visible(css(".inspector"))
-  tab.point_at(css("canvas"), F64(nest.home.at.x) / 2, F64(nest.home.at.y) / 2)
-  tab.pointer_down()
-  tab.pointer_up()
-  wait(250ms)
-
-  expect tab.texts(css(".inspector h2")) == ["Primrose nest 5"]
-  expect tab.texts(css(".doorway li")) == nest.door.waiting[..min(nest.door.waiting.size, 8)].map(
-    ant => "Follow ant {ant.number} at {(F64(ant.count) / 1000).to_fixed(1)} of {(F64(ant.threshold) / 1000).to_fixed(1)}"
-  )
-  expect tab.texts(css(".inspector dd"))
-    == ["{nest.outside.size} of 128", "{nest.stored}", "{nest.water / 1000} trips"]
-
-  tab.click("Next nest")
-  wait(250ms)
-  expect tab.texts(css(".inspector h2")) == ["Mallow nest 6"]
-  tab.click("Close")
-  wait(250ms)
-  expect not tab.is_visible(css(".inspector"))
-}
-
-test "the keys scatter seeds, visit a nest and change the pace" {
-  tab = open_paused()
-  before = ledger(tab)
-  for key in ["s", "n", "n"] { tab.press(key) }
-  wait(250ms)
-  expect ledger(tab)[0] == before[0] + 60 and ledger(tab)[5] == before[5] + 60
-  expect tab.texts(css(".inspector h2")) == ["Lupine nest 2"]
-
-  tab.press("escape")
-  tab.press("f")
-  wait(250ms)
-  expect not tab.is_visible(css(".inspector")) and tab.attribute("Fast", "aria-pressed") == "true"
-  tab.press("p")
-  expect tab.attribute("Pause", "aria-pressed") == "true"
-  tab.press("l")
-  expect tab.attribute("Quarter speed", "aria-pressed") == "true"
-  tab.press("l")
-  expect tab.attribute("Play", "aria-pressed") == "true"
-}
-
-test "the keys work whichever button has the focus" {
-  set_time_limit(300s)
-  tab = open_paused()
-  tab.resize(800, 500)
-  tab.press("n")
-  wait(250ms)
-  toolbar = ["Pause", "Quarter speed", "Play", "Fast", "Skip to dawn", "How it works", take_back]
-  inspector = ["Previous nest", "Next nest", "Close"]
-  others = ["Fold the title away", "Follow an ant", css(".doorway li:first-child button")]
-
-  // The first of the doorway's eight bars stands for them all.
-  expect tab.count(css("button")) == toolbar.size + inspector.size + others.size + 7
-
-  // These end at a pixel for each unit, with `corner` at the top left. A click shows that they did.
-  moves = ["0", "+", "+", "-", "right", "right", "left", "down", "down", "up"]
-  corner = Vec2 { x: 480, y: 300 }
-  pixels = twin().colonies.map(nest => nest.home.at - corner)
-  nest = pixels.find_where(at => 0 < at.x < 300 and 0 < at.y < 500) else panic("no nest shows")
-
-  for button in toolbar[..] + inspector + others {
-    supplied = ledger(tab)[5]
-    tab.focus(button)
-    for key in ["s", "n"] + moves[..] { tab.press(key) }
-    tab.point_at(css("canvas"), F64(pixels[nest].x), F64(pixels[nest].y))
-    tab.pointer_down()
-    tab.pointer_up()
-    wait(250ms)
-    expect ledger(tab)[5] == supplied + 60
-    expect tab.texts(css(".inspector h2"))[0].ends_with(" nest {nest + 1}")
-  }
-}
-
-test "keeping any shortcut's key down does just what tapping it does" {
-  set_time_limit(300s)
-  (tapped, kept_down) = (open_paused(), open_paused())
-  for command in keys.commands {
-    tapped.press(command.keys)
-    kept_down.key_down(command.keys)
-    for _ in 0..3 { kept_down.key_repeat(command.keys) }
-    kept_down.key_up(command.keys)
-    wait(1s)
-    expect kept_down.screen() == tapped.screen()
-  }
-}
-
-test "the guide opens and closes" {
-  tab = open_paused()
-  tab.click("How it works")
-  expect tab.is_visible("Things to try") and tab.is_visible("Scatter seeds in the middle")
-  expect tab.is_visible("Take back the latest handful of seeds")
-  tab.click("Back to the desert")
-  expect not tab.is_visible("Things to try")
 }
 
 test "a viewer who covers the ground in seeds is told why no more will land" {
@@ -244,88 +98,6 @@ test "in a window of any shape, each panel is inside it and clear of the others"
   }
 }
 
-test "a press on a nest holds up its ants and scatters nothing, and lifting it lets them in" {
-  set_time_limit(300s)
-  tab = open_paused()
-  tab.press("n")
-  wait(3s)
-  supplied = ledger(tab)[5]
-  box = tab.bounding_box(css("canvas"))
-  tab.point_at(css("canvas"), box.width / 2, box.height / 2 + 130)
-  tab.pointer_down()
-  wait(500ms)
-  tab.pointer_up()
-  wait(250ms)
-  expect ledger(tab)[5] == supplied
-
-  tab.click("Play")
-  tab.point_at(css("canvas"), box.width / 2, box.height / 2)
-  tab.pointer_down()
-  wait(7s)
-  expect tab.texts(css(".mood")) == ["Returning ants are held up, so the counts are fading."]
-  tab.pointer_up()
-  wait(250ms)
-  expect tab.texts(css(".mood")) == ["Seeds are on their way home."]
-}
-
-test "a hold is shaded on the nest's chart, where its loaded returns fall to nothing" {
-  set_time_limit(300s)
-  tab = open_paused()
-  tab.press("n")
-  wait(3s)
-  expect tab.count(css(".chart rect")) == 0
-  for key in ["h", "p"] { tab.press(key) }
-  wait(5500ms)
-  expect tab.count(css(".chart rect")) == 5
-    and tab.attribute(css(".chart rect:first-of-type"), "x") == "74.5"
-  returns = tab.attribute(css(".chart .returns"), "points") else ""
-  expect returns.ends_with(" 75,128 76,128 77,128 78,128 79,128") and not returns.contains("74,128")
-}
-
-test "a press still holds up the ants after a hold by the keyboard has run out" {
-  set_time_limit(300s)
-  tab = open_paused()
-  for key in ["h", "n", "p"] { tab.press(key) }
-  wait(11s)
-  box = tab.bounding_box(css("canvas"))
-  tab.point_at(css("canvas"), box.width / 2, box.height / 2)
-  tab.pointer_down()
-  wait(7s)
-  expect tab.texts(css(".mood")) == ["Returning ants are held up, so the counts are fading."]
-}
-
-test "keeping H down keeps the hand down" {
-  set_time_limit(300s)
-  tab = open_paused()
-  tab.press("n")
-  wait(3s)
-  tab.press("p")
-  tab.key_down("h")
-  for _ in 0..15 {
-    wait(450ms)
-    tab.key_repeat("h")
-  }
-
-  wait(250ms)
-  expect tab.texts(css(".mood")) == ["Returning ants are held up, so the counts are fading."]
-}
-
-test "a hand that's dragged onto a nest holds it for the rest of its ten seconds" {
-  set_time_limit(300s)
-  tab = open_paused()
-  for key in ["n", "p"] { tab.press(key) }
-  wait(3s)
-  box = tab.bounding_box(css("canvas"))
-  tab.point_at(css("canvas"), 20, box.height / 2)
-  tab.pointer_down()
-  wait(3s)
-  tab.point_at(css("canvas"), box.width / 2, box.height / 2)
-  wait(7s)
-  expect tab.texts(css(".mood")) == ["Returning ants are held up, so the counts are fading."]
-  wait(1s)
-  expect tab.texts(css(".mood")) == ["Seeds are on their way home."]
-}
-
 // Opens the page, hurries on for a while, and scatters seeds far from any busy nest or ant.
 fn open_with_lonely_seeds(fast_seconds: Int = 0) -> BrowserTab {
   tab = open_paused()
@@ -396,23 +168,6 @@ test "however dawn comes, the offer to wake the scouts stands until then and no 
   }
 
   expect not tab.is_visible("Day 1, night")
-}
-
-test "one finger's tap scatters seeds, and a pinch doesn't" {
-  tab = open_paused()
-  supplied = ledger(tab)[5]
-  tab.finger_down(css("canvas"), 20, 300)
-  tab.finger_up()
-  wait(250ms)
-  expect ledger(tab)[5] == supplied + 60
-
-  tab.finger_down(css("canvas"), 20, 300)
-  tab.finger_down(css("canvas"), 20, 400, finger: 2)
-  tab.finger_move(css("canvas"), 20, 500, finger: 2)
-  tab.finger_up(finger: 2)
-  tab.finger_up()
-  wait(250ms)
-  expect ledger(tab)[5] == supplied + 60
 }
 
 // ## Painted ants

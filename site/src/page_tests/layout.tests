@@ -2,7 +2,7 @@
 // picture.tests checks that it's drawn there.
 import test_tabs { css, wait }
 import ../session { Spot }
-import ./viewer { Viewer, is_within }
+import ./viewer { Viewer, is_within, take_back }
 
 with test_tabs
 
@@ -22,7 +22,7 @@ test "on a phone, every nest's door comes to rest clear of the panels" {
   viewer.visit(1)
   for nest in 1..=30 {
     viewer.rest()
-    expect viewer.texts(".inspector h2")[0].ends_with(" nest {nest}")
+    expect viewer.visited().ends_with(" nest {nest}")
     if not viewer.shows_door() { hidden.push(nest) }
     viewer.click("Next nest", by: :finger)
     viewer.mirror(:visit_next(1))
@@ -72,7 +72,7 @@ fn message_fits(viewer: Viewer) -> Bool {
     and is_within(message, viewer.window())
     and viewer.boxes(".toast > *").all(part => is_within(part, message))
     and viewer.box(".toast > span").width >= 200
-    and not message.overlaps(viewer.tab.bounding_box("Take back seeds"))
+    and not message.overlaps(viewer.tab.bounding_box(take_back))
 }
 
 // A phone on the second night, visiting the first nest, which has stalled.
@@ -151,7 +151,7 @@ test "in any window, the newest of four messages can be read, and none hides a d
     expect messages.size == 4
     is_fine = is_within(messages[0], list)
       and is_within(list, viewer.window())
-      and not list.overlaps(viewer.tab.bounding_box("Take back seeds"))
+      and not list.overlaps(viewer.tab.bounding_box(take_back))
       and messages_leave_clearing(viewer)
     if not is_fine { misfits.push((width, height)) }
   }

@@ -1,6 +1,6 @@
 // What the GPU draws, read back a pixel at a time.
 import shading { Vec2, direction, vec2 }
-import test_tabs { BoundingBox, TestColor, css, open_blank_tab, role, wait }
+import test_tabs { BoundingBox, TestColor, css, wait }
 import ../art/doorway
 import ../rules/colony { Colony }
 import ../rules/desert { Desert }
@@ -10,7 +10,7 @@ import ../rules/meadow { Species }
 import ../rules/wind
 import ../session { Session, Spot }
 import ../watching/paints { Color }
-import ./viewer { Viewer, canvas, frames_per_second }
+import ./viewer { Viewer, canvas, frames_per_second, take_back }
 
 with test_tabs
 
@@ -181,7 +181,7 @@ test "a click scatters seeds there, and none is drawn once they're taken back" {
   places = List.filled_by(12, k => at + direction(F32(k)) * (F32(k) / 2))
   expect places.count(place => is_ivory(viewer.color_at(place))) >= 3
 
-  viewer.click("Take back seeds")
+  viewer.click(take_back)
   viewer.draw()
   after = places.map(place => viewer.color_at(place))
   var untouched = Viewer.with_gpu()
@@ -298,13 +298,6 @@ test "by night the sand is a deep blue, and carried seeds shine on it" {
   expect jaws.count(color => color.r > 150) > 20
 }
 
-test "a browser without WebGPU is told so" {
-  tab = open_blank_tab()
-  tab.visit("/")
-  wait(50ms)
-  expect tab.texts(role(:alert)) == ["This page needs WebGPU."]
-}
-
 // ## Painted ants
 
 fn paint_in(seen: TestColor) -> Color? {
@@ -393,7 +386,7 @@ test "an ant of the nest nearest a corner stays in view, in her color, through a
 
   watch = viewer.twin.paints.ants[2].watch
   expect watch.diary.trips > 0
-  expect viewer.texts(".ant h2") == ["Ant {watch.number} of Mallow nest 6"]
+  expect viewer.card() == "Ant {watch.number} of Mallow nest 6"
 }
 
 // The ants of a nest who have lately met a loaded sister.
@@ -422,7 +415,7 @@ test "on a small phone, a visited door is drawn clear of the panels, upright and
   set_time_limit(300s)
   var viewer = Viewer.with_gpu(width: 320, height: 568, is_touch: true)
   viewer.tap(Spot(179, 328))
-  expect viewer.texts(".inspector h2")[0].ends_with(" nest 14")
+  expect viewer.visited().ends_with(" nest 14")
   for (width, height) in [(320, 568), (568, 320)] {
     viewer.resize(width, height)
     viewer.rest_and_draw()
@@ -439,7 +432,7 @@ test "in a large window, a visit to a nest at the desert's edge puts its door in
   var viewer = Viewer.with_gpu(width: 1280, height: 800)
   viewer.tap(Spot(93, 282))
   viewer.rest_and_draw()
-  expect viewer.texts(".inspector h2") == ["Poppy nest 7"]
+  expect viewer.visited() == "Poppy nest 7"
   expect viewer.aim_at(viewer.door()) == Spot(640, 400)
   expect is_dark(viewer.tab.color_at(canvas, 640, 400))
 }

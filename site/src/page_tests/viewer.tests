@@ -9,6 +9,7 @@ import ../play
 import ../session { Order, Pace, Session, Spot }
 
 pub const canvas = css("canvas")
+pub const take_back = "Take back seeds"
 
 // Every frame has to be run, so the tests have few.
 pub const frames_per_second = 16
@@ -97,6 +98,13 @@ pub fn Viewer.lift(self, by: Pointer = :mouse) {
   wait_for_panels()
 }
 
+// While one finger is down, a second comes down, slides and lifts.
+pub fn Viewer.pinch(self, from: Spot, to: Spot) {
+  @tab.finger_down(canvas, from.x, from.y, finger: 2)
+  @tab.finger_move(canvas, to.x, to.y, finger: 2)
+  @tab.finger_up(finger: 2)
+}
+
 // ## Steps that the twin takes too
 
 // Gives the twin an order that the page has just had.
@@ -174,6 +182,29 @@ pub fn Viewer.zoom_in_on(edit self, at: Vec2) {
 // ## Reading the panels
 
 pub fn Viewer.texts(self, selector: Str) -> List<Text> { @tab.texts(css(selector)) }
+
+fn Viewer.only_text(self, selector: Str) -> Text {
+  [text] = @texts(selector) else panic("there should be just one {selector}")
+  text
+}
+
+pub fn Viewer.ledger(self) -> List<Int> {
+  @texts(".ledger dd").map(text => text.replace(",", "").to_int() else panic("not a number"))
+}
+
+pub fn Viewer.supplied(self) -> Int { @ledger()[5] }
+
+pub fn Viewer.ground_of_supplied(self) -> (Int, Int) { (@ledger()[0], @supplied()) }
+
+// The heading of the nest's panel, and what it says of the nest.
+pub fn Viewer.visited(self) -> Text { @only_text(".inspector h2") }
+
+pub fn Viewer.mood(self) -> Text { @only_text(".mood") }
+
+// The heading of the followed ant's card, and what it says of her.
+pub fn Viewer.card(self) -> Text { @only_text(".ant h2") }
+
+pub fn Viewer.doing(self) -> Text { @only_text(".doing") }
 
 // ## Where things are
 
