@@ -1,6 +1,6 @@
 // What the panels say. None of these needs a GPU.
 import shading { Vec2 }
-import test_tabs { BoundingBox, BrowserTab, css, open_blank_tab, role, wait }
+import test_tabs { BoundingBox, BrowserTab, css, open_blank_tab, wait }
 import ./rules/desert { Desert }
 
 with test_tabs
@@ -172,83 +172,11 @@ test "however dawn comes, the offer to wake the scouts stands until then and no 
 
 // ## Painted ants
 
-fn paint_buttons(tab: BrowserTab) -> List<Text> { tab.texts(css(".paintbox [aria-pressed]")) }
-
 fn followed(tab: BrowserTab) -> List<Text> { tab.texts(css(".paintbox [aria-pressed=true]")) }
 
 fn press_and_wait(tab: BrowserTab, key: Str) {
   tab.press(key)
   wait(250ms)
-}
-
-test "A paints the three readiest ants, a fourth is refused, and a bar follows one again" {
-  set_time_limit(300s)
-  (tab, doorway) = (open_paused(), twin().colonies[0].door.waiting[..8])
-  ranked =
-    doorway.sorted_by(ant => (ant.threshold - ant.count, ant.number)).map(ant => "{ant.number}")
-  for key in ["n", "a", "a", "a"] { press_and_wait(tab, key) }
-  expect paint_buttons(tab) == ranked[..3] and followed(tab) == [ranked[2]]
-  for k, color in ["pink", "green", "blue"] {
-    expect tab.texts(css(".doorway .paint-{color} .tag")) == [ranked[k]]
-  }
-
-  message = "Three ants are painted already. Wash one off to paint another."
-  expect not tab.is_visible(message)
-  press_and_wait(tab, "a")
-  expect tab.is_visible(message)
-    and paint_buttons(tab) == ranked[..3]
-    and followed(tab) == [ranked[2]]
-
-  tab.click(css(".doorway .paint-pink button"))
-  wait(250ms)
-  expect followed(tab) == [ranked[0]]
-}
-
-test "a bar paints its ant by the keyboard, and her button resumes following after a pan or Escape" {
-  set_time_limit(300s)
-  (tab, her) = (open_paused(), twin().colonies[0].door.waiting[2].number)
-  press_and_wait(tab, "n")
-  tab.focus(css(".doorway li:nth-child(3) button"))
-  for key in ["enter", "+", "-"] { press_and_wait(tab, key) }
-  expect followed(tab) == ["{her}"]
-
-  for key in ["left", "escape", "n"] {
-    press_and_wait(tab, key)
-    expect followed(tab).is_empty()
-    tab.focus("Follow pink ant {her} of nest 1")
-    press_and_wait(tab, "enter")
-    expect followed(tab) == ["{her}"]
-  }
-}
-
-test "a pinch keeps following, even if the last finger slips, and a drag stops it" {
-  tab = open_paused()
-  tab.resize(390, 800)
-  press_and_wait(tab, "a")
-  tab.finger_down(css("canvas"), 100, 420)
-  tab.finger_down(css("canvas"), 200, 420, finger: 2)
-  tab.finger_move(css("canvas"), 300, 420, finger: 2)
-  tab.finger_up(finger: 2)
-  tab.finger_move(css("canvas"), 80, 430)
-  tab.finger_up()
-  wait(250ms)
-  expect followed(tab).size == 1
-
-  tab.finger_down(css("canvas"), 100, 420)
-  tab.finger_move(css("canvas"), 160, 420)
-  tab.finger_up()
-  wait(250ms)
-  expect followed(tab).is_empty() and paint_buttons(tab).size == 1
-}
-
-test "skipping to dawn gives the same figures, with three ants painted or with none" {
-  set_time_limit(300s)
-  (tab, ants) = (open_paused(), each(0, 3))
-  for _ in 0..ants { press_and_wait(tab, "a") }
-  tab.press("d")
-  wait(4s)
-  expect paint_buttons(tab).size == ants and tab.has_text(css(".toolbar small"), "2,052 ants out")
-  expect ledger(tab) == [1752, 282, 3945, 4328, 2662, 12_969]
 }
 
 // ## Pressing a bar
@@ -262,107 +190,9 @@ fn Pointer.press(self, tab: BrowserTab, target: Str, x: F64, y: F64) {
   tab.pointer_down()
 }
 
-fn Pointer.move(self, tab: BrowserTab, target: Str, x: F64, y: F64) {
-  if self == :finger { tab.finger_move(target, x, y) } else { tab.point_at(target, x, y) }
-}
-
 fn Pointer.release(self, tab: BrowserTab) {
   if self == :finger { tab.finger_up() } else { tab.pointer_up() }
   wait(250ms)
-}
-
-fn bar(place: Int) -> Text { css(".doorway li:nth-child({place}) button") }
-
-fn bar_numbers(tab: BrowserTab) -> List<Text> { tab.texts(css(".doorway .tag")) }
-
-fn play_for(tab: BrowserTab, time: Duration) {
-  tab.press("p")
-  wait(time)
-  press_and_wait(tab, "p")
-}
-
-fn open_at_nest(number: Int) -> BrowserTab {
-  tab = open_paused()
-  tab.resize(1280, 800)
-  for _ in 0..number { tab.press("n") }
-  wait(250ms)
-  tab
-}
-
-test "a press on ant 4's bar paints her, though it's her sister's by the release" {
-  set_time_limit(300s)
-  (tab, pointer) = (open_at_nest(7), each(Pointer.all))
-  expect bar_numbers(tab) == ["106", "107", "4", "124", "112", "1", "8", "126"]
-  pointer.press(tab, bar(3), 15, 40)
-  play_for(tab, 500ms)
-  expect bar_numbers(tab)[2] == "102"
-  pointer.release(tab)
-  expect tab.texts(css(".ant h2")) == ["Ant 4 of Poppy nest 7"] and paint_buttons(tab) == ["4"]
-}
-
-type Meanwhile = nothing | time_passes | key(Text)
-
-test "whatever happens during a press, it chooses the ant whose number the bar showed" {
-  set_time_limit(300s)
-
-  // Nest 9's fifth bar goes as its doorway empties. At a `y` of 98, the press is on the number.
-  (nest, place, y, meanwhile) = each(
-    (9, 5, 40.0, Meanwhile.time_passes),
-    (1, 4, 98.0, Meanwhile.time_passes),
-    (1, 8, 2.0, Meanwhile.nothing),
-    (1, 1, 40.0, Meanwhile.key("n")),
-    (1, 1, 40.0, Meanwhile.key("escape")),
-    (1, 1, 40.0, Meanwhile.key("a")),
-  )
-  (tab, pointer) = (open_at_nest(nest), each(Pointer.all))
-  (her, home) = (bar_numbers(tab)[place - 1], tab.texts(css(".inspector h2"))[0])
-  pointer.press(tab, bar(place), 15, y)
-  match meanwhile {
-    :nothing => {}
-    :time_passes => {
-      play_for(tab, 500ms)
-      expect bar_numbers(tab).get(place - 1) != her
-      expect tab.is_visible(bar(place)) == (nest == 1)
-    }
-    :key(key) => press_and_wait(tab, key)
-  }
-
-  (painted, supplied) = (paint_buttons(tab), ledger(tab)[5])
-  pointer.release(tab)
-  expect tab.texts(css(".ant h2")) == ["Ant {her} of {home}"]
-  expect paint_buttons(tab) == painted + [her] and ledger(tab)[5] == supplied
-}
-
-test "a press that's cancelled, or released somewhere else, chooses nobody and scatters nothing" {
-  set_time_limit(300s)
-  tab = open_at_nest(7)
-  for pointer in Pointer.all {
-    for (target, x, y) in [
-      (css("canvas"), 700.0, 300.0), (bar(4), 15.0, 40.0), (bar(3), 15.0, 130.0),
-    ] {
-      pointer.press(tab, bar(3), 15, 40)
-      pointer.move(tab, target, x, y)
-      pointer.release(tab)
-    }
-  }
-
-  tab.finger_down(bar(3), 15, 40)
-  tab.cancel_touch()
-
-  // Nor does one that only ends on a bar.
-  for pointer in Pointer.all {
-    pointer.press(tab, css(".mood"), 15, 5)
-    pointer.move(tab, bar(3), 15, 40)
-    pointer.release(tab)
-  }
-
-  expect paint_buttons(tab).is_empty() and ledger(tab) == first_ledger
-
-  // A press may wander within its bar.
-  Pointer.mouse.press(tab, bar(3), 15, 40)
-  Pointer.mouse.move(tab, bar(3), 20, 98)
-  Pointer.mouse.release(tab)
-  expect paint_buttons(tab) == ["4"]
 }
 
 // ## Her card
@@ -377,77 +207,6 @@ fn open_following(width: Int, height: Int) -> (BrowserTab, Session) {
   session.obey(:visit_next(1))
   session.obey(:follow_an_ant)
   (tab, session)
-}
-
-const kept_caption = "Her chart as it stood when she left. Sisters who passed: loaded empty-handed"
-
-test "her card shows her count, then her water, and then her diary and totals" {
-  set_time_limit(300s)
-  (tab, session) = open_following(1280, 800)
-  expect tab.texts(css(".ant h2")) == ["Ant {session.paints.ants[0].watch.number} of Poppy nest 1"]
-  expect tab.texts(css(".doing")) == ["She's waiting in the doorway, at 1.0 of 1.1."]
-  expect tab.is_visible(css(".counts")) and tab.is_visible("Her diary is empty so far.")
-
-  tab.press("p")
-  wait(1s)
-  press_and_wait(tab, "p")
-  expect tab.texts(css(".doing")) == ["She's walking out to look for a seed."]
-  expect tab.texts(css(".now figcaption")) == ["Her water: 0.95 of a ration.", kept_caption]
-
-  tab.press("d")
-  wait(4s)
-  expect tab.texts(css(".diary li")) == [
-    "Day 1, 64 s Left at 2.0 of 1.1.",
-    "Day 1, 64 s Came home empty-handed, and spent 0.36 rations.",
-    "Day 1, 63 s Dropped her seed.",
-    "Day 1, 60 s Found a seed.",
-    "Day 1, 56 s Left at 2.0 of 1.1.",
-    "Day 1, 55 s Came home loaded, and spent 0.57 rations.",
-    "Day 1, 50 s Found a seed.",
-    "Day 1, 45 s Left at 1.9 of 1.1.",
-    "Day 1, 38 s Came home empty-handed, and spent 0.95 rations.",
-    "Day 1, 27 s Left at 1.9 of 1.1.",
-  ]
-  expect tab.texts(css(".totals dd")) == ["3", "1", "1.89", "1.30"]
-
-  tab.click("Wash off")
-  wait(250ms)
-  expect not tab.is_visible(css(".ant")) and paint_buttons(tab).is_empty()
-}
-
-test "her chart stays under her water while she's out, and moves again once she's in the doorway" {
-  set_time_limit(300s)
-  (width, height) = each((1280, 800), (320, 568))
-  (tab, _) = open_following(width, height)
-  tab.press("p")
-  wait(1s)
-  points = tab.attribute(css(".counts polyline"), "points")
-  wait(5s)
-  expect tab.attribute(css(".counts polyline"), "points") == points
-  expect tab.attribute(css(".counts"), "aria-label")
-    == "Her count peaked at 1.9 of 1.1. Sisters who passed her: 1 loaded, 0 empty-handed."
-  expect tab.count(css(".counts .loaded")) == 1
-
-  (water, chart) = (tab.bounding_box(css(".water")), tab.bounding_box(css(".counts")))
-  card = tab.bounding_box(css(".ant"))
-  expect water.y + water.height < chart.y and chart.y + chart.height + 16 < card.y + card.height
-
-  expect test_tabs.becomes_true(25s, () => tab.has_text(css(".doing"), "waiting in the doorway"))
-  expect tab.texts(css(".now figcaption"))
-    == ["Her last 20 seconds. She leaves at the line. Sisters who passed: loaded empty-handed"]
-  expect tab.attribute(css(".counts polyline"), "points") != points
-}
-
-test "on a phone her card shows a part at a time, and the arrows choose one without panning" {
-  (tab, _) = open_following(390, 800)
-  parts = [".counts", ".totals", ".doorway"]
-  tab.focus(role(:tab, "Now"))
-  for part in parts {
-    expect parts.filter(other => tab.is_visible(css(other))) == [part]
-    press_and_wait(tab, "right")
-  }
-
-  expect followed(tab).size == 1
 }
 
 test "while she's followed, the panels keep apart and leave a clearing, in a window of any shape" {

@@ -11,6 +11,12 @@ import ../session { Order, Pace, Session, Spot }
 pub const canvas = css("canvas")
 pub const take_back = "Take back seeds"
 
+// The bars count from 1, at the left.
+pub fn bar(place: Int) -> Text { css(".doorway li:nth-child({place}) button") }
+
+pub const first_ledger = [4339, 502, 1493, 195, 1601, 8130]
+pub const no_paint_left = "Three ants are painted already. Wash one off to paint another."
+
 // Every frame has to be run, so the tests have few.
 pub const frames_per_second = 16
 
@@ -205,6 +211,11 @@ pub fn Viewer.mood(self) -> Text { @only_text(".mood") }
 pub fn Viewer.card(self) -> Text { @only_text(".ant h2") }
 
 pub fn Viewer.doing(self) -> Text { @only_text(".doing") }
+
+// The numbers on the painted ants' buttons, and on any of those that's pressed.
+pub fn Viewer.painted(self) -> List<Text> { @texts(".paintbox [aria-pressed]") }
+
+pub fn Viewer.followed(self) -> List<Text> { @texts(".paintbox [aria-pressed=true]") }
 
 // ## Where things are
 
