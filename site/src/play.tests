@@ -1,5 +1,4 @@
 // What the panels say. None of these needs a GPU.
-import shading { Vec2 }
 import test_tabs { BoundingBox, BrowserTab, css, open_blank_tab, wait }
 import ./rules/desert { Desert }
 
@@ -22,15 +21,6 @@ fn twin() -> Desert { Session(luck, Camera(800, 500)).desert }
 
 fn ledger(tab: BrowserTab) -> List<Int> {
   tab.texts(css(".ledger dd")).map(text => text.replace(",", "").to_int() else -1)
-}
-
-test "a viewer who covers the ground in seeds is told why no more will land" {
-  set_time_limit(300s)
-  tab = open_paused()
-  for _ in 0..300 { tab.press("s") }
-  wait(250ms)
-  expect tab.is_visible("The ground is covered in seeds. Let the ants catch up.")
-  expect ledger(tab)[0] < 20_500
 }
 
 test "every panel fits on a phone" {
@@ -98,100 +88,12 @@ test "in a window of any shape, each panel is inside it and clear of the others"
   }
 }
 
-// Opens the page, hurries on for a while, and scatters seeds far from any busy nest or ant.
-fn open_with_lonely_seeds(fast_seconds: Int = 0) -> BrowserTab {
-  tab = open_paused()
-  tab.resize(800, 500)
-  tab.press("f")
-  wait(1s * fast_seconds)
-  tab.press("p")
-  wait(250ms)
-  var desert = twin()
-  for _ in 0..fast_seconds * 120 { desert.step() }
-
-  nests = desert.colonies.filter(nest => not nest.outside.is_empty())
-  ants = nests.flat_map(nest => nest.outside)
-  edge = List.filled_by(200, k => Vec2 { x: if k < 100 { 4 } else { 1596 }, y: F32(k % 100) * 10 })
-  lonely = edge.last_where(
-    at => nests.all(nest => (nest.home.at - at).length() > 175)
-      and ants.all(ant => ant.walk.distance_to(at) > 125)
-  ) else panic("no place is lonely")
-  tab.point_at(css("canvas"), F64(lonely.x) / 2, F64(lonely.y) / 2)
-  tab.pointer_down()
-  tab.pointer_up()
-  wait(250ms)
-  tab
-}
-
-test "seeds that no ant is out to find come with an offer to wake the scouts" {
-  set_time_limit(300s)
-  tab = open_with_lonely_seeds()
-  tab.click("Wake the scouts")
-  wait(5s)
-  expect tab.is_visible("Day 2, dawn")
-}
-
-test "seeds thrown past the desert's edge, which land beside a busy nest, come with no offer" {
-  set_time_limit(300s)
-  tab = open_paused()
-  tab.resize(1280, 800)
-  wait(250ms)
-  for (x, y) in [(93.0, 282.0), (each(30.0, 251.0), 400.0)] {
-    Pointer.mouse.press(tab, css("canvas"), x, y)
-    Pointer.mouse.release(tab)
-    wait(3s)
-  }
-
-  expect tab.texts(css(".inspector h2")) == ["Poppy nest 7"]
-  expect ground_of_supplied(tab) == (4399, 8190) and tab.count(css(".toast")) == 0
-}
-
-test "waking the scouts after they've woken doesn't cost a day" {
-  set_time_limit(300s)
-  tab = open_with_lonely_seeds()
-  tab.click("Skip to dawn")
-  wait(4s)
-  if tab.is_visible("Wake the scouts") { tab.click("Wake the scouts") }
-  wait(6s)
-  expect tab.texts(css(".toolbar strong")) == ["Day 2, dawn"]
-}
-
-test "however dawn comes, the offer to wake the scouts stands until then and no longer" {
-  set_time_limit(300s)
-  key = each("p", "f", "d")
-  tab = open_with_lonely_seeds(fast_seconds: 12)
-  expect tab.is_visible("Wake the scouts")
-  tab.press(key)
-  for _ in 0..8 {
-    wait(750ms)
-    expect tab.is_visible("Wake the scouts") == tab.is_visible("Day 1, night")
-  }
-
-  expect not tab.is_visible("Day 1, night")
-}
-
 // ## Painted ants
 
 fn followed(tab: BrowserTab) -> List<Text> { tab.texts(css(".paintbox [aria-pressed=true]")) }
 
 fn press_and_wait(tab: BrowserTab, key: Str) {
   tab.press(key)
-  wait(250ms)
-}
-
-// ## Pressing a bar
-
-type Pointer = mouse | finger
-
-// These take a place in the target's own pixels.
-fn Pointer.press(self, tab: BrowserTab, target: Str, x: F64, y: F64) {
-  if self == :finger { return tab.finger_down(target, x, y) }
-  tab.point_at(target, x, y)
-  tab.pointer_down()
-}
-
-fn Pointer.release(self, tab: BrowserTab) {
-  if self == :finger { tab.finger_up() } else { tab.pointer_up() }
   wait(250ms)
 }
 
@@ -235,99 +137,11 @@ test "while she's followed, the panels keep apart and leave a clearing, in a win
 
 const first_ledger = [4339, 502, 1493, 195, 1601, 8130]
 
-fn ground_of_supplied(tab: BrowserTab) -> (Int, Int) { (ledger(tab)[0], ledger(tab)[5]) }
-
 test took_back {
   60 => "Took back 60 seeds."
   59 => "Took back 59 seeds. Ants had picked up the rest."
   1  => "Took back 1 seed. Ants had picked up the rest."
   0  => "Ants have picked up all of those seeds already."
-}
-
-test "U does nothing until there's a handful, and then takes it back and says so" {
-  tab = open_paused()
-  before = tab.screen()
-  expect ledger(tab) == first_ledger and tab.is_disabled(take_back)
-  press_and_wait(tab, "u")
-  expect tab.screen() == before
-
-  press_and_wait(tab, "s")
-  expect ground_of_supplied(tab) == (4399, 8190) and tab.is_enabled(take_back)
-  press_and_wait(tab, "u")
-  expect tab.is_visible("Took back 60 seeds.")
-  expect ledger(tab) == first_ledger and tab.is_disabled(take_back)
-}
-
-test "of two handfuls, just the latest is taken back" {
-  tab = open_paused()
-  for key in ["s", "s"] { press_and_wait(tab, key) }
-  expect ground_of_supplied(tab) == (4459, 8250)
-  press_and_wait(tab, "u")
-  expect ground_of_supplied(tab) == (4399, 8190) and tab.is_disabled(take_back)
-
-  before = tab.screen()
-  press_and_wait(tab, "u")
-  expect tab.screen() == before
-  for key in ["s", "u"] { press_and_wait(tab, key) }
-  expect ground_of_supplied(tab) == (4399, 8190)
-}
-
-test "the button takes back a click's seeds, and the keys still work once it's disabled" {
-  tab = open_paused()
-  tab.point_at(css("canvas"), 20, 300)
-  tab.pointer_down()
-  tab.pointer_up()
-  wait(250ms)
-  tab.click(take_back)
-  wait(250ms)
-  expect ledger(tab) == first_ledger and tab.is_disabled(take_back)
-  press_and_wait(tab, "s")
-  expect ground_of_supplied(tab) == (4399, 8190)
-}
-
-test "on full ground, the last handful that landed is taken back, and makes room for another" {
-  set_time_limit(300s)
-  tab = open_paused()
-  refusal = "The ground is covered in seeds. Let the ants catch up."
-  for _ in 0..263 { tab.press("s") }
-  wait(250ms)
-  expect ground_of_supplied(tab) == (20_119, 23_910) and not tab.is_visible(refusal)
-  press_and_wait(tab, "s")
-  expect ground_of_supplied(tab) == (20_119, 23_910) and tab.is_visible(refusal)
-  press_and_wait(tab, "u")
-  expect ground_of_supplied(tab) == (20_059, 23_850)
-  press_and_wait(tab, "s")
-  expect ground_of_supplied(tab) == (20_119, 23_910)
-}
-
-test "the message and the ledger give the seeds that were left, once ants have had some" {
-  set_time_limit(300s)
-  var desert = twin()
-  tab = open_paused()
-  press_and_wait(tab, "s")
-  tab.press("f")
-  wait(2s)
-  press_and_wait(tab, "p")
-  middle = Vec2 { x: 800, y: 500 }
-  expect desert.scatter(middle)
-  for _ in 0..240 { desert.step() }
-  left = desert.ground.squares.sum(square => square.count(seed => seed.from == middle))
-  expect 1 < left < 60
-
-  (on_ground, supplied) = ground_of_supplied(tab)
-  press_and_wait(tab, "u")
-  expect tab.is_visible("Took back {left} seeds. Ants had picked up the rest.")
-  expect ground_of_supplied(tab) == (on_ground - left, supplied - left)
-}
-
-test "the offer to wake the scouts goes with the handful that it was made for, and with no other" {
-  set_time_limit(300s)
-  (tab, throws_another) = (open_with_lonely_seeds(), each(false, true))
-  expect tab.is_visible("Wake the scouts")
-  if throws_another { press_and_wait(tab, "s") }
-  press_and_wait(tab, "u")
-  expect tab.is_visible("Took back 60 seeds.")
-  expect tab.is_visible("Wake the scouts") == throws_another
 }
 
 test "on a phone, the button is clear of everything with her card open, and takes none of her room" {

@@ -2,7 +2,7 @@
 // picture.tests checks that it's drawn there.
 import test_tabs { css, wait }
 import ../session { Spot }
-import ./viewer { Viewer, is_within, take_back }
+import ./viewer { Viewer, is_within, take_back, wake_the_scouts }
 
 with test_tabs
 
@@ -93,7 +93,7 @@ test "on a small phone, the offer to wake the scouts fits, and leaves the follow
   viewer.tap(Spot(230, 312))
   expect message_fits(viewer) and viewer.shows_door()
 
-  viewer.click("Wake the scouts", by: :finger)
+  viewer.click(wake_the_scouts, by: :finger)
   wait(2s)
   expect viewer.tab.is_visible("Day 3, dawn")
 }
@@ -105,11 +105,11 @@ test "on a small phone, the offer and then the taking back leave the visited doo
   viewer.rest()
   door = viewer.aim_at(viewer.door())
   viewer.tap(Spot(door.x - 70, door.y))
-  expect viewer.tab.is_visible("Wake the scouts")
+  expect viewer.tab.is_visible(wake_the_scouts)
   expect message_fits(viewer) and viewer.shows_door()
 
   viewer.press("u")
-  expect viewer.texts(".toast > span") == ["Took back 60 seeds."]
+  expect viewer.messages() == ["Took back 60 seeds."]
   expect message_fits(viewer) and viewer.shows_door()
 }
 
@@ -117,7 +117,7 @@ test "on a small phone, the offer and then the taking back leave the visited doo
 fn offering() -> Viewer {
   var viewer = Viewer(width: 800, height: 500)
   viewer.tap(Spot(2, 480))
-  expect viewer.tab.is_visible("Wake the scouts")
+  expect viewer.tab.is_visible(wake_the_scouts)
   viewer
 }
 

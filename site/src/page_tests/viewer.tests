@@ -10,11 +10,13 @@ import ../session { Order, Pace, Session, Spot }
 
 pub const canvas = css("canvas")
 pub const take_back = "Take back seeds"
+pub const wake_the_scouts = "Wake the scouts"
 
 // The bars count from 1, at the left.
 pub fn bar(place: Int) -> Text { css(".doorway li:nth-child({place}) button") }
 
 pub const first_ledger = [4339, 502, 1493, 195, 1601, 8130]
+pub const ground_is_full = "The ground is covered in seeds. Let the ants catch up."
 pub const no_paint_left = "Three ants are painted already. Wash one off to paint another."
 
 // Every frame has to be run, so the tests have few.
@@ -216,6 +218,9 @@ pub fn Viewer.doing(self) -> Text { @only_text(".doing") }
 pub fn Viewer.painted(self) -> List<Text> { @texts(".paintbox [aria-pressed]") }
 
 pub fn Viewer.followed(self) -> List<Text> { @texts(".paintbox [aria-pressed=true]") }
+
+// The newest is first.
+pub fn Viewer.messages(self) -> List<Text> { @texts(".toast > span") }
 
 // ## Where things are
 
