@@ -48,6 +48,15 @@ test "a tap on a mound flies there, and one beside it scatters seeds" {
   expect session.visited is none and session.camera.view().size.y > 999
 }
 
+test "Escape zooms out until the desert fills the window, which may not show every door" {
+  (width, height, doors) = each((390.0, 800.0, 7), (1280.0, 800.0, 30))
+  var session = Session(7, Camera(width, height))
+  session.obey(:leave_nest)
+  play(edit session, 3, pace: :paused)
+  spots = session.desert.colonies.map(nest => session.camera.pixel_of(nest.home.at))
+  expect spots.count(((x, y)) => 0 <= x <= width and 0 <= y <= height) == doors
+}
+
 test "a visit reaches its nest even if the window changes size on the way" {
   var session = new_session()
   session.obey(:visit_next(1))

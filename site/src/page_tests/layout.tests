@@ -1,8 +1,8 @@
-// That nothing on the page hides what the viewer asked to see. The twin says where the door is, and
-// picture.tests checks that it's drawn there.
-import test_tabs { css, wait }
+// Where the panels and the messages lie, and that they don't hide what the viewer asked to see. The
+// twin says where the door is, and picture.tests checks that it's drawn there.
+import test_tabs { BoundingBox, css, wait }
 import ../session { Spot }
-import ./viewer { Viewer, is_within, take_back, wake_the_scouts }
+import ./viewer { Viewer, first_ledger, is_within, take_back, wake_the_scouts }
 
 with test_tabs
 
@@ -12,6 +12,111 @@ const windows: List<(Int, Int)> = [
   (568, 500), (760, 320), (760, 500), (760, 760), (761, 320), (761, 499), (761, 500), (761, 1024),
   (860, 860), (999, 680), (1000, 680), (1000, 1400), (1260, 499), (1280, 800), (1920, 950),
 ]
+
+// ## The panels
+
+// Whether each box is in the window, and overlaps only itself.
+fn are_apart_in_window(viewer: Viewer, boxes: [BoundingBox]) -> Bool {
+  boxes.all(
+    box => is_within(box, viewer.window()) and boxes.count(other => other.overlaps(box)) == 1
+  )
+}
+
+test "in a window of any shape, each panel is inside it and clear of the others" {
+  set_time_limit(300s)
+  var viewer = Viewer(), misfits = List<(Int, Int)>()
+  viewer.press("n")
+  if each(false, true) { viewer.press("escape") }
+  for width in [320, 380, 381, 440, 441, 568, 760, 761, 844, 1280] {
+    for height in [320, 390, 481, 499, 500, 740] {
+      viewer.resize(width, height)
+      panels = viewer.panels()
+      if panels.size < 4 or not are_apart_in_window(viewer, panels) {
+        misfits.push((width, height))
+      }
+    }
+  }
+
+  expect misfits == []
+}
+
+test "while she's followed, the panels keep apart and leave a clearing, in a window of any shape" {
+  set_time_limit(300s)
+  var viewer = Viewer()
+  viewer.press("n a a a")
+  upright = [(320, 568), (390, 800), (519, 500), (760, 500), (761, 1024)]
+  sideways = [(568, 320), (761, 320), (844, 390), (999, 680), (1000, 680), (1260, 499), (1260, 680)]
+  for (width, height) in upright[..] + sideways {
+    viewer.resize(width, height)
+    clearing = viewer.box("#clearing")
+    expect are_apart_in_window(viewer, viewer.panels() + [clearing])
+    expect min(clearing.width, clearing.height) >= 105 and viewer.box(".leaf").height >= 75
+  }
+}
+
+test "every panel fits on a phone" {
+  viewer = Viewer(width: 360, height: 740)
+  viewer.press("n")
+  for panel in [".toolbar", ".ledger", ".inspector"] {
+    expect is_within(viewer.box(panel), viewer.window())
+    expect not viewer.tab.overflows_horizontally(css(panel))
+  }
+}
+
+test "a nest's figures can be read on a phone that's held sideways" {
+  viewer = Viewer(width: 844, height: 390)
+  viewer.press("n")
+  expect not viewer.box(".inspector dl").overlaps(viewer.box(".ledger"))
+}
+
+test "at 320 pixels, the ledger's figures leave room for their signs" {
+  viewer = Viewer(width: 320, height: 568)
+  (entries, figures) = (viewer.boxes(".ledger div"), viewer.boxes(".ledger dd"))
+  expect entries.size == 6 and entries.all(entry => entry.y == entries[0].y)
+
+  // A sign is about 7 pixels wide, and stands at the start of its entry.
+  for k in 1..6 {
+    expect figures[k - 1].x + figures[k - 1].width + 3 <= entries[k].x <= figures[k].x - 9
+  }
+}
+
+test "the title folds away from the nest that it hides, and comes back" {
+  viewer = Viewer()
+  nest = viewer.spot_of(viewer.twin.desert.colonies[15].home.at)
+  mound = BoundingBox { x: nest.x - 35, y: nest.y - 35, width: 70, height: 70 }
+  expect viewer.box(".title").overlaps(mound)
+  viewer.click("Fold the title away")
+  expect not viewer.box(".title").overlaps(mound) and viewer.tab.count(css(".title li")) == 0
+  viewer.press("enter")
+  expect viewer.tab.count(css(".title li")) == 3
+}
+
+test "on a phone, the button is clear of everything with her card open, and takes none of her room" {
+  set_time_limit(300s)
+
+  // The button is "Take back seeds", and these are the heights of the clearing and the card beside
+  // a toolbar that doesn't have it.
+  (width, height, clearing, card) = each(
+    (320, 568, 124, 241),
+    (360, 740, 258, 280),
+    (390, 800, 321, 280),
+    (441, 800, 336, 280),
+    (568, 320, 143, 191),
+  )
+  viewer = Viewer(width: width, height: height)
+  for key in ["s", "u", "s", "u", "s", "a", "h"] { viewer.press(key) }
+  her = viewer.followed()
+  expect viewer.box("#clearing").height >= F64(clearing) and viewer.box(".ant").height >= F64(card)
+
+  button = viewer.tab.bounding_box(take_back)
+  expect is_within(button, viewer.window()) and button.width >= 37 and button.height >= 44
+  others = viewer.boxes("button, .toolbar p, .panel:not(.toolbar), #clearing, .toasts")
+  expect others.count(box => box.overlaps(button)) == 1
+  expect not viewer.tab.overflows_horizontally(css(".toolbar"))
+
+  viewer.click(take_back, by: :finger)
+  expect viewer.ledger() == first_ledger and her.size == 1 and viewer.followed() == her
+}
 
 // ## The visited door
 

@@ -1,4 +1,16 @@
-// The one set of helpers for the tests that open the page.
+// The one set of helpers for the tests that open the page. A test belongs in the file for what it
+// reads back:
+//
+//     panels.tests        what the ledger, the toolbar, a nest's panel and the guide say
+//     controls.tests      what the keys, the pointer and the pace buttons do
+//     following.tests     painted ants, and the followed ant's card
+//     bars.tests          which ant a press on a bar chooses
+//     taking_back.tests   the ledger, as a handful is taken back
+//     messages.tests      when a message comes and goes
+//     layout.tests        where the panels and the messages lie
+//     picture.tests       what the GPU draws
+//
+// A test that needs no page goes beside the code that it checks.
 import page { Rect }
 import shading { Vec2, vec2 }
 import test_tabs { BoundingBox, BrowserTab, TestColor, css, open_blank_tab, wait }
