@@ -3,6 +3,7 @@ import page { Rect }
 import shading { Camera2d, Vec2, vec2 }
 import extra/gestures { Motion, Placement }
 import ./rules/land
+import ./spot { Spot }
 
 // This is in pixels for each of the desert's units, and shows an ant's knees.
 const greatest_scale = 14.0
@@ -21,13 +22,13 @@ pub data Sight { center: Vec2, radius: F64 }
 
 // `width` and `height` are the window's, in pixels. While there's a `goal`, it glides there.
 // `clearing` is the part of the window that the panels leave free, if they've been measured.
-// `lean` is how many pixels the picture has been slid, across and down, to bring `sight` into it.
+// `lean` is how far the picture has been slid to bring `sight` into it.
 pub type Camera {
   placement: Placement,
   goal: Goal? = none,
   chase: Chase? = none,
   sight: Sight? = none,
-  lean: (F64, F64) = (0, 0),
+  lean: Spot = spot.zero,
   pub clearing: Rect? = none,
   pub readonly width: F64,
   pub readonly height: F64,
@@ -41,22 +42,29 @@ pub fn Camera.new(width: F64, height: F64) -> Camera {
 
 pub fn Camera.view(self) -> Camera2d {
   Camera2d {
-    top_left: @place_under(0, 0),
+    top_left: @place_under(spot.zero),
     size: vec2(F32(@width), F32(@height)) / F32(@placement.scale),
   }
 }
 
-pub fn Camera.place_under(self, x: F64, y: F64) -> Vec2 {
-  (across, down) = @placement.point_under(x, y)
-  vec2(F32(across), F32(down))
+pub fn Camera.place_under(self, at: Spot) -> Vec2 {
+  (x, y) = @placement.point_under(at.x, at.y)
+  vec2(F32(x), F32(y))
 }
 
-pub fn Camera.pixel_of(self, at: Vec2) -> (F64, F64) {
-  (@placement.x + F64(at.x) * @placement.scale, @placement.y + F64(at.y) * @placement.scale)
+pub fn Camera.spot_of(self, place: Vec2) -> Spot { spot_in(@placement, place) }
+
+fn spot_in(placement: Placement, place: Vec2) -> Spot {
+  corner_of(placement) + Spot(F64(place.x), F64(place.y)) * placement.scale
 }
+
+// Where the desert's top left corner is.
+fn corner_of(placement: Placement) -> Spot { Spot(placement.x, placement.y) }
+
+fn Camera.window_middle(self) -> Spot { Spot(@width, @height) / 2 }
 
 // Where the keys act. It slides with the picture, so that they still reach a visited door.
-pub fn Camera.middle(self) -> Vec2 { @place_under(@width / 2 + @lean.0, @height / 2 + @lean.1) }
+pub fn Camera.middle(self) -> Vec2 { @place_under(@window_middle() + @lean) }
 
 // Keeps the same place in the middle, as much enlarged as it was.
 pub fn Camera.resize(edit self, width: F64, height: F64) {
@@ -64,19 +72,17 @@ pub fn Camera.resize(edit self, width: F64, height: F64) {
 
   (middle, zoom) = (@middle(), @placement.scale / @least_scale())
   (@width, @height) = (max(width, 1), max(height, 1))
-  (@placement, @lean) = (@centered_on(middle, zoom * @least_scale()), (0, 0))
+  (@placement, @lean) = (@centered_on(middle, zoom * @least_scale()), spot.zero)
   if @sight is some(sight) { @keep_clear(sight) }
 }
 
 pub fn Camera.follow(edit self, motion: Motion) {
   // A chase may have left it far past an edge. It glides back from there, and doesn't jump.
-  start = @within_desert(@placement)
-  (past_x, past_y) = (@placement.x - start.x, @placement.y - start.y)
-  @shift(-past_x, -past_y)
-  @move(Motion { ..motion, x: motion.x - past_x, y: motion.y - past_y })
-  @placement = @within_desert(@placement)
-  @shift(past_x, past_y)
-  if @sight is some(sight) and @way_into_clearing(@placement, sight.center, 0) != (0, 0) {
+  past = corner_of(@placement) - corner_of(@within_desert(@placement))
+  @placement = slid(@placement, -past)
+  @move(Motion { ..motion, x: motion.x - past.x, y: motion.y - past.y })
+  @placement = slid(@within_desert(@placement), past)
+  if @sight is some(sight) and @way_into_clearing(@placement, sight.center, 0) != spot.zero {
     @lose_sight()
   }
 }
@@ -90,11 +96,9 @@ fn Camera.move(edit self, motion: Motion) {
   )
 }
 
-fn slid(placement: Placement, way: (F64, F64)) -> Placement {
-  Placement { ..placement, x: placement.x + way.0, y: placement.y + way.1 }
+fn slid(placement: Placement, way: Spot) -> Placement {
+  Placement { ..placement, x: placement.x + way.x, y: placement.y + way.y }
 }
-
-fn Camera.shift(edit self, dx: F64, dy: F64) { @placement = slid(@placement, (dx, dy)) }
 
 pub fn Camera.fly_to(edit self, center: Vec2, span: F64) {
   (@goal, @sight) = (Goal { center, span }, none)
@@ -107,10 +111,9 @@ pub fn Camera.glide(edit self, seconds: F64) {
   }
 
   end = @centered_on(goal.center, min(@width, @height) / goal.span)
-  (dx, dy) = @sight.map(it => @way_into_clearing(end, it.center, it.radius)) else (0, 0)
-  @ease_toward(slid(end, (dx, dy)), seconds)
-  left = left_after(seconds)
-  @lean = (dx + (@lean.0 - dx) * left, dy + (@lean.1 - dy) * left)
+  lean = @sight.map(it => @way_into_clearing(end, it.center, it.radius)) else spot.zero
+  @ease_toward(slid(end, lean), seconds)
+  @lean = lean + (@lean - lean) * left_after(seconds)
 }
 
 // The share of the way that's still to go after gliding for this long.
@@ -133,10 +136,11 @@ pub fn Camera.keep_clear(edit self, sight: Sight) {
   (@goal, @sight) = (@goal else Goal { center: @middle(), span: @span() }, sight)
 }
 
-pub fn Camera.lose_sight(edit self) { (@sight, @lean) = (none, (0, 0)) }
+pub fn Camera.lose_sight(edit self) { (@sight, @lean) = (none, spot.zero) }
 
 pub fn Camera.zoom_in_middle(self, scale: F64) -> Motion {
-  Motion { x: @width / 2 + @lean.0, y: @height / 2 + @lean.1, scale }
+  Spot { x, y } = @window_middle() + @lean
+  Motion { x, y, scale }
 }
 
 fn Camera.room(self) -> Rect {
@@ -144,12 +148,9 @@ fn Camera.room(self) -> Rect {
 }
 
 // The fewest pixels across and down that would bring a disk into the clearing.
-fn Camera.way_into_clearing(self, from: Placement, center: Vec2, radius: F64) -> (F64, F64) {
-  (room, margin) = (@room(), radius * from.scale)
-  (
-    way_into(from.x + F64(center.x) * from.scale, room.x, room.width, margin),
-    way_into(from.y + F64(center.y) * from.scale, room.y, room.height, margin),
-  )
+fn Camera.way_into_clearing(self, from: Placement, center: Vec2, radius: F64) -> Spot {
+  (room, at, margin) = (@room(), spot_in(from, center), radius * from.scale)
+  Spot(way_into(at.x, room.x, room.width, margin), way_into(at.y, room.y, room.height, margin))
 }
 
 // If the margin doesn't fit at both ends, the way is to the middle.
@@ -170,7 +171,7 @@ pub fn Camera.start_chase(edit self, widest_span: F64) {
 
 // Zooms, and leaves `her` just where she is in the window.
 pub fn Camera.zoom_on(edit self, her: Vec2, scale: F64) {
-  (x, y) = @pixel_of(her)
+  Spot { x, y } = @spot_of(her)
   @move(Motion { x, y, scale })
   @chase = @chase.map(chase => Chase { ..chase, span: @span() })
 }
@@ -184,16 +185,18 @@ pub fn Camera.stand_still(edit self) { @chase = @chase.map(chase => Chase { ..ch
 pub fn Camera.keep_in_view(edit self, her: Vec2, radius: F64, seconds: F64) {
   chase = @chase else return
   room = @room()
-  (middle_x, middle_y) = (room.x + room.width / 2, room.y + room.height / 2)
-  end = @showing(her, middle_x, middle_y, min(@width, @height) / chase.span)
+  heart = Spot(room.x + room.width / 2, room.y + room.height / 2)
+  end = @showing(her, heart, min(@width, @height) / chase.span)
   @ease_toward(slid(end, @way_into_clearing(end, her, radius)), seconds)
 
-  (x, y) = @pixel_of(her)
-  dx = x.clamp(middle_x - room.width / 4, middle_x + room.width / 4) - x
-  dy = y.clamp(middle_y - room.height / 4, middle_y + room.height / 4) - y
-  distance = (dx * dx + dy * dy).sqrt()
+  at = @spot_of(her)
+  way = Spot(
+    at.x.clamp(heart.x - room.width / 4, heart.x + room.width / 4),
+    at.y.clamp(heart.y - room.height / 4, heart.y + room.height / 4),
+  ) - at
+  distance = way.length()
   gap = min(distance, (chase.gap else distance) * left_after(seconds))
-  if gap < distance { @shift(dx * (1 - gap / distance), dy * (1 - gap / distance)) }
+  if gap < distance { @placement = slid(@placement, way * (1 - gap / distance)) }
   @chase = Chase { ..chase, gap }
 }
 
@@ -203,13 +206,13 @@ pub fn Camera.keep_in_view(edit self, her: Vec2, radius: F64, seconds: F64) {
 fn Camera.least_scale(self) -> F64 { max(@width / land.width, @height / land.height) }
 
 fn Camera.centered_on(self, center: Vec2, wanted_scale: F64) -> Placement {
-  @showing(center, @width / 2, @height / 2, wanted_scale)
+  @showing(center, @window_middle(), wanted_scale)
 }
 
-// Puts a place as near to a pixel as the desert's edges allow.
-fn Camera.showing(self, place: Vec2, x: F64, y: F64, wanted_scale: F64) -> Placement {
+// Puts a place as near to a spot as the desert's edges allow.
+fn Camera.showing(self, place: Vec2, at: Spot, wanted_scale: F64) -> Placement {
   scale = max(min(wanted_scale, greatest_scale), @least_scale())
-  @within_desert(Placement { x: x - place.x * scale, y: y - place.y * scale, scale })
+  @within_desert(Placement { x: at.x - place.x * scale, y: at.y - place.y * scale, scale })
 }
 
 // Zoomed in, it may look a little past the edges, or a nest there could hide under a panel.

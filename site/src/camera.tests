@@ -26,7 +26,8 @@ test "whatever the viewer does, the window never strays far from the desert" (st
 test "zooming keeps the same place under the pointer" {
   var camera = Camera(800, 500)
   camera.follow(Motion { x: 200, y: 100, scale: 4 })
-  expect camera.place_under(200, 100) == vec2(400, 200) and camera.view().size == vec2(400, 250)
+  expect camera.place_under(Spot(200, 100)) == vec2(400, 200)
+    and camera.view().size == vec2(400, 250)
 }
 
 test "a flight ends with the place in the middle" {

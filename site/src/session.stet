@@ -6,6 +6,7 @@ import ./rules/clock { Tick }
 import ./rules/colony { Colony }
 import ./rules/desert { Desert }
 import ./rules/land
+import ./spot { Spot }
 import ./traffic { Traffic }
 import ./trails { Trails }
 import ./watching/paints { Name, Paints }
@@ -35,11 +36,6 @@ pub table Pace | speed: F64 {
   normal       | 1
   fast         | 4
 }
-
-// A place in the window, in pixels.
-pub data Spot { x: F64, y: F64 }
-
-pub fn Spot.new(x: F64, y: F64) -> Spot { Spot { x, y } }
 
 // What the viewer can ask for.
 pub type Order =
@@ -125,9 +121,9 @@ pub fn Session.obey(edit self, order: Order) {
   match order {
     :move(motion) => @move(motion)
     :zoom_in_middle(scale) => @move(@camera.zoom_in_middle(scale))
-    :tap(spot) => @tap(@place_at(spot))
-    :hold(spot) => @desert.hold(@place_at(spot))
-    :move_hand(spot) => @desert.move_hand(@place_at(spot))
+    :tap(spot) => @tap(@camera.place_under(spot))
+    :hold(spot) => @desert.hold(@camera.place_under(spot))
+    :move_hand(spot) => @desert.move_hand(@camera.place_under(spot))
     :let_go => @desert.let_go()
     :scatter_in_middle => @scatter(@camera.middle())
     :take_back => if @desert.take_back() is some(seeds) { @notice = :took_back(seeds) }
@@ -238,8 +234,6 @@ pub fn Session.followed_place(self) -> Vec2? {
     nest.home.at
   }
 }
-
-fn Session.place_at(self, spot: Spot) -> Vec2 { @camera.place_under(spot.x, spot.y) }
 
 fn Session.is_skipping(self) -> Bool { @desert.now < @skipping_to }
 

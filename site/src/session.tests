@@ -28,9 +28,7 @@ test "a skip stops just at the next dawn, even while paused" {
   expect session.desert.now == clock.day_length
 }
 
-fn tap(edit session: Session, at: Vec2) {
-  session.obey(:tap(Spot { x: F64(at.x) / 2, y: F64(at.y) / 2 }))
-}
+fn tap(edit session: Session, at: Vec2) { session.obey(:tap(Spot(F64(at.x), F64(at.y)) / 2)) }
 
 test "a tap on a mound flies there, and one beside it scatters seeds" {
   var session = new_session()
@@ -53,8 +51,8 @@ test "Escape zooms out until the desert fills the window, which may not show eve
   var session = Session(7, Camera(width, height))
   session.obey(:leave_nest)
   play(edit session, 3, pace: :paused)
-  spots = session.desert.colonies.map(nest => session.camera.pixel_of(nest.home.at))
-  expect spots.count(((x, y)) => 0 <= x <= width and 0 <= y <= height) == doors
+  spots = session.desert.colonies.map(nest => session.camera.spot_of(nest.home.at))
+  expect spots.count(spot => 0 <= spot.x <= width and 0 <= spot.y <= height) == doors
 }
 
 test "a visit reaches its nest even if the window changes size on the way" {
@@ -196,7 +194,7 @@ fn shows_door(session: Session) -> Bool {
   (door, some(room)) =
     (session.desert.colonies[5].home.at, session.camera.clearing) else return false
   [door - gauge_end, door + gauge_end].all(corner => {
-    (x, y) = session.camera.pixel_of(corner)
+    Spot { x, y } = session.camera.spot_of(corner)
     room.x < x < room.x + room.width and room.y < y < room.y + room.height
   })
 }
@@ -331,7 +329,7 @@ fn following_in_corner() -> Session {
 }
 
 fn is_clear(session: Session) -> Bool {
-  (x, y) = session.camera.pixel_of(session.followed_place() else return false)
+  Spot { x, y } = session.camera.spot_of(session.followed_place() else return false)
   clearing.x + 70 < x < clearing.x + clearing.width - 70
     and clearing.y + 70 < y < clearing.y + clearing.height - 70
 }
@@ -389,8 +387,8 @@ test "the camera and the hand stand still through a hold, which is one line in h
     session.advance(0.1, :normal)
   }
 
-  (x, y) = session.camera.pixel_of(session.followed_place() else panic("nobody is followed"))
-  session.obey(each(Order.hold(Spot { x, y }), Order.toggle_hold_in_middle))
+  spot = session.camera.spot_of(session.followed_place() else panic("nobody is followed"))
+  session.obey(each(Order.hold(spot), Order.toggle_hold_in_middle))
   (view, hand) = (session.camera.view(), session.desert.hand)
   play(edit session, 5)
   expect session.camera.view() == view and session.desert.hand == hand

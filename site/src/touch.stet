@@ -2,7 +2,7 @@
 // press that stays still holds up the ants, and a drag or a pinch moves the camera.
 import extra/gestures
 import ./play
-import ./session { Spot }
+import ./spot { Spot }
 
 const time_to_hold = 250ms
 
@@ -10,7 +10,7 @@ var pointers = gestures.Pointers.new()
 var is_holding = false
 var has_pinched = false
 
-fn spot_of(event: PointerEvent) -> Spot { Spot { x: event.x, y: event.y } }
+fn spot_of(event: PointerEvent) -> Spot { Spot(event.x, event.y) }
 
 action hold_soon(spot: Spot) {
   restart if running

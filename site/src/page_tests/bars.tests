@@ -1,6 +1,6 @@
 // Which ant a press on a waiting ant's bar chooses.
 import test_tabs { css }
-import ../session { Spot }
+import ../spot { Spot }
 import ./viewer { Pointer, Viewer, bar, canvas, first_ledger, wait_for_panels }
 
 with test_tabs

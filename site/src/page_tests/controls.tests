@@ -2,7 +2,7 @@
 import shading { Vec2 }
 import test_tabs { css, wait }
 import ../keys
-import ../session { Spot }
+import ../spot { Spot }
 import ./viewer { Viewer, canvas, take_back, wait_for_panels }
 
 with test_tabs

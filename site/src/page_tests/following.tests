@@ -1,6 +1,6 @@
 // Painting and following an ant, and what her card says.
 import test_tabs { becomes_true, css, role, wait }
-import ../session { Spot }
+import ../spot { Spot }
 import ./viewer { Viewer, bar, no_paint_left }
 
 with test_tabs

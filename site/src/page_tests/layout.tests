@@ -1,7 +1,7 @@
 // Where the panels and the messages lie, and that they don't hide what the viewer asked to see. The
 // twin says where the door is, and picture.tests checks that it's drawn there.
 import test_tabs { BoundingBox, css, wait }
-import ../session { Spot }
+import ../spot { Spot }
 import ./viewer { Viewer, first_ledger, is_within, take_back, wake_the_scouts }
 
 with test_tabs

@@ -1,7 +1,7 @@
 // When each message comes and goes. layout.tests has where they lie.
 import shading { Vec2 }
 import test_tabs { css, wait }
-import ../session { Spot }
+import ../spot { Spot }
 import ./viewer { Viewer, ground_is_full, no_paint_left, wake_the_scouts }
 
 with test_tabs

@@ -8,7 +8,8 @@ import ../rules/door { Number }
 import ../rules/forager { Forager }
 import ../rules/meadow { Species }
 import ../rules/wind
-import ../session { Session, Spot }
+import ../session { Session }
+import ../spot { Spot }
 import ../watching/paints { Color }
 import ./viewer { Viewer, canvas, frames_per_second, take_back }
 

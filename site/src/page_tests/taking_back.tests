@@ -1,7 +1,7 @@
 // What U and "Take back seeds" do to the ledger, and what the page says of it.
 import shading { Vec2 }
 import test_tabs
-import ../session { Spot }
+import ../spot { Spot }
 import ./viewer { Viewer, first_ledger, ground_is_full, take_back }
 
 with test_tabs

@@ -18,7 +18,8 @@ import extra/gestures { Motion }
 import ../art/doorway
 import ../camera { Camera }
 import ../play
-import ../session { Order, Pace, Session, Spot }
+import ../session { Order, Pace, Session }
+import ../spot { Spot }
 
 pub const canvas = css("canvas")
 pub const take_back = "Take back seeds"
