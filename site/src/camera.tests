@@ -2,8 +2,8 @@ type Step = drag(i16, i16) | zoom(u8) | resize(u16, u16) | fly(i16, i16, u8) | g
 
 fn apply(edit camera: Camera, step: Step) {
   match step {
-    :drag(dx, dy) => camera.follow(Motion { x: 10, y: 10, dx: F64(dx), dy: F64(dy) })
-    :zoom(tenths) => camera.follow(Motion { x: 300, y: 20, scale: F64(tenths) / 10 })
+    :drag(dx, dy) => camera.pan(Motion { x: 10, y: 10, dx: F64(dx), dy: F64(dy) })
+    :zoom(tenths) => camera.zoom(Motion { x: 300, y: 20, scale: F64(tenths) / 10 })
     :resize(width, height) => camera.resize(F64(width), F64(height))
     :fly(x, y, span) => camera.fly_to(vec2(F32(x), F32(y)), F64(span) + 1)
     :glide(hundredths) => camera.glide(F64(hundredths) / 100)
@@ -25,7 +25,7 @@ test "whatever the viewer does, the window never strays far from the desert" (st
 
 test "zooming keeps the same place under the pointer" {
   var camera = Camera(800, 500)
-  camera.follow(Motion { x: 200, y: 100, scale: 4 })
+  camera.zoom(Motion { x: 200, y: 100, scale: 4 })
   expect camera.place_under(Spot(200, 100)) == vec2(400, 200)
     and camera.view().size == vec2(400, 250)
 }
@@ -64,8 +64,8 @@ test "the keys act on the same place, however far the panels slide a visited doo
     if step is :drag(_, _) | :zoom(_) { continue }
     apply(edit plain, step)
     apply(edit leaning, step)
-    if step is :fly(across, down, _) {
-      leaning.keep_clear(Sight { center: vec2(F32(across), F32(down)), radius: 31 })
+    if step is :fly(across, down, span) {
+      leaning.fly_to_door(Sight { center: vec2(F32(across), F32(down)), radius: 31 }, F64(span) + 1)
     }
 
     expect (leaning.middle() - plain.middle()).length() < 0.01

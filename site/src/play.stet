@@ -5,7 +5,6 @@ import graphics
 import page
 import widgets/toasts
 import ./art/scene
-import ./camera { Camera }
 import ./report { Report }
 import ./rules/clock
 import ./rules/desert
@@ -105,18 +104,18 @@ task play {
   run while @screen is some(canvas)
 
   var size = window_size()
-  var session = Session(luck, Camera(size.0, size.1))
+  var session = Session(luck, size.0, size.1)
   var last_frame = await Window.next_frame(), next_report = 0.0
   loop {
     now = await Window.next_frame()
     size = window_size()
-    session.camera.resize(size.0, size.1)
+    session.resize(size.0, size.1)
     for order in replace(edit @orders, []) {
       session.obey(order)
       if session.take_notice() is some(notice) { explain(notice, session.desert.ground.handfuls) }
     }
 
-    if session.visited is not none { session.camera.clearing = page.rect("#clearing") }
+    if session.visited is not none { session.set_clearing(page.rect("#clearing")) }
     session.advance((now - last_frame) / 1000, @pace)
     last_frame = now
 

@@ -68,7 +68,7 @@ pub fn Report.of(session: Session) -> Report {
 }
 
 fn followed_in(session: Session) -> Followed? {
-  name = try session.followed
+  name = try session.followed()
   Followed {
     ant: try session.paints.find(name),
     doing: Doing.of(session.desert.colonies[name.nest], name.number),

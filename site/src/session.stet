@@ -1,4 +1,5 @@
 // One viewer's sitting: the desert, the camera on it, and the passing of time.
+import page { Rect }
 import shading { Vec2 }
 import extra/gestures { Motion }
 import ./camera { Camera, Sight }
@@ -21,7 +22,11 @@ const longest_frame = 0.1
 
 const skipping_speed = 16.0
 
-const mound_reach: F32 = 31
+// A tap this near to a door is on its mound.
+const tap_reach: F32 = 31
+
+// The camera keeps the panels this far from a visited door or a followed ant, where there's room.
+const clear_radius = 31.0
 
 // Seeds are likely to be found if they're this near to a busy nest, or to any ant that's out.
 const foraging_range: F32 = 170
@@ -58,31 +63,35 @@ pub type Order =
 // What came of an order, or why it won't do what the viewer hoped.
 pub type Notice = took_back(seeds: Int) | ground_is_full | nobody_is_out | no_paint_left
 
-// `visited` is the nest whose doorway the viewer is looking into, and `followed` is the ant whose
-// card is open. `unspent` is the part of a tick that has passed since the last whole one.
+// `visited` is the nest whose doorway the viewer is looking into. `unspent` is the part of a tick
+// that has passed since the last whole one.
 pub type Session {
   pub readonly desert: Desert,
   pub readonly trails: Trails,
   pub readonly traffic: Traffic,
   pub readonly sparks: Sparks,
   pub readonly paints: Paints,
-  pub camera: Camera,
+  pub readonly camera: Camera,
   pub readonly visited: Size? = none,
-  pub readonly followed: Name? = none,
   pub readonly unspent: F64 = 0,
   skipping_to: Tick = 0,
   notice: Notice? = none,
 }
-  claim if @followed is some(name) { @paints.has(name) and @visited == name.nest }
+  claim if @followed() is some(name) { @paints.has(name) and @visited == name.nest }
+  // Only an order or the passing of time changes the desert or the paint.
+  claim every pub method except [obey, advance] {
+    identical(@desert, old @desert) and identical(@paints, old @paints)
+  }
 
-pub fn Session.new(luck: Int, camera: Camera) -> Session {
+// `width` and `height` are the window's.
+pub fn Session.new(luck: Int, width: F64, height: F64) -> Session {
   var session = Session {
     desert: Desert(luck),
     trails: Trails(),
     traffic: Traffic(),
     sparks: Sparks(),
     paints: Paints(),
-    camera,
+    camera: Camera(width, height),
   }
 
   for _ in 0..head_start { session.tick() }
@@ -91,6 +100,13 @@ pub fn Session.new(luck: Int, camera: Camera) -> Session {
 
 // The time that the picture shows.
 pub fn Session.ticks(self) -> F64 { F64(@desert.now) + @unspent }
+
+// The ant whose card is open.
+pub fn Session.followed(self) -> Name? { @camera.chased() }
+
+pub fn Session.resize(edit self, width: F64, height: F64) { @camera.resize(width, height) }
+
+pub fn Session.set_clearing(edit self, clearing: Rect?) { @camera.clearing = clearing }
 
 pub fn Session.obey(edit self, order: Order) {
   // Whatever came before it, a press gets the whole of its time.
@@ -110,7 +126,7 @@ pub fn Session.obey(edit self, order: Order) {
   claim if order is :take_back {
     identical(@camera, old @camera)
       and identical(@desert.hand, old @desert.hand)
-      and @followed == old @followed
+      and @followed() == old @followed()
   } else {
     @desert.tally().supplied >= old @desert.tally().supplied
   }
@@ -120,7 +136,10 @@ pub fn Session.obey(edit self, order: Order) {
 
   match order {
     :move(motion) => @move(motion)
-    :zoom_in_middle(scale) => @move(@camera.zoom_in_middle(scale))
+    :zoom_in_middle(scale) => {
+      Spot { x, y } = @camera.middle_spot()
+      @move(Motion { x, y, scale })
+    }
     :tap(spot) => @tap(@camera.place_under(spot))
     :hold(spot) => @desert.hold(@camera.place_under(spot))
     :move_hand(spot) => @desert.move_hand(@camera.place_under(spot))
@@ -131,7 +150,7 @@ pub fn Session.obey(edit self, order: Order) {
     :skip_to_dawn => @skipping_to = (clock.day(@desert.now) + 1) * clock.day_length
     :visit_next(step) => @visit(((@visited else -1) + step).floor_mod(@desert.colonies.size))
     :leave_nest => {
-      (@visited, @followed) = (none, none)
+      @visited = none
       @camera.fly_to(@camera.middle(), land.width)
     }
     :follow(name) => @follow(name)
@@ -140,7 +159,7 @@ pub fn Session.obey(edit self, order: Order) {
       @follow(@paints.next_to_paint(nest, @desert.colonies[nest].door.doorway()))
     }
     :wash_off(name) => {
-      if @followed == name { @stop_following(name) }
+      if @followed() == name { @stop_following(name) }
       @paints.wash_off(name)
     }
   }
@@ -150,20 +169,17 @@ pub fn Session.obey(edit self, order: Order) {
 fn Session.move(edit self, motion: Motion) {
   is_pan = motion.pointer_count < 2 and (motion.dx != 0 or motion.dy != 0)
   if is_pan {
-    @followed = none
-    @camera.lose_sight()
-  }
-
-  if @followed_place() is some(her) {
+    @camera.pan(motion)
+  } else if @followed_place() is some(her) {
     @camera.zoom_on(her, motion.scale)
   } else {
-    @camera.follow(motion)
+    @camera.zoom(motion)
   }
 }
 
 // A tap on a mound looks into its doorway, and one anywhere else scatters seeds.
 fn Session.tap(edit self, at: Vec2) {
-  if @desert.colonies.find_where(nest => (nest.home.at - at).length() < mound_reach) is some(nest) {
+  if @desert.colonies.find_where(nest => (nest.home.at - at).length() < tap_reach) is some(nest) {
     @visit(nest)
   } else {
     @scatter(at)
@@ -195,13 +211,12 @@ fn Session.toggle_hold(edit self, at: Vec2) {
 pub fn Session.take_notice(edit self) -> Notice? { @notice.take() }
 
 fn Session.visit(edit self, nest: Size) {
-  if @followed?.nest == nest { return }
-  (@visited, @followed) = (nest, none)
-  @camera.fly_to(@desert.colonies[nest].home.at, visiting_span)
-  @camera.keep_clear(mound_of(@desert.colonies[nest]))
+  if @followed()?.nest == nest { return }
+  @visited = nest
+  @camera.fly_to_door(sight_of(@desert.colonies[nest].home.at), visiting_span)
 }
 
-fn mound_of(nest: Colony) -> Sight { Sight { center: nest.home.at, radius: F64(mound_reach) } }
+fn sight_of(center: Vec2) -> Sight { Sight { center, radius: clear_radius } }
 
 fn Session.nest_nearest(self, at: Vec2) -> Size {
   distances = @desert.colonies.map(nest => (nest.home.at - at).length())
@@ -210,8 +225,8 @@ fn Session.nest_nearest(self, at: Vec2) -> Size {
 
 fn Session.follow(edit self, name: Name) {
   if @paints.paint(name, @desert) {
-    (@visited, @followed) = (name.nest, name)
-    @camera.start_chase(visiting_span)
+    @visited = name.nest
+    @camera.start_chase(name, visiting_span)
   } else {
     @notice = :no_paint_left
   }
@@ -219,14 +234,17 @@ fn Session.follow(edit self, name: Name) {
 
 // If she's inside, the viewer was looking at her door, and is still visiting it.
 fn Session.stop_following(edit self, her: Name) {
-  @followed = none
   nest = @desert.colonies[her.nest]
-  if nest.forager(her.number) is none { @camera.keep_clear(mound_of(nest)) }
+  if nest.forager(her.number) is none {
+    @camera.stay_at_door(sight_of(nest.home.at))
+  } else {
+    @camera.set_free()
+  }
 }
 
 // Where the followed ant is drawn, or her door while she's inside.
 pub fn Session.followed_place(self) -> Vec2? {
-  name = try @followed
+  name = try @followed()
   nest = @desert.colonies[name.nest]
   if nest.forager(name.number) is some(ant) {
     ant.walk.part_way(F32(@unspent))
@@ -259,7 +277,7 @@ fn Session.aim_camera(edit self, seconds: F64) {
   match @followed_place() {
     none => @camera.glide(seconds)
     some(_) if @desert.hand is not none => @camera.stand_still()
-    some(her) => @camera.keep_in_view(her, F64(mound_reach), seconds)
+    some(her) => @camera.glide_after(sight_of(her), seconds)
   }
 }
 

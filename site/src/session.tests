@@ -1,8 +1,7 @@
-import page { Rect }
 import ./art/doorway { gauge_end }
 import ./watching/diary { Entry }
 
-fn new_session() -> Session { Session(1, Camera(800, 500)) }
+fn new_session() -> Session { Session(1, 800, 500) }
 
 fn play(edit session: Session, seconds: Int, pace: Pace = :normal) {
   for _ in 0..seconds * 16 { session.advance(1.0 / 16, pace) }
@@ -48,7 +47,7 @@ test "a tap on a mound flies there, and one beside it scatters seeds" {
 
 test "Escape zooms out until the desert fills the window, which may not show every door" {
   (width, height, doors) = each((390.0, 800.0, 7), (1280.0, 800.0, 30))
-  var session = Session(7, Camera(width, height))
+  var session = Session(7, width, height)
   session.obey(:leave_nest)
   play(edit session, 3, pace: :paused)
   spots = session.desert.colonies.map(nest => session.camera.spot_of(nest.home.at))
@@ -59,7 +58,7 @@ test "a visit reaches its nest even if the window changes size on the way" {
   var session = new_session()
   session.obey(:visit_next(1))
   session.advance(0.05, :paused)
-  session.camera.resize(800, 520)
+  session.resize(800, 520)
   play(edit session, 3, pace: :paused)
   expect (session.camera.middle() - session.desert.colonies[0].home.at).length() < 1
 }
@@ -183,8 +182,8 @@ const sideways = Rect { x: 8, y: 8, width: 256, height: 143 }
 
 // A session on a small phone, whose camera has reached the nest that's nearest to a corner.
 fn visiting_in_corner() -> Session {
-  var session = Session(7, Camera(320, 568))
-  session.camera.clearing = upright
+  var session = Session(7, 320, 568)
+  session.set_clearing(upright)
   session.visit(5)
   play(edit session, 3, pace: :paused)
   session
@@ -214,8 +213,8 @@ test "turning the phone keeps a visited door clear, unless the viewer has moved 
     expect zoomed.size.x < 200 and session.camera.view() == zoomed
   }
 
-  session.camera.resize(568, 320)
-  session.camera.clearing = sideways
+  session.resize(568, 320)
+  session.set_clearing(sideways)
   play(edit session, 3, pace: :paused)
   expect shows_door(session) == goes_on
 }
@@ -244,7 +243,7 @@ test "following an ant with no nest visited goes to the one nearest the middle" 
   session.obey(:follow_an_ant)
   distances = session.desert.colonies.map(nest => (nest.home.at - land.size / 6).length())
   expect session.visited == distances.find(distances.min() else 0)
-  expect session.followed?.nest == session.visited
+  expect session.followed()?.nest == session.visited
 }
 
 test "a fourth ant is refused with a notice, and nothing else changes" {
@@ -254,20 +253,20 @@ test "a fourth ant is refused with a notice, and nothing else changes" {
   before = copy session
   session.obey(each(Order.follow_an_ant, Order.follow(Name { nest: 1, number: 1 })))
   expect session.take_notice() == :no_paint_left
-  expect (session.visited, session.followed, session.camera)
-    == (before.visited, before.followed, before.camera)
+  expect (session.visited, session.followed(), session.camera)
+    == (before.visited, before.followed(), before.camera)
   expect session.paints.ants.map(ant => ant.name()) == before.paints.ants.map(ant => ant.name())
 }
 
 test "an ant who's washed off and painted again has an empty diary" {
   var session = new_session()
   session.obey(:follow_an_ant)
-  her = session.followed else panic("nobody is followed")
+  her = session.followed() else panic("nobody is followed")
   play(edit session, 20)
   expect session.paints.ants[0].watch.diary.trips > 0
 
   session.obey(:wash_off(her))
-  expect session.followed is none and session.paints.ants.is_empty()
+  expect session.followed() is none and session.paints.ants.is_empty()
   session.obey(:follow(her))
   diary = session.paints.ants[0].watch.diary
   expect diary.entries.is_empty() and (diary.trips, diary.seeds, diary.spent) == (0, 0, 0)
@@ -320,8 +319,8 @@ const clearing = Rect { x: 8, y: 280, width: 374, height: 290 }
 
 // A session on a phone, whose camera has reached an ant of the nest that's nearest to a corner.
 fn following_in_corner() -> Session {
-  var session = Session(7, Camera(390, 800))
-  session.camera.clearing = clearing
+  var session = Session(7, 390, 800)
+  session.set_clearing(clearing)
   session.visit(5)
   session.obey(:follow_an_ant)
   play(edit session, 2)
@@ -362,7 +361,7 @@ test "a pan, Escape or another nest stops following, and a zoom, a pinch or her 
   her = session.paints.ants[0].name()
   session.obey(order)
   play(edit session, 2)
-  expect (session.followed == her) == goes_on and is_clear(session) == goes_on
+  expect (session.followed() == her) == goes_on and is_clear(session) == goes_on
 
   session.obey(:follow(her))
   play(edit session, 2)
@@ -402,7 +401,7 @@ test "the camera and the hand stand still through a hold, which is one line in h
 // ## Taking back
 
 test "taking back works at any pace, and leaves the camera, the hand and the followed ant alone" {
-  var session = Session(7, Camera(390, 800))
+  var session = Session(7, 390, 800)
   for order in [Order.scatter_in_middle, :follow_an_ant, :toggle_hold_in_middle] {
     session.obey(order)
   }
@@ -415,14 +414,14 @@ test "taking back works at any pace, and leaves the camera, the hand and the fol
   expect session.desert.tally().supplied == before.desert.tally().supplied - 60
   expect session.camera == before.camera
   expect session.desert.hand is not none and session.desert.hand == before.desert.hand
-  expect session.followed is not none and session.followed == before.followed
+  expect session.followed() is not none and session.followed() == before.followed()
 
   session.obey(:take_back)
   expect session.take_notice() is none
 }
 
 test "a click on the heap beside a shrub is taken back, and the heap is left as it was" {
-  var session = Session(7, Camera(800, 500))
+  var session = Session(7, 800, 500)
   before = copy session.desert
   heaps = before.shrubs.filter_map(shrub => before.ground.heap_near(shrub.at))
   tap(edit session, heaps[0])

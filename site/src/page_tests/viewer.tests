@@ -16,7 +16,6 @@ import shading { Vec2, vec2 }
 import test_tabs { BoundingBox, BrowserTab, TestColor, css, open_blank_tab, wait }
 import extra/gestures { Motion }
 import ../art/doorway
-import ../camera { Camera }
 import ../play
 import ../session { Order, Pace, Session }
 import ../spot { Spot }
@@ -69,7 +68,7 @@ fn open(tab: BrowserTab, width: Int, height: Int, is_touch: Bool) -> Viewer {
   tab.set_reduced_motion(true)
   tab.visit("/")
   wait_for_panels()
-  Viewer { tab, twin: Session(play.luck, Camera(F64(width), F64(height))) }
+  Viewer { tab, twin: Session(play.luck, F64(width), F64(height)) }
 }
 
 // ## Keys, buttons and the pointer
@@ -166,14 +165,14 @@ fn frames_in(time: Duration) -> Int { (time * frames_per_second).ms() / 1000 }
 pub fn Viewer.resize(edit self, width: Int, height: Int) {
   @tab.resize(width, height)
   wait(time_to_draw)
-  @twin.camera.resize(F64(width), F64(height))
+  @twin.resize(F64(width), F64(height))
 }
 
 // Waits, paused, until both cameras have come to rest.
 pub fn Viewer.rest(edit self) {
   wait(time_to_rest)
   box = @box("#clearing")
-  @twin.camera.clearing = Rect { x: box.x, y: box.y, width: box.width, height: box.height }
+  @twin.set_clearing(Rect { x: box.x, y: box.y, width: box.width, height: box.height })
   for _ in 0..frames_in(time_to_rest) { @twin.advance(1.0 / frames_per_second, :paused) }
 }
 
