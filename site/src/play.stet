@@ -41,26 +41,26 @@ pub fn window_size() -> (F64, F64) {
 
 pub view Screen(...canvas) {<canvas on.mount={@screen = element} ...></canvas>}
 
-// The handful that the offer to wake the scouts was last made for.
+// The number of the handful that the offer to wake the scouts was last made for.
 var offered_for = 0
 
-// `handful` is the number of the viewer's latest.
-fn explain(notice: Notice, handful: Int) {
+// `handful_number` is that of the viewer's latest.
+fn explain(notice: Notice, handful_number: Int) {
   match notice {
     :took_back(seeds) => {
-      if handful == @offered_for { offer_scouts.stop() }
+      if handful_number == @offered_for { offer_scouts.stop() }
       toasts.show(took_back(seeds))
     }
     :ground_is_full => say_ground_is_full()
-    :nobody_is_out => offer_scouts(handful)
+    :nobody_is_out => offer_scouts(handful_number)
     :no_paint_left => say_no_paint_is_left()
   }
 }
 
 table took_back(seeds: Int) -> Text {
-  0              => "Ants have picked up all of those seeds already."
-  desert.handful => "Took back {seeds} seeds."
-  else           => "Took back {seeds.with_noun("seed", "seeds")}. Ants had picked up the rest."
+  0                        => "Ants have picked up all of those seeds already."
+  desert.seeds_per_handful => "Took back {seeds} seeds."
+  else                     => "Took back {seeds.with_noun("seed", "seeds")}. Ants had picked up the rest."
 }
 
 // However fast the viewer clicks, each of these shows one toast at a time.
@@ -78,10 +78,10 @@ action say_no_paint_is_left() {
   await sleep(5s)
 }
 
-action offer_scouts(handful: Int) {
+action offer_scouts(handful_number: Int) {
   skip if running
 
-  @offered_for = handful
+  @offered_for = handful_number
   text = "No ants are out near here, so these seeds may have to wait for the scouts."
   if await toasts.show_with_button(text, "Wake the scouts") { ask(:skip_to_dawn) }
 }

@@ -302,8 +302,8 @@ fn Session.tick(edit self) {
 
   hand = @desert.hand
   @desert.step()
-  @paints.follow(@desert, hand)
-  @sparks.follow(@desert)
-  @trails.follow(@desert)
-  @traffic.follow(@desert, hand)
+  @paints.note_tick(@desert, hand)
+  @sparks.note_tick(@desert)
+  @trails.note_tick(@desert)
+  @traffic.note_tick(@desert, hand)
 }

@@ -113,7 +113,7 @@ test "wherever seeds are thrown, the offer goes by where they really land" {
   for k in 0..25 * 19 {
     session.scatter(Vec2 { x: F32(k % 25 - 4), y: F32(k / 25 - 4) } * 100)
     seeds = session.desert.ground.squares.flat_map(
-      square => square.filter(seed => seed.handful == k + 1).map(seed => seed.at)
+      square => square.filter(seed => seed.handful_number == k + 1).map(seed => seed.at)
     )
     in_reach = seeds.count(
       at => nests.any(nest => (nest.home.at - at).length() <= 170)

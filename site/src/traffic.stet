@@ -20,7 +20,7 @@ pub type Traffic { rows: List<List<Sample>> = [], current: List<Sample> = [] }
 pub fn Traffic.new() -> Traffic { Traffic {} }
 
 // Notes the tick that the desert has just had, under `hand`.
-pub fn Traffic.follow(edit self, desert: Desert, hand: Hand?) {
+pub fn Traffic.note_tick(edit self, desert: Desert, hand: Hand?) {
   if @current.is_empty() { @current = List.filled(desert.colonies.size, Sample {}) }
   for k, nest in desert.colonies {
     edit sample = @current[k]

@@ -2,7 +2,7 @@ fn run(edit desert: Desert, edit traffic: Traffic, ticks: Int) {
   for _ in 0..ticks {
     hand = desert.hand
     desert.step()
-    traffic.follow(desert, hand)
+    traffic.note_tick(desert, hand)
   }
 }
 

@@ -22,7 +22,7 @@ fn cell_at(at: Vec2) -> Size {
   row * columns + column
 }
 
-pub fn Trails.follow(edit self, desert: Desert) {
+pub fn Trails.note_tick(edit self, desert: Desert) {
   for nest in desert.colonies {
     for ant in nest.outside {
       if ant.has_seed { @wear[cell_at(ant.walk.at)] += 1 }
@@ -40,7 +40,7 @@ fn Trails.fade(edit self, band: Size) {
 test "loaded ants wear the sand under them, and the wind fades all of it" {
   var desert = Desert(1), trails = Trails()
   for _ in 0..300 { desert.step() }
-  trails.follow(desert)
+  trails.note_tick(desert)
   ants = desert.colonies.flat_map(nest => nest.outside).filter(ant => ant.has_seed)
   expect not ants.is_empty() and ants.all(ant => trails.wear[cell_at(ant.walk.at)] >= 0.9)
 

@@ -12,7 +12,7 @@ import ./meadow { Meadow, Plant, Species }
 import ./shrub { Shrub }
 import ./wind
 
-pub const handful = 60
+pub const seeds_per_handful = 60
 const handful_radius: F32 = 24
 
 // Nature counts only its own seeds, or one great heap of the viewer's would starve every other
@@ -101,9 +101,9 @@ fn Desert.supply(edit self, seed: Seed) {
 
 // Throws a handful of seeds. Returns false if the ground is too full to take them.
 pub fn Desert.scatter(edit self, at: Vec2) -> Bool {
-  claim result == (old @ground.size + handful <= most_seeds)
-  claim @ground.size == old @ground.size + (if result { handful } else { 0 })
-  claim @supplied == old @supplied + (if result { handful } else { 0 })
+  claim result == (old @ground.size + seeds_per_handful <= most_seeds)
+  claim @ground.size == old @ground.size + (if result { seeds_per_handful } else { 0 })
+  claim @supplied == old @supplied + (if result { seeds_per_handful } else { 0 })
 
   // A scatter that's refused isn't a handful.
   claim if result {
@@ -115,14 +115,14 @@ pub fn Desert.scatter(edit self, at: Vec2) -> Bool {
   // It uses up none of nature's room.
   claim @ground.wild_seeds == old @ground.wild_seeds
 
-  if @ground.size + handful > most_seeds { return false }
+  if @ground.size + seeds_per_handful > most_seeds { return false }
   var seeds = List<Seed>()
-  for _ in 0..handful {
+  for _ in 0..seeds_per_handful {
     seeds.push(Seed.thrown(at, handful_radius, @now, edit @dice))
   }
 
   @ground.put_handful(seeds)
-  @supplied += handful
+  @supplied += seeds_per_handful
   @can_take_back = true
   true
 }

@@ -52,7 +52,7 @@ test "a handful lands where it's thrown, and the nest beside it carries most of 
 test "seeds thrown past the edge stay in the desert, until the ground is full" {
   var desert = Desert(1)
   while desert.scatter(vec2(-500, 5000)) {}
-  expect most_seeds - handful < desert.ground.size <= most_seeds
+  expect most_seeds - seeds_per_handful < desert.ground.size <= most_seeds
   expect desert.ground.squares.all(
     square => square.all(seed => seed.at == land.keep_inside(seed.at))
   )

@@ -15,11 +15,12 @@ const smallest_heap = 6
 
 type SquareId = Int where 0 <= it < columns * rows
 
-// `landed` is the tick at which it reaches the ground, and `from` is where it took off. `handful`
-// says which of the viewer's handfuls it came in, counting from 1, and is 0 for a wild seed.
-pub data Seed { at: Vec2, from: Vec2, landed: Int, handful: Size = 0 }
+// `landed` is the tick at which it reaches the ground, and `from` is where it took off.
+// `handful_number` says which of the viewer's handfuls it came in, counting from 1, and is 0 for a
+// wild seed.
+pub data Seed { at: Vec2, from: Vec2, landed: Int, handful_number: Size = 0 }
 
-pub fn Seed.is_wild(self) -> Bool { @handful == 0 }
+pub fn Seed.is_wild(self) -> Bool { @handful_number == 0 }
 
 // Some start partway through their flight, so that a handful fans out at once.
 pub fn Seed.thrown(from: Vec2, reach: F32, now: Int, edit dice: Dice) -> Seed {
@@ -40,7 +41,7 @@ pub type Ground {
   claim @size == @squares.sum(square => square.size)
   claim @wild_seeds == @squares.sum(square => square.count(seed => seed.is_wild()))
   claim every square in @squares {
-    every seed in square { seed.handful <= @handfuls }
+    every seed in square { seed.handful_number <= @handfuls }
   }
   // No seed joins a handful once it's thrown.
   claim every method except [put_handful] {
@@ -49,7 +50,9 @@ pub type Ground {
 
 // How many of the latest handful's seeds are still loose.
 pub spec fn Ground.left_of_latest(self) -> Int {
-  @squares.sum(square => square.count(seed => not seed.is_wild() and seed.handful == @handfuls))
+  @squares.sum(
+    square => square.count(seed => not seed.is_wild() and seed.handful_number == @handfuls)
+  )
 }
 
 pub fn Ground.new() -> Ground {
@@ -80,12 +83,12 @@ pub fn Ground.put_handful(edit self, seeds: [Seed]) {
 
   // Every seed that was there already is as it was, and isn't in this handful.
   claim every k, square in @squares {
-    identical(square.filter(seed => seed.handful != @handfuls), (old @squares)[k])
+    identical(square.filter(seed => seed.handful_number != @handfuls), (old @squares)[k])
   }
 
   @handfuls += 1
   for seed in seeds {
-    @squares[square_at(seed.at)].push(Seed { ..seed, handful: @handfuls })
+    @squares[square_at(seed.at)].push(Seed { ..seed, handful_number: @handfuls })
   }
 
   @size += seeds.size
@@ -96,7 +99,7 @@ pub spec fn keeps_all_but_latest(before: Ground, after: Ground) -> Bool {
   every k, square in before.squares {
     identical(
       after.squares[k],
-      square.filter(seed => seed.is_wild() or seed.handful != before.handfuls),
+      square.filter(seed => seed.is_wild() or seed.handful_number != before.handfuls),
     )
   }
 }
@@ -111,8 +114,8 @@ pub fn Ground.take_back(edit self) -> Int {
   if latest == 0 { return 0 }
   var taken = 0
   for edit square in @squares {
-    taken += square.count(seed => seed.handful == latest)
-    square.retain(seed => seed.handful != latest)
+    taken += square.count(seed => seed.handful_number == latest)
+    square.retain(seed => seed.handful_number != latest)
   }
 
   @size -= taken

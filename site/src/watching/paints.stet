@@ -67,7 +67,7 @@ pub fn Paints.wash_off(edit self, name: Name) {
 }
 
 // Notes the tick that the desert has just had, under `hand`.
-pub fn Paints.follow(edit self, desert: Desert, hand: Hand?) {
+pub fn Paints.note_tick(edit self, desert: Desert, hand: Hand?) {
   // Paint never passes to a sister.
   claim @ants.size == old @ants.size and every k, before in old @ants {
     @ants[k].color == before.color and @ants[k].name() == before.name()
@@ -83,7 +83,7 @@ pub fn Paints.follow(edit self, desert: Desert, hand: Hand?) {
   }
 
   for edit ant in @ants {
-    ant.watch.follow(desert.colonies[ant.nest], hand, desert.now - 1)
+    ant.watch.note_tick(desert.colonies[ant.nest], hand, desert.now - 1)
   }
 }
 

@@ -14,7 +14,7 @@ pub type Sparks { pub readonly lit: List<Spark> = [] }
 
 pub fn Sparks.new() -> Sparks { Sparks {} }
 
-pub fn Sparks.follow(edit self, desert: Desert) {
+pub fn Sparks.note_tick(edit self, desert: Desert) {
   @lit.retain(spark => desert.now - spark.since < lifetime)
   for position, nest in desert.colonies {
     for sister in nest.passage.arrivals {
@@ -35,7 +35,7 @@ test "just those ants spark whose counts have risen, even if they leave at once"
   for _ in 0..900 {
     before = desert.colonies.map(nest => nest.door.doorway().map(ant => ant))
     desert.step()
-    sparks.follow(desert)
+    sparks.note_tick(desert)
     expect sparks.lit.all(spark => desert.now - spark.since < 12)
     fresh = sparks.lit.filter(spark => spark.since == desert.now)
     for position, nest in desert.colonies {

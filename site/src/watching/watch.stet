@@ -82,7 +82,7 @@ spec fn is_continued(before: Diary, after: Diary, now: Tick) -> Bool {
 }
 
 // Notes what happened to her in the tick `now`, which her nest has just had under `hand`.
-pub fn Watch.follow(edit self, nest: Colony, hand: Hand?, now: Tick) {
+pub fn Watch.note_tick(edit self, nest: Colony, hand: Hand?, now: Tick) {
   claim @number == old @number
   claim is_told(@number, nest.passage, old @diary, @diary)
   claim is_continued(old @diary, @diary, now)

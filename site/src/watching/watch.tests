@@ -18,7 +18,7 @@ fn Study.of(plot: Plot) -> Study { Study { plot, watch: Watch(plot.colony, 1, pl
 fn Study.run(edit self, ticks: Int, hand: Hand? = none) {
   for _ in 0..ticks {
     @plot.tick(hand: hand)
-    @watch.follow(@plot.colony, hand, @plot.now - 1)
+    @watch.note_tick(@plot.colony, hand, @plot.now - 1)
   }
 }
 
@@ -278,7 +278,7 @@ test "every diary and kept chart in a nest matches a plain model, through days o
     desert.step()
     after = desert.colonies[position]
     for k, edit watch in watches {
-      watch.follow(after, hand, now)
+      watch.note_tick(after, hand, now)
       for event in trip_events(before, after, k + 1, hand, now) {
         // The hand is still, so each press holds her once.
         is_told = event == :was_held
