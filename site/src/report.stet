@@ -28,10 +28,10 @@ pub data Dab { name: Name, color: Color }
 
 pub data Followed { ant: Painted, doing: Doing }
 
-// `number` counts from 1, `rations` is how many ants the water would send out, and `traffic` has a
-// sample for each second.
+// `nest` is its position in the list, as in a Name. `rations` is how many ants the water would send
+// out, and `traffic` has a sample for each second.
 pub data Visit {
-  number: Int,
+  nest: Size,
   species: Species,
   mood: Mood,
   doorway: List<Ant>,
@@ -78,7 +78,7 @@ fn followed_in(session: Session) -> Followed? {
 fn Visit.of(session: Session, position: Size) -> Visit {
   nest = session.desert.colonies[position]
   Visit {
-    number: position + 1,
+    nest: position,
     species: nest.home.species,
     mood: mood_of(nest),
     doorway: nest.door.doorway(),

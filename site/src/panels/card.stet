@@ -5,8 +5,9 @@ import ../report { Dab, Followed, Visit }
 import ../rules/forager { ration }
 import ../watching/doing { Doing }
 import ./count_chart { CountChart }
-import ./diary { Entries, Journal, in_rations }
-import ./inspector { Close, Inspector, Nest, in_meetings }
+import ./diary { Entries, Journal }
+import ./figures { count_of, in_rations, nest_label }
+import ./inspector { Close, Inspector, Nest }
 
 const roomy = "(width >= 62.5em) and (height >= 42.5em)"
 
@@ -38,7 +39,9 @@ pub view Card(her: Followed, visit: Visit, painted: [Dab]) {
   >
     <header>
       <i class="dab"></i>
-      <h2>"Ant {name.number} "<small>"of {visit.species.label} nest {visit.number}"</small></h2>
+      <h2>
+        "Ant {name.number} "<small>"of {visit.species.label} {nest_label(visit.nest)}"</small>
+      </h2>
       <button class="ghost small" on.click={play.ask(:wash_off(name))}>"Wash off"</button>
       if not @is_roomy { <Close/> }
     </header>
@@ -121,8 +124,7 @@ fn sentence(doing: Doing) -> Text {
       "She's below ground. {ahead.with_noun("sister", "sisters")} would step up before her."
     :in_doorway(ant) if ant.count >= ant.threshold =>
       "She's ready to leave, and is waiting for a ration of water."
-    :in_doorway(ant) =>
-      "She's waiting in the doorway, at {in_meetings(ant.count)} of {in_meetings(ant.threshold)}."
+    :in_doorway(ant) => "She's waiting in the doorway, at {count_of(ant.count, ant.threshold)}."
     :outside(chore, _) => chore.sentence
   }
 }

@@ -1,6 +1,6 @@
 // One ant's count over twenty seconds, against her threshold.
 import ../watching/watch { Reading, readings_kept }
-import ./inspector { in_meetings, tallest_count }
+import ./figures { count_of, tallest_count }
 
 // The chart is a unit across for each tick. The sisters who passed her are marked above `top`.
 const top = 40
@@ -17,7 +17,7 @@ pub view CountChart(readings: [Reading], threshold: Size, caption: Str) {
       class="counts"
       viewBox="-12 0 {readings_kept + 24} {bottom + 10}"
       role="img"
-      aria-label="Her count peaked at {in_meetings(peak)} of {in_meetings(threshold)}. Sisters who passed her: {loaded} loaded, {empty_handed} empty-handed."
+      aria-label="Her count peaked at {count_of(peak, threshold)}. Sisters who passed her: {loaded} loaded, {empty_handed} empty-handed."
     >
       <line class="threshold" x1="0" x2={readings_kept} y1={line} y2={line}/>
       <polyline points={curve(readings, tallest)}/>

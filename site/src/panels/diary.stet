@@ -1,8 +1,7 @@
 // An ant's totals, and her diary with the latest event first.
 import ../rules/clock { Tick }
-import ../rules/forager { ration }
 import ../watching/diary { Diary, Entry, Event }
-import ./inspector { in_meetings }
+import ./figures { count_of, in_rations }
 
 pub view Journal(diary: Diary) {
   <dl class="totals">
@@ -23,8 +22,6 @@ pub view Entries(entries: [Entry]) {
   </ol>
 }
 
-pub fn in_rations(drops: Int) -> Text { (F64(drops) / ration).to_fixed(2) }
-
 fn when(tick: Tick) -> Text {
   "Day {clock.day(tick) + 1}, {clock.time_of_day(tick) / clock.ticks_per_second} s"
 }
@@ -32,7 +29,7 @@ fn when(tick: Tick) -> Text {
 fn words(event: Event) -> Text {
   match event {
     :left_as_scout => "Left as a scout."
-    :left(count, threshold) => "Left at {in_meetings(count)} of {in_meetings(threshold)}."
+    :left(count, threshold) => "Left at {count_of(count, threshold)}."
     :found_seed => "Found a seed."
     :was_held => "Was held."
     :dropped_seed => "Dropped her seed."
@@ -48,4 +45,4 @@ test words {
   :came_home(false, 1000) => "Came home empty-handed, and spent 1.00 rations."
 }
 
-expect when(2399) == "Day 1, 79 s" and when(2400) == "Day 2, 0 s" and in_rations(1300) == "1.30"
+expect when(2399) == "Day 1, 79 s" and when(2400) == "Day 2, 0 s"

@@ -3,18 +3,16 @@ import icons { Icon }
 import ../play
 import ../report { Dab, Visit }
 import ../rules/colony { population }
-import ../rules/door { Ant, meeting }
+import ../rules/door { Ant }
 import ../watching/paints { Name }
 import ./bar_press
+import ./figures { count_of, nest_label, tallest_count }
 import ./traffic_chart { TrafficChart }
-
-// The bars are tall enough for the highest threshold that a colony hands out.
-pub const tallest_count = 2200
 
 pub view Inspector(visit: Visit, painted: [Dab]) {
   <section class="panel inspector" aria-label="The nest that you're visiting">
     <header>
-      <h2>"{visit.species.label} nest {visit.number}"</h2>
+      <h2>"{visit.species.label} {nest_label(visit.nest)}"</h2>
       <button
         class="icon ghost small"
         aria-label="Previous nest"
@@ -43,7 +41,7 @@ pub view Nest(visit: Visit, painted: [Dab]) {
     <figure>
       <ol class="doorway">
         for place, ant in visit.doorway key place {
-          <Count nest={visit.number - 1} ant={ant} painted={painted}/>
+          <Count nest={visit.nest} ant={ant} painted={painted}/>
         }
         if visit.doorway.is_empty() { <p>"Everyone is outside."</p> }
       </ol>
@@ -75,13 +73,11 @@ view Count(nest: Size, ant: Ant, painted: [Dab]) {
       <span class="line" style.bottom="{percent(ant.threshold)}%"></span>
       <span class="sr-only">"Follow ant "</span>
       <span class="tag">"{ant.number}"</span>
-      <span class="sr-only">" at {in_meetings(ant.count)} of {in_meetings(ant.threshold)}"</span>
+      <span class="sr-only">" at {count_of(ant.count, ant.threshold)}"</span>
     </button>
   </li>
 }
 
 fn percent(count: Int) -> Int { min(count * 100 / tallest_count, 100) }
-
-pub fn in_meetings(count: Int) -> Text { (F64(count) / meeting).to_fixed(1) }
 
 expect percent(1100) == 50 and percent(9000) == 100

@@ -2,6 +2,7 @@
 import icons { Icon }
 import ../play
 import ../report { Report }
+import ./figures { nest_label }
 
 pub view Paintbox(report: Report) {
   <div class="panel paintbox" role="group" aria-label="Painted ants">
@@ -9,7 +10,7 @@ pub view Paintbox(report: Report) {
       <Icon name={icons.paintbrush}/><span>"Follow an ant"</span>
     </button>
     for dab in report.painted key dab.color {
-      label = "Follow {dab.color.name} ant {dab.name.number} of nest {dab.name.nest + 1}"
+      label = "Follow {dab.color.name} ant {dab.name.number} of {nest_label(dab.name.nest)}"
       <button
         class="ghost small paint-{dab.color.name}"
         aria-label={label}
