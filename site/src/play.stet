@@ -3,12 +3,11 @@ import browser
 import gpu
 import graphics
 import page
-import widgets/toasts
 import ./art/scene
+import ./panels/messages
 import ./report { Report }
 import ./rules/clock
-import ./rules/desert
-import ./session { Notice, Order, Pace, Session }
+import ./session { Order, Pace, Session }
 
 // Every visit starts from the same desert.
 pub const luck = 7
@@ -41,51 +40,6 @@ pub fn window_size() -> (F64, F64) {
 
 pub view Screen(...canvas) {<canvas on.mount={@screen = element} ...></canvas>}
 
-// The number of the handful that the offer to wake the scouts was last made for.
-var offered_for = 0
-
-// `handful_number` is that of the viewer's latest.
-fn explain(notice: Notice, handful_number: Int) {
-  match notice {
-    :took_back(seeds) => {
-      if handful_number == @offered_for { offer_scouts.stop() }
-      toasts.show(took_back(seeds))
-    }
-    :ground_is_full => say_ground_is_full()
-    :nobody_is_out => offer_scouts(handful_number)
-    :no_paint_left => say_no_paint_is_left()
-  }
-}
-
-table took_back(seeds: Int) -> Text {
-  0                        => "Ants have picked up all of those seeds already."
-  desert.seeds_per_handful => "Took back {seeds} seeds."
-  else                     => "Took back {seeds.with_noun("seed", "seeds")}. Ants had picked up the rest."
-}
-
-// However fast the viewer clicks, each of these shows one toast at a time.
-action say_ground_is_full() {
-  skip if running
-
-  toasts.show("The ground is covered in seeds. Let the ants catch up.")
-  await sleep(5s)
-}
-
-action say_no_paint_is_left() {
-  skip if running
-
-  toasts.show("Three ants are painted already. Wash one off to paint another.")
-  await sleep(5s)
-}
-
-action offer_scouts(handful_number: Int) {
-  skip if running
-
-  @offered_for = handful_number
-  text = "No ants are out near here, so these seeds may have to wait for the scouts."
-  if await toasts.show_with_button(text, "Wake the scouts") { ask(:skip_to_dawn) }
-}
-
 // A browser may take its GPU away, as after a long sleep, and then have none for a while.
 task find_gpu {
   loop {
@@ -112,7 +66,9 @@ task play {
     session.resize(size.0, size.1)
     for order in replace(edit @orders, []) {
       session.obey(order)
-      if session.take_notice() is some(notice) { explain(notice, session.desert.ground.handfuls) }
+      if session.take_notice() is some(notice) {
+        messages.explain(notice, session.desert.ground.handfuls)
+      }
     }
 
     if session.visited is not none { session.set_clearing(page.rect("#clearing")) }
@@ -120,7 +76,7 @@ task play {
     last_frame = now
 
     // The scouts are awake, and taking the offer now would skip their whole day.
-    if clock.period(session.desert.now) == :dawn { offer_scouts.stop() }
+    if clock.period(session.desert.now) == :dawn { messages.withdraw_offer() }
 
     if now >= next_report {
       @report = Report.of(session)
