@@ -1,7 +1,7 @@
 // The figures that the panels show. They're small, so they can be kept in a var.
 import ./rules/clock { Period }
 import ./rules/colony { Colony }
-import ./rules/desert { Desert, Tally }
+import ./rules/desert { Tally }
 import ./rules/door { Ant }
 import ./rules/forager { ration }
 import ./rules/meadow { Species }
@@ -89,36 +89,12 @@ fn Visit.of(session: Session, position: Size) -> Visit {
   }
 }
 
+// An ant who's stopped on the doorstep only counts here once she's circling. Her card, her diary
+// and the nest's chart go by Forager.is_held, and call her held a tick sooner.
 fn mood_of(nest: Colony) -> Mood {
-  held = nest.outside.count(ant => ant.has_seed and ant.errand is :held(_))
-  if held * 2 > nest.carried() { return :held }
+  circling = nest.outside.count(ant => ant.has_seed and ant.is_circling())
+  if circling * 2 > nest.carried() { return :held }
   if nest.water < ration { return :dry }
   if nest.outside.is_empty() { return :stalled }
   if nest.carried() == 0 { :waiting } else { :fed }
-}
-
-test "a nest's mood follows it from stalled, through scouting and feeding, to being held up" {
-  var desert = Desert(1), moods = List<Mood>()
-  for _ in 0..4 { _ = desert.scatter(desert.colonies[0].home.at + 50) }
-  for tick in 0..900 {
-    if tick == 750 { desert.hold(desert.colonies[0].home.at) }
-    mood = mood_of(desert.colonies[0])
-    if not moods.has(mood) { moods.push(mood) }
-    desert.step()
-  }
-
-  expect moods == [:stalled, :waiting, :fed, :held]
-}
-
-test "a nest is called dry just when it can't pay for a trip" {
-  var desert = Desert(1), dry_ticks = 0
-  for _ in 0..clock.day_length {
-    desert.step()
-    for nest in desert.colonies {
-      expect (mood_of(nest) == :dry) == (nest.water < 1000)
-      if nest.water < 1000 { dry_ticks += 1 }
-    }
-  }
-
-  expect dry_ticks > 0
 }

@@ -26,7 +26,7 @@ pub fn Traffic.note_tick(edit self, desert: Desert, hand: Hand?) {
     edit sample = @current[k]
     sample.outside = nest.outside.size
     sample.loaded_returns += nest.passage.arrivals.count(ant => ant.has_seed)
-    sample.departures += nest.passage.recruits.size + nest.passage.scouts.size
+    sample.departures += nest.passage.leaver_count()
     if hand is not none and nest.outside.any(ant => ant.is_held(nest.home)) {
       sample.was_held = true
     }

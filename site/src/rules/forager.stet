@@ -80,8 +80,13 @@ pub fn Forager.can_come_in(self, home: Home, hand: Hand?, now: Tick) -> Bool {
   @is_at_door(home) and not (hand is some(over) and over.holds(@walk.at, now))
 }
 
-// Whether the hand stopped her in the latest tick. Nothing else leaves an ant standing at the door.
-pub fn Forager.is_held(self, home: Home) -> Bool { @errand is :held(_) or @is_at_door(home) }
+// Whether the hand has her walking in circles under it.
+pub fn Forager.is_circling(self) -> Bool { @errand is :held(_) }
+
+// Whether the hand stopped her in the latest tick. One who turns for home on the doorstep is
+// stopped there a tick before she starts to circle, and nothing else leaves an ant standing at the
+// door.
+pub fn Forager.is_held(self, home: Home) -> Bool { @is_circling() or @is_at_door(home) }
 
 pub fn Forager.step(
   edit self,

@@ -15,3 +15,21 @@ pub data Arrival {
 
 // All the arrivals were in before anyone left. Those who left have the counts that they left with.
 pub data Passage { arrivals: List<Arrival> = [], recruits: List<Ant> = [], scouts: List<Ant> = [] }
+
+// An ant comes in at most once in a tick, and leaves at most once.
+pub fn Passage.arrival(self, number: Number) -> read Arrival? {
+  @arrivals.first_where(ant => ant.number == number)
+}
+
+// The ant with this number, if she left either as a recruit or as a scout.
+pub fn Passage.leaver(self, number: Number) -> Ant? { @recruit(number) else @scout(number) }
+
+pub fn Passage.recruit(self, number: Number) -> Ant? {
+  @recruits.first_where(ant => ant.number == number)
+}
+
+pub fn Passage.scout(self, number: Number) -> Ant? {
+  @scouts.first_where(ant => ant.number == number)
+}
+
+pub fn Passage.leaver_count(self) -> Int { @recruits.size + @scouts.size }

@@ -35,19 +35,20 @@ pub fn Watch.new(nest: Colony, number: Number, now: Tick) -> Watch {
   claim result.number == number and result.diary.history.is_empty()
   claim result.departure is none
 
-  is_held = nest.outside.any(ant => ant.number == number and ant.is_held(nest.home))
+  her = nest.forager(number)
   Watch {
     number,
     diary: Diary(),
     readings: [
       Reading { count: nest.door.waiting.first_where(ant => ant.number == number)?.count else 0 },
     ],
-    had_seed: nest.outside.any(ant => ant.number == number and ant.has_seed),
-    last_held: if is_held { now - 1 } else { none },
+    had_seed: her?.has_seed == true,
+    last_held: if her?.is_held(nest.home) == true { now - 1 } else { none },
   }
 }
 
-// Whether a diary has gained the coming and going that a passage has for her, and no others.
+// Whether a diary has gained the coming and going that a passage has for her, and no others. It
+// searches the passage itself, so that a slip in Passage's methods can't change it too.
 pub spec fn is_told(number: Number, passage: Passage, before: Diary, after: Diary) -> Bool {
   arrival = passage.arrivals.first_where(ant => ant.number == number)
   recruit = passage.recruits.first_where(ant => ant.number == number)
@@ -87,40 +88,64 @@ pub fn Watch.note_tick(edit self, nest: Colony, hand: Hand?, now: Tick) {
   claim is_told(@number, nest.passage, old @diary, @diary)
   claim is_continued(old @diary, @diary, now)
 
-  // Her chart is kept on the tick that she leaves, and doesn't change until she leaves again.
+  // Her chart is kept on the tick that she leaves, and doesn't change until she leaves again. Like
+  // is_told, this doesn't rely on Passage's methods.
   spec leaves = nest.passage.recruits.any(ant => ant.number == old @number)
     or nest.passage.scouts.any(ant => ant.number == old @number)
   claim if leaves { @departure?.readings == @readings } else { @departure == old @departure }
 
+  // She can come home and leave again on the same tick.
   @note_trip(nest, hand, now)
-  @note_door(nest, now)
+  @note_arrival(nest.passage, now)
+  @note_leaving(nest.passage, now)
   @readings.push(reading_of(nest, @number))
   if @readings.size > readings_kept { _ = @readings.remove(0) }
 
-  (number, leavers) = (@number, nest.passage.recruits + nest.passage.scouts)
-  if leavers.first_where(ant => ant.number == number) is some(her) {
+  if nest.passage.leaver(@number) is some(her) {
     @departure = Departure { readings: @readings, threshold: her.threshold }
   }
 }
+
+// ## The diary's lines
+
+// The next three are shaped for the prover. Each claims its own share of is_told, by a passage that
+// has only that share, which for a trip is nothing. With her arrival and her leaving in one
+// function, the proof takes most of a minute, and apart they take a second.
 
 fn Watch.note_trip(edit self, nest: Colony, hand: Hand?, now: Tick) {
   claim is_told(@number, Passage {}, old @diary, @diary)
   claim @number == old @number and is_continued(old @diary, @diary, now)
 
-  number = @number
-  is_outside_with_seed = nest.outside.any(ant => ant.number == number and ant.has_seed)
+  her = nest.forager(@number)
+  is_outside_with_seed = her?.has_seed == true
 
   // She can find a seed on the doorstep, and bring it in on the same tick.
-  has_seed =
-    is_outside_with_seed or nest.passage.arrivals.any(ant => ant.number == number and ant.has_seed)
+  has_seed = is_outside_with_seed or nest.passage.arrival(@number)?.has_seed == true
   if has_seed and not @had_seed { @diary.write(now, :found_seed) }
-  if nest.outside.any(ant => ant.number == number and ant.is_held(nest.home)) {
+  if her?.is_held(nest.home) == true {
     if @is_new_hold(hand, now) { @diary.write(now, :was_held) }
     @last_held = now
   }
 
   if @had_seed and not has_seed { @diary.write(now, :dropped_seed) }
   @had_seed = is_outside_with_seed
+}
+
+fn Watch.note_arrival(edit self, passage: Passage, now: Tick) {
+  claim is_told(@number, Passage { arrivals: passage.arrivals }, old @diary, @diary)
+  claim @number == old @number and is_continued(old @diary, @diary, now)
+
+  her = passage.arrival(@number) else return
+  @diary.write(now, :came_home(her.has_seed, ration - her.water))
+  @last_held = none
+}
+
+fn Watch.note_leaving(edit self, passage: Passage, now: Tick) {
+  claim is_told(@number, Passage { ..passage, arrivals: [] }, old @diary, @diary)
+  claim @number == old @number and is_continued(old @diary, @diary, now)
+
+  if passage.recruit(@number) is some(her) { @diary.write(now, :left(her.count, her.threshold)) }
+  if passage.scout(@number) is not none { @diary.write(now, :left_as_scout) }
 }
 
 fn Watch.is_new_hold(self, hand: Hand?, now: Tick) -> Bool {
@@ -130,29 +155,13 @@ fn Watch.is_new_hold(self, hand: Hand?, now: Tick) -> Bool {
   ticks_free > longest_slip or (ticks_free > 0 and is_new_press)
 }
 
-// She can come home and leave again on the same tick.
-fn Watch.note_door(edit self, nest: Colony, now: Tick) {
-  claim is_told(@number, nest.passage, old @diary, @diary)
-  claim @number == old @number and is_continued(old @diary, @diary, now)
-
-  (number, passage) = (@number, nest.passage)
-  if passage.arrivals.first_where(ant => ant.number == number) is some(her) {
-    @diary.write(now, :came_home(her.has_seed, ration - her.water))
-    @last_held = none
-  }
-
-  if passage.recruits.first_where(ant => ant.number == number) is some(her) {
-    @diary.write(now, :left(her.count, her.threshold))
-  }
-
-  if passage.scouts.any(ant => ant.number == number) { @diary.write(now, :left_as_scout) }
-}
+// ## Her chart
 
 fn reading_of(nest: Colony, number: Number) -> Reading {
   passage = nest.passage
-  line = nest.door.doorway() + passage.recruits + passage.scouts
+  her = nest.door.doorway().first_where(ant => ant.number == number) else passage.leaver(number)
   Reading {
-    count: line.first_where(ant => ant.number == number)?.count else 0,
+    count: her?.count else 0,
     loaded: passage.arrivals.count(ant => ant.has_seed and ant.passed.has(number)),
     empty_handed: passage.arrivals.count(ant => not ant.has_seed and ant.passed.has(number)),
   }
