@@ -32,7 +32,8 @@ const clear_radius = 31.0
 const foraging_range: F32 = 170
 const straying_range: F32 = 120
 
-// A visit shows this many units across the window, which has room for the nest's trails.
+// A visit shows this many units across the window, which has room for the nest's trails. The least
+// clearing in style.css and in test/support/faults.js comes from this and doorway.gauge_end.
 const visiting_span = 230.0
 
 pub table Pace | speed: F64 {

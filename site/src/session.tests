@@ -177,6 +177,9 @@ test "at dawn the scouts are on their way, so the viewer isn't offered a skip" {
 
 // ## The visited door
 
+// If this changes, so must the least clearing in style.css and in test/support/faults.js.
+expect 0.226 < 2 * F64(gauge_end) / visiting_span < 0.227
+
 const upright = Rect { x: 8, y: 296, width: 304, height: 78 }
 const sideways = Rect { x: 8, y: 8, width: 256, height: 143 }
 

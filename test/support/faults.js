@@ -33,8 +33,9 @@
     if (!isOrdinary(text)) faults.push("the title's lines are too short");
   }
 
-  // The camera keeps a door, whose wedges span 22.7% of the window's shorter side, or an ant, in
-  // the clearing.
+  // The camera keeps a door or an ant in the clearing. A door's wedges span just under 22.7% of the
+  // window's shorter side, which is twice `gauge_end` (art/doorway.stet) over `visiting_span`
+  // (session.stet).
   const clearing = box(document.querySelector("#clearing"));
   const share = Math.min(clearing.width, clearing.height) / Math.min(innerWidth, innerHeight);
   const isVisiting = shown(".inspector, .ant").length > 0;

@@ -10,6 +10,8 @@ import ./seeds { gold }
 import ./stage { Stage, facing, glow, paint }
 
 pub const gauge_start = crater_radius + 1.2
+
+// style.css leaves room for wedges of this length. See visiting_span, in session.stet.
 pub const gauge_end = crater_radius + 11
 
 // `fill` runs from 0 to 1.

@@ -9,6 +9,7 @@ import ./diary { Entries, Journal }
 import ./figures { count_of, in_rations, nest_label }
 import ./inspector { Close, Inspector, Nest }
 
+// style.css lists this with its own layouts. It's chosen here because it changes the markup.
 const roomy = "(width >= 62.5em) and (height >= 42.5em)"
 
 table Leaf | label: Str {
