@@ -1,6 +1,6 @@
 // That the keys, the pointer and the pace buttons ask for the right things.
 import shading { Vec2 }
-import test_tabs { css, wait }
+import test_tabs { becomes_true, css, wait }
 import ../keys
 import ../spot { Spot }
 import ./viewer { Viewer, canvas, take_back, wait_for_panels }
@@ -123,6 +123,24 @@ fn at_first_nest() -> Viewer {
   viewer.visit(1)
   viewer.rest()
   viewer
+}
+
+test "the first visit in README.md runs as it says" {
+  set_time_limit(300s)
+  viewer = Viewer()
+  viewer.press("p")
+  wait(each(0s, 10s, 30s))
+  viewer.press("n")
+  wait(2s)
+  expect viewer.visited() == "Poppy nest 1"
+
+  viewer.press("h")
+  expect becomes_true(8s, () => viewer.mood() == held_up)
+  viewer.press("h")
+  expect viewer.mood() == let_in
+
+  viewer.press("a")
+  expect viewer.card().ends_with(" of Poppy nest 1")
 }
 
 test "a press on a nest holds up its ants and scatters nothing, and lifting it lets them in" {
