@@ -1,5 +1,5 @@
 // What the ledger, the toolbar, a nest's panel and the guide say.
-import test_tabs { css, role, wait }
+import test_tabs { css, wait }
 import ./viewer { Viewer }
 
 with test_tabs
@@ -40,10 +40,6 @@ test "the guide opens and closes" {
   expect tab.is_visible("Take back the latest handful of seeds")
   viewer.click("Back to the desert")
   expect not tab.is_visible("Things to try")
-}
-
-test "a browser without WebGPU is told so" {
-  expect Viewer().tab.texts(role(:alert)) == ["This page needs WebGPU."]
 }
 
 // ## A nest's panel

@@ -9,6 +9,7 @@
 //     messages.tests      when a message comes and goes
 //     layout.tests        where the panels and the messages lie
 //     picture.tests       what the GPU draws
+//     ../app.tests        what the page says if there's no GPU
 //
 // A test that needs no page goes beside the code that it checks.
 import page { Rect }
